@@ -1,0 +1,66 @@
+import ./samples
+
+fn read(line: Str) -> Line { parse(line, samples.bracket()) }
+
+test "a pass can be written in several ways" {
+  line = each(
+    "pass 12 force=0.002 moment=-3e-5 stress=182.5",
+    "  Iteration 12: stress = 182.5 MPa, force = 2.0D-03, moment = -.3E-04 (cpu = 3s)",
+    "\u{feff}ITER=12 | force=2e-3 | moment=-3e-5 | stress=+182.5",
+    "*** Pass 12/500\tforce=2e-3; moment=-3e-5; stress=182.5",
+  )
+  expect read(line) == :pass(Pass { number: 12, errors: [0.002, -3e-5], answer: 182.5 })
+}
+
+test "a reading that's left out, garbled or repeated has no value" {
+  line = each(
+    "pass 1 moment=1",
+    "pass 1 moment=1 force=",
+    "pass 1 force= moment=1",
+    "pass 1 force=1e- moment=1",
+    "pass 1 force=1 moment=1 force=0",
+  )
+  expect read(line) == :pass(Pass { number: 1, errors: [none, 1.0], answer: none })
+}
+
+test "a value that blew up is kept, and isn't finite" {
+  value = each("NaN", "-nan", "-nan(ind)", "Inf", "-Infinity", "********")
+  expect read("pass 1 force={value}") is :pass(pass)
+    and pass.error(0) is some(error)
+    and not error.is_finite()
+}
+
+test "a reading that the criteria don't mention is reported" {
+  expect read("pass 1 cpu=2 force=1 heat=3") is :pass(pass) and pass.unlisted == "heat"
+}
+
+test "a retry is announced by its first word" {
+  expect read(each("restart", "*** RESTART ***", "Restarting from pass 40", "-- retry 2")) == :retry
+}
+
+test "the solver's other output is passed over" {
+  line = each(
+    "",
+    "=====",
+    "Restart file written",
+    "Iteration 5 begins",
+    "pass 5 cpu=3",
+    "pass -1 force=1",
+    "pass five force=1",
+    "bypass 1 force=1",
+  )
+  expect read(line) == :other
+}
+
+test "any bytes can be read" (bytes: List<u8>) {
+  if parse(concat(["pass 1 ", bytes]), samples.bracket()) is :pass(pass) {
+    expect pass.number == 1 and pass.errors.size == 2
+  }
+}
+
+test "a number reads back exactly" (number: PassNumber, value: F64) {
+  if value.is_finite() {
+    expected = Pass { number, errors: [value, none], answer: value }
+    expect read("pass {number} force={value} stress={value}") == :pass(expected)
+  }
+}
