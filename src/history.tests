@@ -1,0 +1,35 @@
+fn pass(number: log_line.PassNumber) -> Line { :pass(Pass { number, errors: [], answer: none }) }
+
+// Returns the attempt's number, and those of its passes.
+fn after(lines: [Line]) -> (Int, List<Int>) {
+  var history = History.new()
+  for line in lines { history.add(line) }
+  (history.attempt, history.passes.map(kept => Int(kept.number)))
+}
+
+test "passes pile up, even if the solver only prints some of them" {
+  expect after([pass(0), :other, pass(10), pass(20)]) == (1, [0, 10, 20])
+}
+
+test "an announced retry starts afresh, though its count goes on" {
+  expect after([pass(1), pass(2), :retry]) == (2, [])
+  expect after([pass(1), pass(2), :retry, pass(3)]) == (2, [3])
+}
+
+test "a count that goes back or repeats is a retry" {
+  expect after([pass(1), pass(2), pass(3), pass(2)]) == (2, [2])
+  expect after([pass(1), pass(1), pass(1), pass(2)]) == (3, [1, 2])
+}
+
+test "a retry that's announced twice and also counts again is one retry" {
+  expect after([:retry, pass(1), pass(2), :retry, :retry, pass(1)]) == (2, [1])
+}
+
+test "what came before a retry makes no difference" (before: List<Line>, since: List<Line>) {
+  var retried = History.new(), fresh = History.new()
+  for line in before + [:retry] + since { retried.add(line) }
+  for line in since { fresh.add(line) }
+
+  // They're compared as text, since a NaN isn't equal to itself.
+  expect "{retried.passes}" == "{fresh.passes}"
+}
