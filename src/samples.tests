@@ -1,5 +1,6 @@
 // Made-up runs for the tests of several modules.
 import ./criteria { Criteria, Measure }
+import ./log_line { Pass }
 
 // A stress calculation with two error measures.
 pub fn bracket() -> Criteria {
@@ -10,4 +11,12 @@ pub fn bracket() -> Criteria {
     steady_passes: 3,
     ignored: ["cpu"],
   }
+}
+
+// Returns passes of `bracket` that are numbered from 1, given each one's force, moment and stress.
+pub fn passes(count: Size, readings: fn(F64) -> (F64, F64, F64)) -> List<Pass> {
+  List.filled_by(count, index => {
+    (force, moment, stress) = readings(F64(index + 1))
+    Pass { number: index + 1, errors: [force, moment], answer: stress }
+  })
 }

@@ -1,0 +1,63 @@
+// Decides whether a run has settled. This compares readings with limits, and involves no trends.
+import ./criteria { Criteria, Limit, Tolerance }
+import ./log_line { Pass }
+
+// Rule 1 of NOTES.md, written out apart from the code that applies it.
+pub spec fn meets_every_limit(criteria: Criteria, passes: [Pass]) -> Bool {
+  if passes.size < criteria.steady_passes { return false }
+  latest = passes[passes.size - 1]
+  present = latest.answer else return false
+  allowed = match criteria.tolerance {
+    :absolute(amount) => amount
+    :percent(percent) => percent / 100.0 * present.abs()
+  }
+
+  errors_are_small = every i in 0..criteria.measures.size {
+    i < latest.errors.size
+      and latest.errors[i] is some(error)
+      and error.abs() <= criteria.measures[i].limit
+  }
+
+  answer_is_still = every i in passes.size - criteria.steady_passes..passes.size {
+    passes[i].answer is some(answer) and answer.is_finite() and (answer - present).abs() <= allowed
+  }
+
+  errors_are_small and answer_is_still and latest.unlisted is none
+}
+
+pub fn is_settled(criteria: Criteria, passes: [Pass]) -> Bool {
+  claim result == meets_every_limit(criteria, passes)
+
+  latest = passes.last() else return false
+  for index, measure in criteria.measures {
+    if not is_within_limit(latest.error(index), measure.limit) { return false }
+  }
+
+  latest.unlisted is none and is_answer_steady(criteria, passes)
+}
+
+// Some solvers print an imbalance with its sign, so it's the size that counts.
+pub fn is_within_limit(error: F64?, limit: Limit) -> Bool {
+  error is some(value) and value.abs() <= limit
+}
+
+// Each recent answer is compared with the present one, and not with its neighbor, so that neither a
+// slow creep nor the turn of a swing looks like rest.
+pub fn is_answer_steady(criteria: Criteria, passes: [Pass]) -> Bool {
+  if passes.size < criteria.steady_passes { return false }
+  present = passes[passes.size - 1].answer else return false
+  allowed = allowed_movement(criteria.tolerance, present)
+  for at in passes.size - criteria.steady_passes..passes.size {
+    answer = passes[at].answer else return false
+    if not (answer.is_finite() and (answer - present).abs() <= allowed) { return false }
+  }
+
+  true
+}
+
+pub fn allowed_movement(tolerance: Tolerance, answer: F64) -> F64 {
+  match tolerance {
+    :absolute(amount) => amount
+    :percent(percent) => percent / 100.0 * answer.abs()
+  }
+}
