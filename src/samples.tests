@@ -1,6 +1,7 @@
 // Made-up runs for the tests of several modules.
 import ./criteria { Criteria, Measure }
 import ./log_line { Pass }
+import ./series { Point }
 
 // A stress calculation with two error measures.
 pub fn bracket() -> Criteria {
@@ -19,4 +20,9 @@ pub fn passes(count: Size, readings: fn(F64) -> (F64, F64, F64)) -> List<Pass> {
     (force, moment, stress) = readings(F64(index + 1))
     Pass { number: index + 1, errors: [force, moment], answer: stress }
   })
+}
+
+// Returns a point for each pass from 1 to `count`.
+pub fn points(count: Size, value: fn(Int) -> F64) -> List<Point> {
+  List.filled_by(count, index => Point { pass: F64(index + 1), value: value(index + 1) })
 }

@@ -1,0 +1,90 @@
+// A reading's values over the passes, and the straight line that fits them best.
+import math
+import ./log_line { Pass }
+
+pub data Point { pass: F64, value: F64 }
+
+// Leaves out the passes on which the reading is missing or isn't finite.
+pub fn of(passes: [Pass], reading: fn(Pass) -> F64?) -> List<Point> {
+  passes.filter_map(pass => {
+    value = try reading(pass)
+    if value.is_finite() { Point { pass: F64(pass.number), value } } else { none }
+  })
+}
+
+// Returns the size of each value as a power of ten. Zeros have no place on that scale.
+pub fn in_decades(points: [Point]) -> List<Point> {
+  points.filter_map(point => if point.value == 0.0 {
+    none
+  } else {
+    Point { ..point, value: point.value.abs().log10() }
+  })
+}
+
+// Returns the lowest and the highest value.
+pub fn extent(points: [Point]) -> (F64, F64) {
+  require not points.is_empty()
+
+  var low = points[0].value, high = points[0].value
+  for point in points {
+    (low, high) = (min(low, point.value), max(high, point.value))
+  }
+
+  (low, high)
+}
+
+// Returns the number of passes from the first point to the last.
+pub fn span(points: [Point]) -> F64 {
+  require not points.is_empty()
+
+  points[points.size - 1].pass - points[0].pass
+}
+
+pub fn center(points: [Point]) -> Point {
+  require not points.is_empty()
+
+  Point {
+    pass: math.sum_of(points, point => point.pass) / F64(points.size),
+    value: math.sum_of(points, point => point.value) / F64(points.size),
+  }
+}
+
+// Divides the points into `count` blocks of nearly equal size, and returns the center of each.
+pub fn block_centers(points: [Point], count: Size) -> List<Point> {
+  require count <= points.size
+
+  List.filled_by(
+    count,
+    block => center(points[block * points.size / count..(block + 1) * points.size / count]),
+  )
+}
+
+// A least-squares line.
+pub data Fit {
+  center: Point,
+  slope: F64,
+  // The standard deviation of the points about the line.
+  scatter: F64,
+  // The standard error of the slope.
+  slope_error: F64,
+}
+
+pub fn fit(points: [Point]) -> Fit {
+  require points.size >= 3
+
+  middle = center(points)
+  spread = math.sum_of(points, point => square(point.pass - middle.pass))
+  slope =
+    math.sum_of(points, point => (point.pass - middle.pass) * (point.value - middle.value)) / spread
+
+  line = Fit { center: middle, slope, scatter: 0.0, slope_error: 0.0 }
+  variance = math.sum_of(points, point => square(line.departure(point))) / F64(points.size - 2)
+  Fit { ..line, scatter: variance.sqrt(), slope_error: (variance / spread).sqrt() }
+}
+
+// Returns how far the point is above the line.
+pub fn Fit.departure(self, point: Point) -> F64 {
+  point.value - @center.value - @slope * (point.pass - @center.pass)
+}
+
+fn square(x: F64) -> F64 { x * x }
