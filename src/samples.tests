@@ -1,4 +1,5 @@
 // Made-up runs for the tests of several modules.
+import math
 import ./criteria { Criteria, Measure }
 import ./log_line { Pass }
 import ./series { Point }
@@ -26,3 +27,5 @@ pub fn passes(count: Size, readings: fn(F64) -> (F64, F64, F64)) -> List<Pass> {
 pub fn points(count: Size, value: fn(Int) -> F64) -> List<Point> {
   List.filled_by(count, index => Point { pass: F64(index + 1), value: value(index + 1) })
 }
+
+pub fn wave(pass: Int, period: F64) -> F64 { (F64(pass) / period * math.tau).sin() }
