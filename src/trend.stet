@@ -1,0 +1,135 @@
+// Tells whether an error is falling, flat or rising. All values here are powers of ten, so a steady
+// rate of convergence is a straight line, and a decade is a factor of ten.
+//
+// A long stretch of passes sees slow progress through noise, and a short one notices a change
+// sooner. So this goes by the longest stretch that no shorter one contradicts.
+import ./series { Fit, Point }
+
+pub type Trend = too_few | falling(Descent) | flat | rising
+
+// `level` is the error now, without its noise, and `rate` is the decades that it loses in a pass.
+pub data Descent { level: F64, rate: F64 }
+
+pub const fewest_passes = 8
+const fewest_crests = 3
+
+// Errors wander, so neighboring passes aren't independent evidence. Blocks of passes nearly are.
+const block_count = 8
+
+// How many standard errors a difference needs before it's believed.
+const confidence = 3.5
+
+// An error counts as flat if running for as long again would change it by less than this many
+// decades, which is about a fifth.
+const least_progress = 0.1
+
+// The trend of an error that doesn't swing. `limit` is the level that it has to reach.
+pub fn of_passes(points: [Point], limit: F64) -> Trend {
+  if points.size < fewest_passes { return :too_few }
+  judge(points, fewest_passes, limit)
+}
+
+// The trend of an error that swings, given the top of each swing.
+pub fn of_crests(crests: [Point], limit: F64) -> Trend {
+  if crests.size < fewest_crests { return :too_few }
+  judge(crests, fewest_crests, limit)
+}
+
+fn judge(points: [Point], fewest: Size, limit: F64) -> Trend {
+  require 3 <= fewest <= points.size
+
+  sudden_change = if points.size >= fewest_passes { leap(points) } else { 0.0 }
+  if sudden_change > 1.0 { return :rising }
+
+  stretch = telling_stretch(points, fewest)
+  slope = stretch.line.slope
+  if not (stretch.is_clear() or sudden_change < -1.0) { return :flat }
+
+  change = slope * series.span(points)
+  if change > least_progress { return :rising }
+
+  last = stretch.blocks[stretch.blocks.size - 1]
+  level = last.value + slope * (points[points.size - 1].pass - last.pass)
+  is_useful = slope < 0.0 and -change >= min(least_progress, level - limit)
+  if is_useful { :falling(Descent { level, rate: -slope }) } else { :flat }
+}
+
+// Returns how far the latest point is above, or below, all that came a little earlier. A line fits
+// a sudden change so badly that it would seem to be no trend at all.
+fn leap(points: [Point]) -> F64 {
+  require points.size >= fewest_passes
+
+  latest = points[points.size - 1].value
+  (low, high) = series.extent(points[..points.size - 4].last_items(12))
+  latest - latest.clamp(low, high)
+}
+
+// Some number of the latest points.
+type Stretch { blocks: List<Point>, line: Fit }
+
+fn Stretch.new(points: [Point]) -> Stretch {
+  blocks = series.block_centers(points, min(block_count, points.size))
+  Stretch { blocks, line: series.fit(blocks) }
+}
+
+// Returns whether the slope is more than noise.
+fn Stretch.is_clear(self) -> Bool {
+  values = @blocks.map(block => block.value)
+  is_one_way =
+    values.size == block_count and (always_falls(values) or always_falls(values.reversed()))
+  is_one_way or @line.slope.abs() > confidence * @line.slope_error
+}
+
+fn always_falls(values: [F64]) -> Bool {
+  for at in 1..values.size {
+    if values[at] >= values[at - 1] { return false }
+  }
+
+  true
+}
+
+// Returns whether this stretch plainly doesn't have that slope.
+fn Stretch.contradicts(self, slope: F64, noise: F64) -> Bool {
+  difference = (slope - @line.slope).abs()
+  difference > confidence * @line.slope_error and difference * series.span(@blocks) > 5.0 * noise
+}
+
+// A stretch that begins on a slope and ends on a floor still has a clear slope as a whole.
+fn Stretch.has_leveled_off(self, later_half: Stretch) -> Bool {
+  @is_clear() and later_half.line.slope / @line.slope < 0.5
+}
+
+// The first half of a long attempt is never used, since it's mostly the solver getting started.
+fn telling_stretch(points: [Point], fewest: Size) -> Stretch {
+  require 3 <= fewest <= points.size
+
+  recent = points.last_items(max(points.size / 2, 2 * fewest))
+  noise = noise_of(recent)
+
+  var stretches = List<Stretch>(), size = recent.size
+  while size >= fewest {
+    stretches.push(Stretch(recent.last_items(size)))
+    size /= 2
+  }
+
+  for at, longer in stretches {
+    shorter = stretches[at + 1..]
+    is_outdated = shorter.any(stretch => stretch.contradicts(longer.line.slope, noise))
+      or (shorter.first() is some(later_half) and longer.has_leveled_off(later_half))
+    if not is_outdated { return longer }
+  }
+
+  panic("nothing can contradict the shortest stretch")
+}
+
+// A bend in the trend would pass for noise, so this takes the quieter half.
+fn noise_of(points: [Point]) -> F64 {
+  half = points.size / 2
+  if half < 3 { return series.fit(points).scatter }
+  min(series.fit(points[..half]).scatter, series.fit(points[half..]).scatter)
+}
+
+// Returns the passes that it takes to reach `limit`, or none if there are too many to count.
+pub fn Descent.passes_to(self, limit: F64) -> Int? {
+  max((@level - limit) / @rate, 1.0).ceil().to_int()
+}
