@@ -28,4 +28,4 @@ pub fn points(count: Size, value: fn(Int) -> F64) -> List<Point> {
   List.filled_by(count, index => Point { pass: F64(index + 1), value: value(index + 1) })
 }
 
-pub fn wave(pass: Int, period: F64) -> F64 { (F64(pass) / period * math.tau).sin() }
+pub fn wave(pass: F64, period: F64) -> F64 { (pass / period * math.tau).sin() }

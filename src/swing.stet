@@ -96,11 +96,21 @@ fn correlation(wobble: [Point], lag: Size) -> F64 {
 
 fn products(a: [Point], b: [Point]) -> F64 { math.sum_of_pairs(a, b, (x, y) => x.value * y.value) }
 
-// Returns the highest value of each whole repeat, counting back from the latest point. These show
-// whether the swing is sinking, wherever in its cycle it happens to be.
+// Returns the highest value of each repeat. These show whether the swing is sinking, wherever in
+// its cycle it happens to be.
 pub fn Swing.crests(self, points: [Point]) -> List<Point> {
+  @each_repeat(points, (_, high) => high)
+}
+
+// Returns the distance from the bottom to the top of each repeat.
+pub fn Swing.sizes(self, points: [Point]) -> List<Point> {
+  @each_repeat(points, (low, high) => high - low)
+}
+
+// Makes a point from the extent of each whole repeat, counting back from the latest pass.
+fn Swing.each_repeat(self, points: [Point], value: fn(F64, F64) -> F64) -> List<Point> {
   points[points.size % @repeat_size..].chunks(@repeat_size).map(repeat => {
-    (_, high) = series.extent(repeat)
-    Point { pass: series.center(repeat).pass, value: high }
+    (low, high) = series.extent(repeat)
+    Point { pass: series.center(repeat).pass, value: value(low, high) }
   })
 }

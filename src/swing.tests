@@ -9,7 +9,8 @@ test "a swing's period is found, on a slope and through noise" {
   period = each(2.5, 3.0, 3.4, 7.0, 24.0, 61.5, 300.0)
   slope = each(0.0, -0.02)
   var rng = random.new(1)
-  values = points(each(1000, 1777), n => slope * F64(n) + wave(n, period) + 0.15 * rng.normal())
+  values =
+    points(each(1000, 1777), n => slope * F64(n) + wave(F64(n), period) + 0.15 * rng.normal())
   expect has_period(find(values, 0.1), period)
 }
 
@@ -23,19 +24,20 @@ test "a sawtooth and a train of spikes are swings" {
 }
 
 test "a swing is found soon after it starts" {
-  values = points(530, n => if n < 500 { F64(500 - n) * 0.01 } else { wave(n, 6.0) })
+  values = points(530, n => if n < 500 { F64(500 - n) * 0.01 } else { wave(F64(n), 6.0) })
   expect has_period(find(values, 0.1), 6.0)
 }
 
 test "the period is in passes, even if only some are printed" {
-  values = points(100, n => wave(n, 8.0)).map(point => Point { ..point, pass: point.pass * 10.0 })
+  values =
+    points(100, n => wave(F64(n), 8.0)).map(point => Point { ..point, pass: point.pass * 10.0 })
   expect has_period(find(values, 0.1), 80.0)
 }
 
 test "a swing that's small, over, or hasn't repeated yet doesn't count" {
-  expect find(points(100, n => 0.09 * wave(n, 8.0)), 0.1) is none
-  expect find(points(120, n => if n < 100 { wave(n, 8.0) } else { 0.0 }), 0.1) is none
-  expect find(points(100, n => wave(n, 50.0)), 0.1) is none
+  expect find(points(100, n => 0.09 * wave(F64(n), 8.0)), 0.1) is none
+  expect find(points(120, n => if n < 100 { wave(F64(n), 8.0) } else { 0.0 }), 0.1) is none
+  expect find(points(100, n => wave(F64(n), 50.0)), 0.1) is none
 }
 
 test "lines and curves don't swing" {

@@ -1,0 +1,104 @@
+// How one error measure, or the watched answer, is getting on.
+import ./criteria { Criteria, Limit }
+import ./log_line { Pass }
+import ./series { Point }
+import ./settling
+import ./swing
+import ./trend { Trend }
+
+pub type Progress =
+  | met
+  // Within its limit for now, but rising.
+  | slipping
+  // It holds the passes that are still needed, if they can be counted.
+  | falling(Int?)
+  | flat
+  | rising
+  | blown_up
+  | too_few
+  | missing
+
+// `period` is that of a repeating swing, in passes.
+pub data Gauge { progress: Progress, period: F64? = none }
+
+// An error's swing is reported from about 6% either way. Less may just be the log's rounding.
+const least_error_swing = 0.025
+
+pub fn of_error(passes: [Pass], measure: Size, limit: Limit) -> Gauge {
+  last = passes.last() else return Gauge { progress: :too_few }
+  latest = last.error(measure) else return Gauge { progress: :missing }
+  if not latest.is_finite() { return Gauge { progress: :blown_up } }
+
+  goal = limit.log10()
+  is_within_limit = settling.is_within_limit(latest, limit)
+  points = series.in_decades(series.of(passes, pass => pass.error(measure)))
+  found = swing.find(points, least_error_swing) else return Gauge {
+    progress: progress_of(trend.of_passes(points, goal), goal, is_within_limit),
+  }
+
+  // A swing that only dips below the limit hasn't met it.
+  crests = found.crests(points)
+  is_met = is_within_limit and crests.last() is some(crest) and crest.value <= goal
+  Gauge { progress: progress_of(trend.of_crests(crests, goal), goal, is_met), period: found.period }
+}
+
+// The answer is judged like an error, whose size is how far the answer moves.
+pub fn of_answer(passes: [Pass], criteria: Criteria) -> Gauge {
+  claim if result.progress is :met { settling.is_answer_steady(criteria, passes) }
+
+  last = passes.last() else return Gauge { progress: :too_few }
+  latest = last.answer else return Gauge { progress: :missing }
+  if not latest.is_finite() { return Gauge { progress: :blown_up } }
+  if passes.last_items(criteria.steady_passes).any(pass => pass.answer is none) {
+    return Gauge { progress: :missing }
+  }
+
+  allowed = settling.allowed_movement(criteria.tolerance, latest)
+  goal = allowed.log10()
+  points = series.of(passes, pass => pass.answer)
+
+  // This comes first, since the answer can look steady at the turn of a slow swing.
+  if swing.find(points, allowed) is some(found) {
+    sizes = series.in_decades(found.sizes(points))
+    return Gauge {
+      progress: progress_of(trend.of_crests(sizes, goal), goal, is_met: false),
+      period: found.period,
+    }
+  }
+
+  if settling.is_answer_steady(criteria, passes) { return Gauge { progress: :met } }
+  movements = series.in_decades(movements_of(points, criteria.steady_passes))
+  Gauge { progress: progress_of(trend.of_passes(movements, goal), goal, is_met: false) }
+}
+
+fn progress_of(found: Trend, goal: F64, is_met: Bool) -> Progress {
+  match found {
+    :rising => if is_met { :slipping } else { :rising }
+    _ if is_met => :met
+    :falling(descent) => :falling(descent.passes_to(goal))
+    :flat => :flat
+    :too_few => :too_few
+  }
+}
+
+// Returns how far the answer had lately moved, as of each pass. Wide windows overlap so much that
+// most of them are skipped, which keeps the work in proportion to the passes.
+fn movements_of(answers: [Point], window: criteria.SteadyPasses) -> List<Point> {
+  var movements = List<Point>(), end = answers.size
+  while end >= window {
+    movements.push(Point { ..answers[end - 1], value: movement(answers[end - window..end]) })
+    end -= max(window / 8, 1)
+  }
+
+  movements.reverse()
+  movements
+}
+
+// Returns how far the last of these answers is from the one that's least like it.
+pub fn movement(answers: [Point]) -> F64 {
+  require not answers.is_empty()
+
+  (low, high) = series.extent(answers)
+  present = answers[answers.size - 1].value
+  max(high - present, present - low)
+}

@@ -1,0 +1,77 @@
+import ./samples { bracket, wave }
+
+// The force's limit is 1e-6.
+fn force(count: Size, decades: fn(F64) -> F64) -> Gauge {
+  of_error(samples.passes(count, n => (10.0.pow(decades(n)), 0.0, 0.0)), 0, 1e-6)
+}
+
+// The stress may move by 0.5 in three passes.
+fn stress(count: Size, value: fn(F64) -> F64) -> Gauge {
+  of_answer(samples.passes(count, n => (0.0, 0.0, value(n))), bracket())
+}
+
+fn has_period(gauge: Gauge, period: F64) -> Bool {
+  gauge.period is some(found) and found.is_near(period, 0.05 * period)
+}
+
+test "an error above its limit goes by its trend" {
+  expect force(7, n => -0.07 * n) == Gauge { progress: :too_few }
+  expect force(40, n => -0.07 * n) == Gauge { progress: :falling(46) }
+  expect force(40, _ => -3.0) == Gauge { progress: :flat }
+  expect force(40, n => 0.07 * n) == Gauge { progress: :rising }
+}
+
+test "an error may rest below its limit, but it's noticed if it climbs" {
+  expect force(each(1, 40), _ => -9.0).progress == :met
+  expect force(40, _ => -F64.infinity()).progress == :met
+  expect force(40, n => -12.0 + 0.1 * n).progress == :slipping
+}
+
+test "a swing is flat at every point of its cycle, even while it's below the limit" {
+  gauge = force(each(100..120), n => -6.0 + wave(n, 20.0))
+  expect gauge.progress == :flat and has_period(gauge, 20.0)
+}
+
+test "a swing that sinks is falling at every point of its cycle" {
+  count = each(100..120)
+  gauge = force(count, n => -0.02 * n + wave(n, 20.0))
+
+  // Its crests reach the limit at about pass 350.
+  expect gauge.progress is :falling(some(left)) and (count + left - 350).abs() <= 20
+  expect has_period(gauge, 20.0)
+}
+
+test "a swing that grows is rising" {
+  expect force(100, n => -4.0 + 0.02 * n * wave(n, 10.0)).progress == :rising
+}
+
+test "a reading that's absent or not a number has no trend" {
+  var passes = samples.passes(30, n => (1.0 / n, 0.0, 1.0 / n))
+  passes[29].errors[0] = none
+  passes[28].answer = none
+  expect of_error(passes, 0, 1e-6).progress == :missing
+  expect of_answer(passes, bracket()).progress == :missing
+  expect force(30, n => if n < 30.0 { -n } else { F64.nan() }).progress == :blown_up
+  expect stress(30, n => if n < 30.0 { 1.0 } else { F64.infinity() }).progress == :blown_up
+}
+
+test "an answer that closes in on its value is met on the pass that was estimated" {
+  expect stress(20, n => 200.0 - 900.0 * 0.9.pow(n)).progress == :falling(38)
+  expect stress(57, n => 200.0 - 900.0 * 0.9.pow(n)).progress == :falling(1)
+  expect stress(58, n => 200.0 - 900.0 * 0.9.pow(n)).progress == :met
+}
+
+test "an answer that drifts is flat, and one that speeds away is rising" {
+  expect stress(50, n => 200.0 + n).progress == :flat
+  expect stress(50, n => 1.2.pow(n)).progress == :rising
+}
+
+test "an answer at the turn of a slow swing isn't met" {
+  gauge = stress(425, n => 200.0 + 5.0 * wave(n, 100.0))
+  expect gauge.progress == :flat and has_period(gauge, 100.0)
+}
+
+test "an answer's swing may die away, or be too small to matter" {
+  expect stress(100, n => 200.0 + 50.0 * 0.98.pow(n) * wave(n, 10.0)).progress is :falling(some(_))
+  expect stress(100, n => 200.0 + 0.2 * wave(n, 10.0)) == Gauge { progress: :met }
+}
