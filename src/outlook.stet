@@ -1,0 +1,159 @@
+// Combines a run's gauges into one outlook, with an estimate of the passes that it still needs.
+import ./criteria { Criteria }
+import ./gauge { Gauge }
+import ./log_line { Pass }
+import ./settling
+
+// From best to worst, which is how the screen sorts them.
+pub table Outlook | label: Str    | is_hopeless: Bool {
+  settled         | "settled"     | false
+  converging      | "converging"  | false
+  too_early       | "too early"   | false
+  reading         | "reading log" | false
+  incomplete      | "incomplete"  | false
+  no_log          | "no log"      | false
+  oscillating     | "oscillating" | true
+  stalled         | "stalled"     | true
+  diverging       | "diverging"   | true
+}
+
+// The fields are read-only so that no other module can pair an estimate with the wrong outlook.
+pub type Verdict {
+  pub readonly outlook: Outlook,
+  pub readonly passes_left: Int? = none,
+  // One for each of the criteria's measures, unless the log hasn't been read.
+  pub readonly errors: List<Gauge> = [],
+  pub readonly answer: Gauge = Gauge { progress: :too_few },
+}
+  // Stalled or worsening runs get no finishing estimate.
+  claim if @passes_left is some(left) { @outlook is :converging and left >= 1 }
+  // Nor does a run of which any one part is stalled or worsening.
+  claim if @passes_left is not none {
+    is_on_course(@answer) and every error in @errors { is_on_course(error) }
+  }
+
+spec fn is_on_course(part: Gauge) -> Bool { part.progress is :met | :falling(some(_)) }
+
+pub fn Verdict.reading() -> Verdict { Verdict { outlook: :reading } }
+
+pub fn Verdict.no_log() -> Verdict { Verdict { outlook: :no_log } }
+
+pub fn assess(criteria: Criteria, passes: [Pass]) -> Verdict {
+  claim if result.outlook is :settled { settling.meets_every_limit(criteria, passes) }
+  claim if settling.meets_every_limit(criteria, passes) and result.answer.period is none {
+    result.outlook is :settled
+  }
+
+  // Whatever the curve fitting makes of it, an error that's plainly stuck rules out an estimate.
+  claim if result.passes_left is not none {
+    every measure in 0..criteria.measures.size { not has_not_fallen(criteria, passes, measure) }
+  }
+
+  errors = List.filled_by(criteria.measures.size, measure => {
+    gauge.of_error(passes, measure, criteria.measures[measure].limit)
+  })
+
+  answer = gauge.of_answer(passes, criteria)
+  if settling.is_settled(criteria, passes) and answer.period is none {
+    return Verdict { outlook: :settled, errors, answer }
+  }
+
+  has_unlisted = passes.last()?.unlisted is not none
+  outlook = unsettled_outlook(errors, answer, has_unlisted)
+  can_estimate = outlook is :converging and not has_stuck_error(criteria, passes)
+  passes_left = if can_estimate { longest_wait(errors, answer) } else { none }
+  Verdict { outlook, passes_left, errors, answer }
+}
+
+// The worst error decides. An answer is expected to roam while the errors are still coming down, so
+// its trend only counts once they've met their limits.
+fn unsettled_outlook(errors: [Gauge], answer: Gauge, has_unlisted: Bool) -> Outlook {
+  claim result is not :settled
+
+  if answer.progress is :blown_up or errors.any(error => error.progress is :blown_up | :rising) {
+    return :diverging
+  }
+
+  if errors.any(error => error.progress is :flat and error.period is not none) {
+    return :oscillating
+  }
+
+  if errors.any(error => error.progress is :flat) { return :stalled }
+  if has_unlisted
+      or answer.progress is :missing
+      or errors.any(error => error.progress is :missing) {
+    return :incomplete
+  }
+
+  if errors.any(error => error.progress is :too_few) { return :too_early }
+  if errors.any(error => error.progress is :falling(_)) { return :converging }
+
+  match answer.progress {
+    :rising => :diverging
+    :flat => if answer.period is none { :stalled } else { :oscillating }
+    :too_few => :too_early
+    else => :converging
+  }
+}
+
+// A run finishes when its slowest part does, so there's no estimate unless every part has one.
+fn longest_wait(errors: [Gauge], answer: Gauge) -> Int? {
+  claim (result is not none)
+    == (is_on_course(answer) and every error in errors { is_on_course(error) })
+  claim if result is some(passes) { passes >= 1 }
+
+  var longest = max(try wait_for(answer), 1)
+  for error in errors { longest = max(longest, try wait_for(error)) }
+  longest
+}
+
+fn wait_for(part: Gauge) -> Int? {
+  match part.progress {
+    :met => 0
+    :falling(passes) => passes
+    :slipping | :flat | :rising | :blown_up | :too_few | :missing => none
+  }
+}
+
+// The error is above its limit, and hasn't come down once in the last eight passes.
+spec fn has_not_fallen(criteria: Criteria, passes: [Pass], measure: Size) -> Bool {
+  measure < criteria.measures.size
+    and passes.size >= 8
+    and passes[passes.size - 1].error(measure) is some(latest)
+    and latest.abs() > criteria.measures[measure].limit
+    and every at in passes.size - 7..passes.size {
+      passes[at - 1].error(measure) is some(before)
+        and passes[at].error(measure) is some(after)
+        and after.abs() >= before.abs()
+    }
+}
+
+const stuck_passes = 8
+
+// A trend takes some passes to notice a change, and an estimate mustn't outlast the progress.
+fn has_stuck_error(criteria: Criteria, passes: [Pass]) -> Bool {
+  claim result
+    or every measure in 0..criteria.measures.size { not has_not_fallen(criteria, passes, measure) }
+
+  if passes.size < stuck_passes { return false }
+  for index, measure in criteria.measures {
+    is_met = settling.is_within_limit(passes[passes.size - 1].error(index), measure.limit)
+    if not is_met and not has_fallen_lately(passes, index) { return true }
+  }
+
+  false
+}
+
+fn has_fallen_lately(passes: [Pass], measure: Size) -> Bool {
+  require passes.size >= stuck_passes
+
+  for at in passes.size - stuck_passes + 1..passes.size {
+    if passes[at - 1].error(measure) is some(before)
+        and passes[at].error(measure) is some(after)
+        and after.abs() < before.abs() {
+      return true
+    }
+  }
+
+  false
+}
