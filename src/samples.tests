@@ -1,7 +1,9 @@
 // Made-up runs for the tests of several modules.
 import math
 import ./criteria { Criteria, Measure }
+import ./follower { News }
 import ./log_line { Pass }
+import ./run { Run }
 import ./series { Point }
 
 // A stress calculation with two error measures.
@@ -29,3 +31,31 @@ pub fn points(count: Size, value: fn(Int) -> F64) -> List<Point> {
 }
 
 pub fn wave(pass: F64, period: F64) -> F64 { (pass / period * math.tau).sin() }
+
+// Returns the lines that a solver would print for `passes`.
+pub fn log(count: Size, readings: fn(F64) -> (F64, F64, F64)) -> Text {
+  var text = ""
+  for number in 1..=count {
+    (force, moment, stress) = readings(F64(number))
+    text.add("pass {number} force={force} moment={moment} stress={stress}\n")
+  }
+
+  text
+}
+
+// It needs 22 more passes.
+pub fn converging_log() -> Text { log(40, n => (0.8.pow(n), 1e-5, 200.0)) }
+
+pub fn stalled_log() -> Text { log(40, _ => (0.01, 1e-5, 200.0)) }
+
+pub fn diverging_log() -> Text { log(40, n => (1.5.pow(n), 1e-5, 200.0)) }
+
+pub fn settled_log() -> Text { log(70, n => (0.8.pow(n), 1e-5, 200.0)) }
+
+pub fn news(lines: Str) -> News { News { lines: copy lines.bytes, last_write: Moment.epoch() } }
+
+pub fn run_with_log(name: Str, lines: Str) -> Run {
+  var made = Run.new(name, "{name}.log", bracket())
+  made.take_in(news(lines))
+  made
+}

@@ -1,0 +1,59 @@
+// One calculation: what its log has said so far, and what we make of that.
+import ./criteria { Criteria }
+import ./follower { News }
+import ./history { History }
+import ./log_line
+import ./outlook { Verdict }
+import ./settling
+
+pub type Run {
+  pub readonly name: Text,
+  pub readonly log_name: Text,
+  pub readonly criteria: Criteria,
+  pub readonly history: History = History.new(),
+  pub readonly verdict: Verdict = Verdict.reading(),
+  pub readonly last_write: Moment? = none,
+  // Why the log couldn't be read last time.
+  pub readonly problem: Text? = none,
+}
+  // A verdict is always that of the current attempt's passes, and of nothing else.
+  claim @verdict.outlook is :reading | :no_log
+    or identical(@verdict, outlook.assess(@criteria, @history.passes))
+  claim if @verdict.outlook is :settled { settling.meets_every_limit(@criteria, @history.passes) }
+
+pub fn Run.new(name: Str, log_name: Str, take criteria: Criteria) -> Run {
+  Run { name, log_name, criteria }
+}
+
+pub fn Run.take_in(edit self, news: News) {
+  // What's still unread may be a retry, so a run isn't judged until its log has been read to the
+  // end.
+  claim if news.has_more { @verdict.outlook is :reading }
+
+  has_verdict = @verdict.outlook is not (:reading | :no_log)
+  @last_write = news.last_write
+  @problem = none
+  if has_verdict and news.lines.is_empty() and not news.is_rewritten and not news.has_more {
+    return
+  }
+
+  if news.is_rewritten { @history.abandon_attempt() }
+  add_lines(edit @history, news.lines, @criteria)
+  @verdict = if news.has_more {
+    Verdict.reading()
+  } else {
+    outlook.assess(@criteria, @history.passes)
+  }
+}
+
+fn add_lines(edit history: History, lines: [u8], criteria: Criteria) {
+  for line in lines.split_where(byte => follower.is_line_break(byte)) {
+    history.add(log_line.parse(line, criteria))
+  }
+}
+
+// The passes are kept, since the log may come back as it was.
+pub fn Run.lose_log(edit self, problem: Str) {
+  @verdict = Verdict.no_log()
+  @problem = problem
+}

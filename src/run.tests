@@ -1,0 +1,49 @@
+import ./samples { converging_log, diverging_log, news, run_with_log, settled_log, stalled_log }
+
+test "a run is judged again as its log grows" {
+  var run = run_with_log("a", converging_log().replace("\n", each("\n", "\r\n", "\r")))
+  expect run.verdict.outlook == :converging and run.verdict.passes_left == 22
+  run.take_in(news("pass 41 force=NaN moment=0 stress=200\n"))
+  expect run.verdict.outlook == :diverging and run.verdict.passes_left is none
+}
+
+test "a retry is judged as if its first attempt had never been" {
+  var run = run_with_log("a", each(settled_log(), stalled_log(), diverging_log()))
+  match each(0..3) {
+    0 => run.take_in(news(converging_log()))
+    1 => run.take_in(news("Restarting\n" + converging_log().replace("pass ", "pass 1000")))
+    else => run.take_in(News { ..news(converging_log()), is_rewritten: true })
+  }
+
+  expect run.history.attempt == 2 and run.history.passes.size == 40
+  expect run.verdict.outlook == :converging
+}
+
+test "a settled run that starts again is no longer settled" {
+  var run = run_with_log("a", settled_log())
+  expect run.verdict.outlook == :settled
+  run.take_in(each(news("restart\n"), News { ..news(""), is_rewritten: true }))
+  expect run.verdict.outlook == :too_early and run.history.passes.is_empty()
+}
+
+test "a rewritten log starts afresh, even if its count goes on" {
+  var run = run_with_log("a", settled_log())
+  run.take_in(News { ..news("pass 71 force=0 moment=0 stress=200\n"), is_rewritten: true })
+  expect run.verdict.outlook == :too_early and run.history.passes.size == 1
+}
+
+test "a log that's partly read has no outlook yet" {
+  var run = run_with_log("a", "")
+  run.take_in(News { ..news(settled_log()), has_more: true })
+  expect run.verdict.outlook == :reading
+  run.take_in(news(""))
+  expect run.verdict.outlook == :settled
+}
+
+test "a run has no estimate while its log is lost, and has one again when it's back" {
+  var run = run_with_log("a", converging_log())
+  run.lose_log("access is denied")
+  expect run.verdict.outlook == :no_log and run.verdict.passes_left is none
+  run.take_in(news(""))
+  expect run.verdict.passes_left == 22 and run.problem is none
+}
