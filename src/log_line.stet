@@ -21,6 +21,11 @@ pub type Line = pass(Pass) | retry | other
 const separators = ascii_set(" \t,;:|()[]")
 const decoration = ascii_set(" \t*#-=>!.")
 
+// Returns whether a log could have a reading of this name.
+pub fn is_name(text: Str) -> Bool {
+  not text.is_empty() and text.find_in(separators) is none and not text.has('=')
+}
+
 pub fn parse(bytes: [u8], criteria: Criteria) -> Line {
   spaced = bytes.utf8_lossy().trim_prefix("\u{feff}").replace("=", " = ")
   all_words = spaced.split_in(separators).filter(word => not word.is_empty())
