@@ -1,4 +1,5 @@
 // A Session runs the view with no terminal.
+import ./run { Run }
 import ./samples { converging_log, diverging_log, run_with_log, settled_log, stalled_log }
 
 const down = "\x1b[B"
@@ -47,6 +48,56 @@ test "the table shows how each run is doing" {
 test "the arrows select a run" {
   var state = night()
   expect ui.highlighted_text(press(edit state, down + down)).contains("nozzle")
+}
+
+fn screen_of(only: Run, keys: Str = "") -> Text {
+  var state = App { runs: [only] }
+  lines(press(edit state, keys)).join("\n")
+}
+
+test "the selected run's errors are plotted by decades, above a line for each" {
+  screen = screen_of(run_with_log("bracket", converging_log()))
+  expect screen.contains("bracket: errors") and screen.contains("1e0┤") and screen.contains("1e-6┤")
+  expect screen.contains("stress 200 moved 0, may 0.5 met")
+  expect screen.contains("force 1.33e-4 limit 1.00e-6 improving")
+  expect screen.contains("moment 1.00e-5 limit 1.00e-4 met")
+}
+
+test "v plots the answer, and z the latest passes" {
+  drifting = run_with_log("beam", samples.log(300, n => (0.0, 0.0, n)))
+  expect screen_of(drifting, "v").contains("300.5┤")
+    and screen_of(drifting, "v").contains("pass 1 300")
+  expect screen_of(drifting, "vz").contains("pass 201 300")
+}
+
+test "a swing is described" {
+  swinging = run_with_log("duct", samples.log(90, n => (2.0 + samples.wave(n, 12.0), 0.0, 5.0)))
+  expect screen_of(swinging).contains("no progress, swings every 12 passes")
+}
+
+test "a stalled run shows no estimate, even for an error that's falling" {
+  screen = screen_of(run_with_log("duct", samples.log(40, n => (0.8.pow(n), 0.1, 5.0))))
+  expect screen.contains("stalled") and not screen.contains("~") and not screen.contains("22")
+}
+
+test "an abandoned attempt isn't plotted" {
+  retried = screen_of(run_with_log("duct", diverging_log() + converging_log()))
+  fresh = screen_of(run_with_log("duct", converging_log()))
+  expect retried.replace("converging 2 40", "converging 1 40") == fresh
+}
+
+test "the screen says what a run is waiting for" {
+  var waiting = run_with_log("duct", "")
+  expect screen_of(waiting).contains("such as: pass 1 force=0.1 moment=0.1 stress=42")
+  waiting.take_in(samples.news("pass 1 heat=1\n"))
+  expect screen_of(waiting).contains("heat has no limit")
+  waiting.lose_log("duct.log: access is denied")
+  expect screen_of(waiting).contains("Can't read duct.log: access is denied")
+}
+
+test "any readings can be shown" (readings: List<(F64, F64, F64)>) {
+  log = samples.log(readings.size, n => readings[(n.to_int() else panic("it's whole")) - 1])
+  expect screen_of(run_with_log("odd", log), each("", "v")).contains("odd")
 }
 
 test "a screen of any size can be drawn" (columns: u8, rows: u8, selected: u8) {

@@ -1,0 +1,130 @@
+// The selected run: its plot, and a line on each error measure and on the answer.
+import extra/term_ui as ui
+import extra/tui { Color, Style }
+import ./app { App }
+import ./gauge { Gauge }
+import ./log_line { Pass }
+import ./numbers
+import ./plot { Curve }
+import ./run { Run }
+import ./series
+import ./settling
+
+const measure_colors: [Color; 6] = [:cyan, :yellow, :magenta, :green, :red, :numbered(12)]
+const zoomed_passes = 100
+
+fn color_of(measure: Size) -> Color { measure_colors[measure % measure_colors.size] }
+
+pub fn show(state: App, most_legend_rows: Size) {
+  shown = state.runs[state.selected]
+  subject = if state.plots_answer { shown.criteria.answer } else { "errors" }
+  zoom = if state.is_zoomed { ", last {zoomed_passes} passes" } else { "" }
+  ui.panel("{shown.name}: {subject}{zoom}", height: :fill, () => {
+    if why_blank(shown) is some(reason) { return ui.text(reason) }
+
+    ui.canvas((edit frame) => draw(edit frame, shown, state))
+    if shown.history.passes.last()?.unlisted is some(name) {
+      ui.label(
+        "{name} has no limit. Give it one in the watch list, or ignore it there.",
+        style: Style { color: :magenta, bold: true },
+      )
+    }
+
+    ui.column(height: :at_most(most_legend_rows), () => legend(shown))
+  })
+}
+
+fn why_blank(shown: Run) -> Text? {
+  if shown.problem is some(problem) { return "Can't read {problem}" }
+  if shown.verdict.outlook is :reading { return "Reading {shown.log_name}" }
+  if not shown.history.passes.is_empty() { return none }
+
+  "Waiting for a line in {shown.log_name} such as: pass 1"
+    + shown.criteria.measures.map(measure => " {measure.name}=0.1").join("")
+    + " {shown.criteria.answer}=42"
+}
+
+fn draw(edit frame: tui.Frame, shown: Run, state: App) {
+  count = if state.is_zoomed { zoomed_passes } else { shown.history.passes.size }
+  passes = shown.history.passes.last_items(count)
+  if state.plots_answer {
+    return plot.draw(edit frame, [answer_curve(shown, passes)], :linear)
+  }
+
+  curves = List.filled_by(shown.criteria.measures.size, measure => Curve {
+    points: series.in_decades(series.of(passes, pass => pass.error(measure))),
+    guides: [shown.criteria.measures[measure].limit.log10()],
+    color: color_of(measure),
+  })
+
+  plot.draw(edit frame, curves, :decades)
+}
+
+// The guides are the band that the answer has to stay in.
+fn answer_curve(shown: Run, passes: [Pass]) -> Curve {
+  points = series.of(passes, pass => pass.answer)
+  latest = points.last() else return Curve { points, guides: [], color: :usual }
+  allowed = settling.allowed_movement(shown.criteria.tolerance, latest.value)
+  guides = [latest.value - allowed, latest.value + allowed].filter(edge => edge.is_finite())
+  Curve { points, guides, color: :usual }
+}
+
+type LegendRow { color: Color, name: Text, value: Text, goal: Text, gauge: Gauge }
+
+fn legend(shown: Run) {
+  latest = shown.history.passes.last() else return
+  var rows: List<LegendRow> = [answer_row(shown, latest)]
+  for index, measure in shown.criteria.measures {
+    rows.push(LegendRow {
+      color: color_of(index),
+      name: measure.name,
+      value: latest.error(index).map(error => numbers.scientific(error.abs(), 2)) else "-",
+      goal: "limit {numbers.rounded(measure.limit, 3)}",
+      gauge: shown.verdict.errors[index],
+    })
+  }
+
+  ui.row(gap: 2, () => {
+    ui.column(() => for row in rows { ui.label(row.name, style: Style { color: row.color }) })
+    ui.column(() => for row in rows { ui.label(row.value, align: :right) })
+    ui.column(() => for row in rows { ui.label(row.goal, style: Style { dim: true }) })
+    ui.column(width: :fill, () => for row in rows { ui.label(describe(row.gauge)) })
+  })
+}
+
+fn answer_row(shown: Run, latest: Pass) -> LegendRow {
+  criteria = shown.criteria
+  recent = series.of(shown.history.passes.last_items(criteria.steady_passes), pass => pass.answer)
+  goal = if recent.last() is some(present) {
+    allowed = settling.allowed_movement(criteria.tolerance, present.value)
+    "moved {numbers.rounded(gauge.movement(recent), 2)}, may {numbers.rounded(allowed, 2)}"
+  } else {
+    ""
+  }
+
+  LegendRow {
+    color: :usual,
+    name: criteria.answer,
+    value: latest.answer.map(answer => numbers.rounded(answer, 6)) else "-",
+    goal,
+    gauge: shown.verdict.answer,
+  }
+}
+
+// A part's own count of passes is never shown, since it would pass for a finishing estimate in a
+// run that's stalled for another reason.
+fn describe(part: Gauge) -> Text {
+  progress = match part.progress {
+    :met => "met"
+    :slipping => "met, but climbing"
+    :falling(_) => "improving"
+    :flat => "no progress"
+    :rising => "worsening"
+    :blown_up => "blown up"
+    :too_few => "too few passes"
+    :missing => "missing from a pass"
+  }
+
+  period = part.period else return progress
+  "{progress}, swings every {period.round()} passes"
+}
