@@ -26,18 +26,20 @@ pub table color_of(outlook: Outlook) -> Color {
 }
 
 pub fn show(edit state: App, now: Moment, height: Size) {
-  state.selected = ui.table_list(
+  rows = state.rows()
+  selected_row = ui.table_list(
     "runs",
     columns,
-    state.runs.size,
-    state.selected,
+    rows.size,
+    rows.find(state.selected) else panic("every run has a row"),
     height: :fixed(height),
     (row, column) => {
-      shown = state.runs[row]
+      shown = state.runs[rows[row]]
       color = if column == 1 { color_of(shown.verdict.outlook) } else { :usual }
       ui.label(cell(shown, column, now), style: Style { color }, align: columns[column].align)
     },
   )
+  state.selected = rows[selected_row]
 }
 
 fn cell(shown: Run, column: Size, now: Moment) -> Text {

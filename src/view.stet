@@ -15,6 +15,7 @@ pub fn show(edit state: App, now: Moment) {
     detail.show(state, most_legend_rows: third)
   })
 
+  if ui.is_pressed(:char('o'), help: "order") { state.next_order() }
   if ui.is_pressed(:char('v'), help: "errors/answer") {
     state.plots_answer = not state.plots_answer
   }
@@ -25,14 +26,14 @@ pub fn show(edit state: App, now: Moment) {
 }
 
 fn summary(state: App) {
-  var parts: List<tui.Run> = [tui.Run { text: "Convergence watch", style: Style { bold: true } }]
-  for kind in Outlook.all {
+  counts = Outlook.all.filter_map(kind => {
     count = state.runs.count(each_run => each_run.verdict.outlook == kind)
     style = Style { color: run_table.color_of(kind) }
-    if count > 0 {
-      parts.push(tui.Run { text: "  {count} {kind.label}", style })
-    }
-  }
+    if count > 0 { tui.Run { text: "{count} {kind.label}  ", style } } else { none }
+  })
 
-  ui.styled_text(parts, wraps: false)
+  ui.row(() => {
+    ui.styled_text(counts, wraps: false, width: :fill)
+    ui.label(state.order.label, style: Style { dim: true })
+  })
 }

@@ -36,7 +36,7 @@ fn lines(frame: tui.Frame) -> List<Text> {
 test "the table shows how each run is doing" {
   var state = night()
   expect lines(press(edit state, ""))[..6] == [
-    "Convergence watch 1 settled 1 converging 1 stalled 1 diverging",
+    "1 settled 1 converging 1 stalled 1 diverging as listed",
     "Run Outlook Try Pass To go Worst error Quiet",
     "duct stalled 1 40 - force 1.0e-2 5m",
     "bracket converging 1 40 ~22 force 1.3e-4 5m",
@@ -48,6 +48,18 @@ test "the table shows how each run is doing" {
 test "the arrows select a run" {
   var state = night()
   expect ui.highlighted_text(press(edit state, down + down)).contains("nozzle")
+}
+
+test "o sorts the rows, and the selection stays with its run as they move" {
+  var state = night()
+  sorted = press(edit state, down + "o")
+  expect lines(sorted)[0].ends_with("best first") and lines(sorted)[2].starts_with("flange")
+  expect ui.highlighted_text(sorted).contains("bracket")
+
+  state.runs[1].take_in(samples.news("pass 41 force=NaN\n"))
+  moved = press(edit state, "")
+  expect lines(moved)[4].starts_with("bracket") and ui.highlighted_text(moved).contains("bracket")
+  expect ui.highlighted_text(press(edit state, down)).contains("nozzle")
 }
 
 fn screen_of(only: Run, keys: Str = "") -> Text {

@@ -1,0 +1,28 @@
+import ./samples { converging_log, diverging_log, run_with_log, settled_log, stalled_log }
+
+fn night() -> App {
+  App {
+    runs: [
+      run_with_log("stalled", stalled_log()),
+      run_with_log("unsure", samples.log(40, n => (0.8.pow(n), 0.0, n))),
+      run_with_log("far", samples.log(40, n => (0.9.pow(n), 0.0, 5.0))),
+      run_with_log("diverging", diverging_log()),
+      run_with_log("near", converging_log()),
+      run_with_log("stalled2", stalled_log()),
+      run_with_log("settled", settled_log()),
+      run_with_log("new", ""),
+    ],
+  }
+}
+
+fn names(state: App) -> Text { state.rows().map(index => state.runs[index].name).join(" ") }
+
+test "runs sort by outlook, and then by the passes that they need" {
+  var state = night()
+  state.next_order()
+  expect names(state) == "settled near far unsure new stalled stalled2 diverging"
+  state.next_order()
+  expect names(state) == "diverging stalled stalled2 new unsure far near settled"
+  state.next_order()
+  expect names(state) == "stalled unsure far diverging near stalled2 settled new"
+}
