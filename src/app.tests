@@ -26,3 +26,10 @@ test "runs sort by outlook, and then by the passes that they need" {
   state.next_order()
   expect names(state) == "stalled unsure far diverging near stalled2 settled new"
 }
+
+test "an acknowledged run sinks to the bottom" {
+  var state = night()
+  state.toggle_acknowledged()
+  state.order = each(Order.best_first, Order.worst_first)
+  expect names(state).ends_with(" stalled")
+}

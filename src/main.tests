@@ -32,10 +32,10 @@ test "a run is followed from before its log exists, through a retry, until it se
     write_file("pump.log", stalled_log())
     program = start_command("night.json", has_terminal: true)
     expect_shown(program, "duct no log")
-    expect_shown(program, "pump stalled 1 40")
+    expect_shown(program, "pump ! stalled 1 40")
 
     write_file("duct.log", diverging_log())
-    expect_shown(program, "duct diverging 1 40 -")
+    expect_shown(program, "duct ! diverging 1 40 -")
     write_file("duct.log", converging_log())
     expect_shown(program, "duct converging 2 40 ~22")
     write_file("duct.log", settled_log())

@@ -15,11 +15,14 @@ pub type Run {
   pub readonly last_write: Moment? = none,
   // Why the log couldn't be read last time.
   pub readonly problem: Text? = none,
+  // The designer has seen that this attempt is hopeless.
+  pub readonly is_acknowledged: Bool = false,
 }
   // A verdict is always that of the current attempt's passes, and of nothing else.
   claim @verdict.outlook is :reading | :no_log
     or identical(@verdict, outlook.assess(@criteria, @history.passes))
   claim if @verdict.outlook is :settled { settling.meets_every_limit(@criteria, @history.passes) }
+  claim if @is_acknowledged { @verdict.outlook is :oscillating | :stalled | :diverging }
 
 pub fn Run.new(name: Str, log_name: Str, take criteria: Criteria) -> Run {
   Run { name, log_name, criteria }
@@ -30,6 +33,11 @@ pub fn Run.take_in(edit self, news: News) {
   // end.
   claim if news.has_more { @verdict.outlook is :reading }
 
+  // An acknowledgment never carries over to a retry.
+  claim if @is_acknowledged {
+    old @is_acknowledged and @history.attempt == old @history.attempt
+  }
+
   has_verdict = @verdict.outlook is not (:reading | :no_log)
   @last_write = news.last_write
   @problem = none
@@ -37,6 +45,7 @@ pub fn Run.take_in(edit self, news: News) {
     return
   }
 
+  attempt = @history.attempt
   if news.is_rewritten { @history.abandon_attempt() }
   add_lines(edit @history, news.lines, @criteria)
   @verdict = if news.has_more {
@@ -44,6 +53,8 @@ pub fn Run.take_in(edit self, news: News) {
   } else {
     outlook.assess(@criteria, @history.passes)
   }
+
+  if @history.attempt != attempt or not @verdict.outlook.is_hopeless { @is_acknowledged = false }
 }
 
 fn add_lines(edit history: History, lines: [u8], criteria: Criteria) {
@@ -56,4 +67,17 @@ fn add_lines(edit history: History, lines: [u8], criteria: Criteria) {
 pub fn Run.lose_log(edit self, problem: Str) {
   @verdict = Verdict.no_log()
   @problem = problem
+  @is_acknowledged = false
+}
+
+pub fn Run.needs_attention(self) -> Bool { @verdict.outlook.is_hopeless and not @is_acknowledged }
+
+// Acknowledges a hopeless run, or takes that back. Returns false if the run isn't hopeless.
+pub fn Run.toggle_acknowledged(edit self) -> Bool {
+  claim result == (@verdict.outlook is :oscillating | :stalled | :diverging)
+  claim identical(self, Run { ..old self, is_acknowledged: result and not old @is_acknowledged })
+
+  if not @verdict.outlook.is_hopeless { return false }
+  @is_acknowledged = not @is_acknowledged
+  true
 }

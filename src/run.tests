@@ -47,3 +47,29 @@ test "a run has no estimate while its log is lost, and has one again when it's b
   run.take_in(news(""))
   expect run.verdict.passes_left == 22 and run.problem is none
 }
+
+fn acknowledged_run() -> Run {
+  var run = run_with_log("a", stalled_log())
+  expect run.needs_attention() and run.toggle_acknowledged() and not run.needs_attention()
+  run
+}
+
+test "an acknowledgment lasts while the attempt stays hopeless" {
+  var run = acknowledged_run()
+  run.take_in(news("pass 41 force=0.01 moment=0 stress=200\npass 42 force=NaN\n"))
+  expect run.verdict.outlook == :diverging and not run.needs_attention()
+}
+
+test "a retry that's just as hopeless needs attention again" {
+  var run = acknowledged_run()
+  run.take_in(News { ..news(stalled_log()), is_rewritten: each(false, true) })
+  expect run.needs_attention()
+}
+
+test "a run that recovers and then fails needs attention again" {
+  var run = acknowledged_run()
+  run.take_in(news("pass 41 force=0 moment=0 stress=200\n"))
+  expect run.verdict.outlook == :settled and not run.toggle_acknowledged()
+  run.take_in(news("pass 42 force=NaN\n"))
+  expect run.needs_attention()
+}

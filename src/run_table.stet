@@ -8,7 +8,7 @@ import ./run { Run }
 
 const columns = [
   ui.TableColumn { title: "Run" },
-  ui.TableColumn { title: "Outlook", width: :fixed(13) },
+  ui.TableColumn { title: "  Outlook", width: :fixed(13) },
   ui.TableColumn { title: "Try", width: :fit, align: :right },
   ui.TableColumn { title: "Pass", width: :fit, align: :right },
   ui.TableColumn { title: "To go", width: :fit, align: :right },
@@ -35,8 +35,13 @@ pub fn show(edit state: App, now: Moment, height: Size) {
     height: :fixed(height),
     (row, column) => {
       shown = state.runs[rows[row]]
-      color = if column == 1 { color_of(shown.verdict.outlook) } else { :usual }
-      ui.label(cell(shown, column, now), style: Style { color }, align: columns[column].align)
+      style = Style {
+        color: if column == 1 { color_of(shown.verdict.outlook) } else { :usual },
+        bold: shown.needs_attention(),
+        dim: shown.is_acknowledged,
+      }
+
+      ui.label(cell(shown, column, now), style: style, align: columns[column].align)
     },
   )
   state.selected = rows[selected_row]
@@ -45,13 +50,17 @@ pub fn show(edit state: App, now: Moment, height: Size) {
 fn cell(shown: Run, column: Size, now: Moment) -> Text {
   match column {
     0 => shown.name
-    1 => shown.verdict.outlook.label
+    1 => "{mark(shown)} {shown.verdict.outlook.label}"
     2 => "{shown.history.attempt}"
     3 => if shown.history.passes.last() is some(pass) { "{pass.number}" } else { "-" }
     4 => if shown.verdict.passes_left is some(left) { "~{left}" } else { "-" }
     5 => worst_error(shown) else "-"
     else => if shown.last_write is some(written) { numbers.age(now - written) } else { "-" }
   }
+}
+
+fn mark(shown: Run) -> Str {
+  if shown.needs_attention() { "!" } else if shown.is_acknowledged { "✓" } else { " " }
 }
 
 // Names the error that's the most times its limit.

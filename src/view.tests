@@ -38,9 +38,9 @@ test "the table shows how each run is doing" {
   expect lines(press(edit state, ""))[..6] == [
     "1 settled 1 converging 1 stalled 1 diverging as listed",
     "Run Outlook Try Pass To go Worst error Quiet",
-    "duct stalled 1 40 - force 1.0e-2 5m",
+    "duct ! stalled 1 40 - force 1.0e-2 5m",
     "bracket converging 1 40 ~22 force 1.3e-4 5m",
-    "nozzle diverging 1 40 - force 1.1e7 5m",
+    "nozzle ! diverging 1 40 - force 1.1e7 5m",
     "flange settled 1 70 - force 1.6e-7 5m",
   ]
 }
@@ -60,6 +60,24 @@ test "o sorts the rows, and the selection stays with its run as they move" {
   moved = press(edit state, "")
   expect lines(moved)[4].starts_with("bracket") and ui.highlighted_text(moved).contains("bracket")
   expect ui.highlighted_text(press(edit state, down)).contains("nozzle")
+}
+
+test "a acknowledges the selected run, and takes that back" {
+  var state = night()
+  expect lines(press(edit state, ""))[22] == "! Hopeless, and not acknowledged: duct, nozzle"
+  one = lines(press(edit state, "a"))
+  expect one[2].starts_with("duct ✓ stalled") and one[22].ends_with("acknowledged: nozzle")
+  expect lines(press(edit state, down + down + "a"))[22] == ""
+  expect lines(press(edit state, "a"))[22].ends_with("acknowledged: nozzle")
+}
+
+test "a run that isn't hopeless can't be acknowledged, as a notice says for a while" {
+  var state = night(), session = ui.Session.new((80, 24))
+  session.send_keys(down + "a")
+  expect lines(render(edit session, edit state))[22].starts_with("Only a stalled")
+  expect not state.runs[1].is_acknowledged
+  session.advance(notice_time)
+  expect lines(render(edit session, edit state))[22].starts_with("! Hopeless")
 }
 
 fn screen_of(only: Run, keys: Str = "") -> Text {
