@@ -21,6 +21,9 @@ pub data App {
   notice: Notice? = none,
 } where selected < runs.size
 
+// Returns whether some log has more in it than has been read.
+pub fn App.is_behind(self) -> Bool { @runs.any(each_run => each_run.verdict.outlook is :reading) }
+
 pub fn App.next_order(edit self) { @order = Order.all[(Int(@order) + 1) % Order.all.size] }
 
 pub fn App.toggle_acknowledged(edit self) {

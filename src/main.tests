@@ -4,8 +4,10 @@ import system { FakeDisk, FakeEnv, FakeLog, FakeStdin, FakeStdout }
 import unix { FakeTerminal }
 import extra/tui
 import server/scenarios {
-  HostProcess, becomes_true, remove_file, run_command, start_command, write_file,
+  HostProcess, becomes_true, read_file, remove_file, run_command, set_disk_fault, start_command,
+  write_file,
 }
+import ./run
 import ./samples { converging_log, diverging_log, settled_log, stalled_log }
 
 fn write_watch_list(names: [Str]) {
@@ -48,6 +50,59 @@ test "a run is followed from before its log exists, through a retry, until it se
   })
 }
 
+test "s saves the runs that are worth continuing, as they are at that moment" with scenarios {
+  scenarios.run(main, autostart: false, () => {
+    write_watch_list(["duct", "pump"])
+    write_file("duct.log", converging_log())
+    write_file("pump.log", stalled_log())
+    (option, out) = each(("", "continue.csv"), (" --out keep.csv", "keep.csv"))
+    program = start_command("night.json{option}", has_terminal: true)
+    expect_shown(program, "duct converging")
+
+    program.type_text("s")
+    expect_shown(program, "Saved 1 run worth continuing in {out}")
+    expect read_file(out) == "run,log,outlook,pass,passes_to_go\nduct,duct.log,converging,40,22\n"
+
+    write_file("duct.log", settled_log())
+    expect_shown(program, "duct settled")
+    program.type_text("s")
+    expect_shown(program, "Saved 0 runs")
+    expect read_file(out) == "run,log,outlook,pass,passes_to_go\n"
+  })
+}
+
+test "a save that fails says so, and leaves the earlier list" with scenarios {
+  scenarios.run(main, autostart: false, () => {
+    write_watch_list(["duct"])
+    write_file("continue.csv", "earlier")
+    program = start_command("night.json", has_terminal: true)
+    expect_shown(program, "duct no log")
+    set_disk_fault(:full)
+    program.type_text("s")
+    expect_shown(program, "Not saved: continue.csv")
+    expect read_file("continue.csv") == "earlier"
+  })
+}
+
+test "nothing is saved while a log is unread" with Fs, Disk = FakeDisk.new() {
+  var state = App { runs: [run.Run.new("duct", "duct.log", samples.bracket())] }
+  save_list(edit state, "continue.csv")
+  expect Fs.files.is_empty() and state.notice?.is_failure == true
+}
+
+test "the list is never saved over an input" with scenarios {
+  scenarios.run(main, autostart: false, () => {
+    write_watch_list(["duct", "pump"])
+    write_file("duct.log", stalled_log())
+    refused = run_command("night.json -o {each("./duct.log", "pump.log")}")
+    expect refused.exit_code == 2 and refused.stderr.contains("would replace a log")
+
+    // The runtime won't load a config file that the program could write.
+    denied = run_command("night.json -o night.json")
+    expect denied.exit_code == 2 and denied.stderr.contains("access is denied")
+  })
+}
+
 test "Ctrl-C isn't a success" with scenarios {
   scenarios.run(main, autostart: false, () => {
     write_watch_list(["duct"])
@@ -70,7 +125,7 @@ test "it says why it can't start" with scenarios {
 }
 
 test "the terminal is put back after SIGTERM"
-    with Fs, Disk = FakeDisk.new(),
+    with Fs, Disk, FileInfo, FileControl = FakeDisk.new(),
       Env = FakeEnv { vars: Map(), arguments: ["night.json"] },
       Log = FakeLog.new(),
       Signals = FakeSignals.new(),

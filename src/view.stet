@@ -9,7 +9,7 @@ import ./run_table
 const notice_time = 6s
 
 // This runs again after every key or timer, so it changes the state only inside a handler.
-pub fn show(edit state: App, now: Moment) {
+pub fn show(edit state: App, now: Moment, save_list: fn(edit App)) {
   summary(state)
   ui.with_size((_, rows) => {
     third = max(rows / 3, 2)
@@ -19,6 +19,7 @@ pub fn show(edit state: App, now: Moment) {
 
   if ui.is_pressed(:char('o'), help: "order") { state.next_order() }
   if ui.is_pressed(:char('a'), help: "acknowledge") { state.toggle_acknowledged() }
+  if ui.is_pressed(:char('s'), help: "save list") { save_list(edit state) }
   if ui.is_pressed(:char('v'), help: "errors/answer") {
     state.plots_answer = not state.plots_answer
   }

@@ -17,7 +17,7 @@ fn night() -> App {
 
 fn render(edit session: ui.Session, edit state: App) -> tui.Frame {
   session.render((edit provider) => with ui.View = edit provider {
-    show(edit state, Moment.epoch() + 5m)
+    show(edit state, Moment.epoch() + 5m, _ => {})
   })
 }
 
