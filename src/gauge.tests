@@ -1,3 +1,4 @@
+import random
 import ./samples { bracket, wave }
 
 // The force's limit is 1e-6.
@@ -74,4 +75,28 @@ test "an answer at the turn of a slow swing isn't met" {
 test "an answer's swing may die away, or be too small to matter" {
   expect stress(100, n => 200.0 + 50.0 * 0.98.pow(n) * wave(n, 10.0)).progress is :falling(some(_))
   expect stress(100, n => 200.0 + 0.2 * wave(n, 10.0)) == Gauge { progress: :met }
+}
+
+// Gauges 100 noisy copies of a force, which end at different points of any cycle.
+fn noisy_forces(fewest: Size, decades: fn(F64) -> F64) -> List<Progress> {
+  var rng = random.new(3)
+  List.filled_by(100, copy_number => {
+    force(fewest + copy_number % 18, n => decades(n) + 0.04 * rng.normal()).progress
+  })
+}
+
+test "a few noisy crests aren't taken for a trend" {
+  steady =
+    noisy_forces(each(60, 115), n => (0.8.pow(n + 20.0) + 0.003).log10() + 0.5 * wave(n, 18.0))
+  expect steady.count(progress => progress == :flat) >= 95
+}
+
+test "a noisy swing that sinks is still falling" {
+  sinking = noisy_forces(each(115, 400), n => -0.008 * n + 0.5 * wave(n, 18.0))
+  expect sinking.count(progress => progress is :falling(some(_))) >= 90
+}
+
+test "the tail of a fall to a noisy floor seldom gives an estimate" {
+  floored = noisy_forces(each(90, 110), n => (2e-3 + 0.88.pow(n)).log10())
+  expect floored.count(progress => progress is :falling(some(_))) <= 5
 }

@@ -8,7 +8,8 @@ import ./series { Fit, Point }
 pub type Trend = too_few | falling(Descent) | flat | rising
 
 // `level` is the error now, without its noise, and `rate` is the decades that it loses in a pass.
-pub data Descent { level: F64, rate: F64 }
+// A faint fall is unconfirmed if the latest passes could as well be a floor.
+pub data Descent { level: F64, rate: F64, is_confirmed: Bool }
 
 pub const fewest_passes = 8
 const fewest_crests = 3
@@ -16,8 +17,19 @@ const fewest_crests = 3
 // Errors wander, so neighboring passes aren't independent evidence. Blocks of passes nearly are.
 const block_count = 8
 
-// How many standard errors a difference needs before it's believed.
-const confidence = 3.5
+// How many standard errors a difference needs before it's believed. This is Student's t, for a
+// chance of about 1 in 80 that noise alone gets there.
+table confidence(blocks: Size) -> F64 {
+  0..=3 => 49.0
+  4     => 8.7
+  5     => 5.3
+  6     => 4.3
+  7     => 3.8
+  else  => 3.5
+}
+
+// How many standard errors of falling the latest passes must show by themselves, for an estimate.
+const confirming_errors = 3.0
 
 // An error counts as flat if running for as long again would change it by less than this many
 // decades, which is about a fifth.
@@ -41,7 +53,7 @@ fn judge(points: [Point], fewest: Size, limit: F64) -> Trend {
   sudden_change = if points.size >= fewest_passes { leap(points) } else { 0.0 }
   if sudden_change > 1.0 { return :rising }
 
-  stretch = telling_stretch(points, fewest)
+  (stretch, later_half) = telling_stretch(points, fewest)
   slope = stretch.line.slope
   if not (stretch.is_clear() or sudden_change < -1.0) { return :flat }
 
@@ -51,7 +63,11 @@ fn judge(points: [Point], fewest: Size, limit: F64) -> Trend {
   last = stretch.blocks[stretch.blocks.size - 1]
   level = last.value + slope * (points[points.size - 1].pass - last.pass)
   is_useful = slope < 0.0 and -change >= min(least_progress, level - limit)
-  if is_useful { :falling(Descent { level, rate: -slope }) } else { :flat }
+  if not is_useful { return :flat }
+
+  is_doubtful =
+    later_half is some(half) and half.line.slope > -confirming_errors * half.line.slope_error
+  :falling(Descent { level, rate: -slope, is_confirmed: not is_doubtful })
 }
 
 // Returns how far the latest point is above, or below, all that came a little earlier. A line fits
@@ -72,12 +88,14 @@ fn Stretch.new(points: [Point]) -> Stretch {
   Stretch { blocks, line: series.fit(blocks) }
 }
 
+fn Stretch.slope_doubt(self) -> F64 { confidence(@blocks.size) * @line.slope_error }
+
 // Returns whether the slope is more than noise.
 fn Stretch.is_clear(self) -> Bool {
   values = @blocks.map(block => block.value)
   is_one_way =
     values.size == block_count and (always_falls(values) or always_falls(values.reversed()))
-  is_one_way or @line.slope.abs() > confidence * @line.slope_error
+  is_one_way or @line.slope.abs() > @slope_doubt()
 }
 
 fn always_falls(values: [F64]) -> Bool {
@@ -91,7 +109,7 @@ fn always_falls(values: [F64]) -> Bool {
 // Returns whether this stretch plainly doesn't have that slope.
 fn Stretch.contradicts(self, slope: F64, noise: F64) -> Bool {
   difference = (slope - @line.slope).abs()
-  difference > confidence * @line.slope_error and difference * series.span(@blocks) > 5.0 * noise
+  difference > @slope_doubt() and difference * series.span(@blocks) > 5.0 * noise
 }
 
 // A stretch that begins on a slope and ends on a floor still has a clear slope as a whole.
@@ -99,8 +117,9 @@ fn Stretch.has_leveled_off(self, later_half: Stretch) -> Bool {
   @is_clear() and later_half.line.slope / @line.slope < 0.5
 }
 
-// The first half of a long attempt is never used, since it's mostly the solver getting started.
-fn telling_stretch(points: [Point], fewest: Size) -> Stretch {
+// Returns the stretch to go by, and its later half if that's long enough to fit. The first half of
+// a long attempt is never used, since it's mostly the solver getting started.
+fn telling_stretch(points: [Point], fewest: Size) -> (Stretch, Stretch?) {
   require 3 <= fewest <= points.size
 
   recent = points.last_items(max(points.size / 2, 2 * fewest))
@@ -116,7 +135,7 @@ fn telling_stretch(points: [Point], fewest: Size) -> Stretch {
     shorter = stretches[at + 1..]
     is_outdated = shorter.any(stretch => stretch.contradicts(longer.line.slope, noise))
       or (shorter.first() is some(later_half) and longer.has_leveled_off(later_half))
-    if not is_outdated { return longer }
+    if not is_outdated { return (longer, shorter.first()) }
   }
 
   panic("nothing can contradict the shortest stretch")
@@ -129,7 +148,8 @@ fn noise_of(points: [Point]) -> F64 {
   min(series.fit(points[..half]).scatter, series.fit(points[half..]).scatter)
 }
 
-// Returns the passes that it takes to reach `limit`, or none if there are too many to count.
+// Returns the passes that it takes to reach `limit`, or none if there's no telling.
 pub fn Descent.passes_to(self, limit: F64) -> Int? {
+  if not @is_confirmed { return none }
   max((@level - limit) / @rate, 1.0).ceil().to_int()
 }
