@@ -30,7 +30,7 @@ pub fn show(state: App, most_legend_rows: Size) {
       )
     }
 
-    ui.column(height: :at_most(most_legend_rows), () => legend(shown))
+    legend(shown, most_legend_rows)
   })
 }
 
@@ -71,7 +71,9 @@ fn answer_curve(shown: Run, passes: [Pass]) -> Curve {
 
 type LegendRow { color: Color, name: Text, value: Text, goal: Text, gauge: Gauge }
 
-fn legend(shown: Run) {
+fn legend(shown: Run, most_rows: Size) {
+  require most_rows >= 2
+
   latest = shown.history.passes.last() else return
   var rows: List<LegendRow> = [answer_row(shown, latest)]
   for index, measure in shown.criteria.measures {
@@ -84,12 +86,31 @@ fn legend(shown: Run) {
     })
   }
 
+  hidden = if rows.size > most_rows { rows.size - (most_rows - 1) } else { 0 }
+  if hidden > 0 {
+    rows.sort_by(row => urgency(row.gauge.progress))
+    rows.truncate(rows.size - hidden)
+  }
+
   ui.row(gap: 2, () => {
     ui.column(() => for row in rows { ui.label(row.name, style: Style { color: row.color }) })
     ui.column(() => for row in rows { ui.label(row.value, align: :right) })
     ui.column(() => for row in rows { ui.label(row.goal, style: Style { dim: true }) })
     ui.column(width: :fill, () => for row in rows { ui.label(describe(row.gauge)) })
   })
+
+  if hidden > 0 {
+    ui.label("and {hidden} more, none worse", style: Style { dim: true })
+  }
+}
+
+// When there's no room for every line, those that hold the run back come first.
+table urgency(progress: gauge.Progress) -> Int {
+  :blown_up or :rising    => 0
+  :flat                   => 1
+  :missing or :slipping   => 2
+  :falling(_) or :too_few => 3
+  :met                    => 4
 }
 
 fn answer_row(shown: Run, latest: Pass) -> LegendRow {

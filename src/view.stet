@@ -12,9 +12,8 @@ const notice_time = 6s
 pub fn show(edit state: App, now: Moment, save_list: fn(edit App)) {
   summary(state)
   ui.with_size((_, rows) => {
-    third = max(rows / 3, 2)
-    run_table.show(edit state, now, height: min(state.runs.size, third) + 1)
-    detail.show(state, most_legend_rows: third)
+    run_table.show(edit state, now, height: min(state.runs.size, max(rows / 3, 2)) + 1)
+    detail.show(state, most_legend_rows: max(rows / 4, 2))
   })
 
   if ui.is_pressed(:char('o'), help: "order") { state.next_order() }
@@ -52,7 +51,7 @@ fn summary(state: App) {
     if count > 0 { tui.Run { text: "{count} {kind.label}  ", style } } else { none }
   })
 
-  ui.row(() => {
+  ui.row(gap: 1, () => {
     ui.styled_text(counts, wraps: false, width: :fill)
     ui.label(state.order.label, style: Style { dim: true })
   })

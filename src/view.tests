@@ -1,4 +1,5 @@
 // A Session runs the view with no terminal.
+import ./criteria
 import ./run { Run }
 import ./samples { converging_log, diverging_log, run_with_log, settled_log, stalled_log }
 
@@ -98,6 +99,14 @@ test "v plots the answer, and z the latest passes" {
   expect screen_of(drifting, "v").contains("300.5┤")
     and screen_of(drifting, "v").contains("pass 1 300")
   expect screen_of(drifting, "vz").contains("pass 201 300")
+}
+
+test "the measure that holds a run back is shown, even among more than fit" {
+  measures = List.filled_by(9, index => criteria.Measure { name: "m{index}", limit: 1.0 })
+  var crowded = Run.new("duct", "duct.log", criteria.Criteria { ..samples.bracket(), measures })
+  crowded.take_in(samples.news("pass 1 m0=0 m1=0 m2=0 m3=0 m4=0 m5=0 m6=0 m7=0 m8=NaN stress=1\n"))
+  expect screen_of(crowded).contains("m8 NaN limit 1 blown up")
+  expect screen_of(crowded).contains("and 6 more")
 }
 
 test "a swing is described" {
