@@ -17,3 +17,27 @@
 5. Only a hopeless run can be acknowledged, and that never hides trouble in its retry.
 6. The saved list has every run that's worth continuing, and no other.
 7. The monitor never changes a log.
+
+## Other rules
+- An error counts by its size, whatever its sign. One that equals its limit meets it.
+- A run isn't settled while its answer repeats a swing that's larger than its tolerance, even if the
+  answer looks still at the turn. A swing has to repeat three times to be noticed.
+- A run isn't settled while its latest pass has a reading that the watch list doesn't mention, since
+  that may be a forgotten error measure.
+- An error has stalled if running for as long again wouldn't cut it by a fifth, or reach its limit.
+- An error that jumps to ten times its recent values is rising at once.
+- The answer's trend can make a run hopeless only once all its errors meet their limits.
+- A converging run has no estimate while its answer isn't calming down, while an error that meets its
+  limit is climbing, or while a fall is too faint to confirm.
+- A run whose solver has stopped keeps its last outlook. Only "Quiet" shows that it has stopped.
+- Logs are looked at once a second. A last line with no line break is never read.
+- A log has been written afresh if it's a different file, is shorter, or differs in the last 64 KB that
+  were read. So a tool that replaces the log with a longer copy counts as a retry each time, though
+  the outlook is still right.
+- A value of all stars is a number that blew up. A name that comes twice in a line has no value.
+- A run has no outlook until its log has been read to the end, and the list can't be saved until then.
+- An acknowledgment lapses when the run is retried or stops being hopeless, when its log can't be read,
+  and when the monitor quits. Acknowledged runs sort last.
+- The saved list is a CSV file in the watch list's order, and replaces the earlier one whole.
+- The watch list is read once, at the start. A mistake in it exits with 2, having no terminal with 1,
+  and Ctrl-C with 130.
