@@ -63,17 +63,18 @@ pass number that doesn't go up, or when the log is written afresh. Other lines a
 ## What's proved
 
 - A run is called settled only if, on its latest pass, every error is within its limit and the answer
-  has stopped moving. Such a run is always called settled, unless a swing was found in its answer.
+  has stopped moving. Once its log is read, such a run is always called settled, unless a swing was
+  found in its answer.
 - A retry drops all earlier passes, and an outlook comes from the remaining passes alone.
 - Only a converging run has an estimate. It has none if any of its errors or its answer was judged to
   be flat or rising, or if an error above its limit hasn't come down once in the last eight passes.
 - Only a hopeless run can be acknowledged, and a retry clears that.
 - The runs chosen for the saved list are exactly those that are neither settled nor hopeless.
 
-These hold for the passes and retries that were read. Reading them, noticing a rewritten log, the
-screen and writing the list are only tested. So are trends, swings and the size of an estimate, on
-made-up curves with and without noise and not on real solvers' logs. They're statistical, so a very
-noisy run can be misjudged for a while: look at its plot before you stop it.
+These hold for the passes and retries that were found. Finding them in a log as it grows or is
+rewritten is only tested, as are the screen and writing the list. So are trends, swings and the size
+of an estimate, on made-up curves with and without noise and not on real solvers' logs. They're
+statistical, so a very noisy run can be misjudged for a while: look at its plot before you stop it.
 
 The runtime lets the program write only the saved list, and it refuses to start if that's a log.
 
