@@ -40,6 +40,7 @@ pub fn Verdict.no_log() -> Verdict { Verdict { outlook: :no_log } }
 
 pub fn assess(criteria: Criteria, passes: [Pass]) -> Verdict {
   claim result.errors.size == criteria.measures.size
+  claim result.outlook is not (:reading | :no_log)
   claim if result.outlook is :settled { settling.meets_every_limit(criteria, passes) }
   claim if settling.meets_every_limit(criteria, passes) and result.answer.period is none {
     result.outlook is :settled
@@ -69,7 +70,7 @@ pub fn assess(criteria: Criteria, passes: [Pass]) -> Verdict {
 // The worst error decides. An answer is expected to roam while the errors are still coming down, so
 // its trend only counts once they've met their limits.
 fn unsettled_outlook(errors: [Gauge], answer: Gauge, has_unlisted: Bool) -> Outlook {
-  claim result is not :settled
+  claim result is not (:settled | :reading | :no_log)
 
   if answer.progress is :blown_up or errors.any(error => error.progress is :blown_up | :rising) {
     return :diverging

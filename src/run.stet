@@ -22,6 +22,10 @@ pub type Run {
   claim @verdict.outlook is :reading | :no_log
     or identical(@verdict, outlook.assess(@criteria, @history.passes))
   claim if @verdict.outlook is :settled { settling.meets_every_limit(@criteria, @history.passes) }
+  claim if settling.meets_every_limit(@criteria, @history.passes)
+      and @verdict.answer.period is none {
+        @verdict.outlook is :settled | :reading | :no_log
+      }
   claim if @is_acknowledged { @verdict.outlook is :oscillating | :stalled | :diverging }
 
 pub fn Run.new(name: Str, log_name: Str, take criteria: Criteria) -> Run {
@@ -30,8 +34,16 @@ pub fn Run.new(name: Str, log_name: Str, take criteria: Criteria) -> Run {
 
 pub fn Run.take_in(edit self, news: News) {
   // What's still unread may be a retry, so a run isn't judged until its log has been read to the
-  // end.
-  claim if news.has_more { @verdict.outlook is :reading }
+  // end. Then it always is.
+  claim if news.has_more {
+    @verdict.outlook is :reading
+  } else {
+    @verdict.outlook is not (:reading | :no_log)
+      and identical(@verdict, outlook.assess(@criteria, @history.passes))
+  }
+
+  // It's judged by the limits that it started with.
+  claim identical(@criteria, old @criteria)
 
   // An acknowledgment never carries over to a retry.
   claim if @is_acknowledged {
