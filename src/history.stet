@@ -44,3 +44,53 @@ pub fn History.add(edit self, take line: Line) {
     }
   }
 }
+
+pub fn History.add_all(edit self, take lines: List<Line>) {
+  claim identical(@passes, current_attempt(old @passes, old lines))
+  claim @attempt >= old @attempt
+  claim if @attempt == old @attempt and not (old @passes).is_empty() {
+    is_one_attempt(old @passes, old lines)
+  }
+
+  for at, line in take lines {
+    invariant identical(@passes, current_attempt(old @passes, (old lines)[..at]))
+    invariant @attempt >= old @attempt
+    invariant if @attempt == old @attempt and not (old @passes).is_empty() {
+      not @passes.is_empty() and is_one_attempt(old @passes, (old lines)[..at])
+    }
+
+    @add(line)
+  }
+}
+
+// The passes that count once these lines have followed the `earlier` ones.
+pub spec fn current_attempt(earlier: [Pass], lines: [Line]) -> [Pass] {
+  latest = lines.last() else return earlier
+  before = current_attempt(earlier, lines[..lines.size - 1])
+  kept = if begins_retry(before, latest) { [] } else { before }
+  if latest is :pass(pass) { kept + [pass] } else { kept }
+}
+
+// None of these lines begins a retry.
+pub spec fn is_one_attempt(earlier: [Pass], lines: [Line]) -> Bool {
+  every at, line in lines {
+    not begins_retry(current_attempt(earlier, lines[..at]), line)
+  }
+}
+
+spec fn begins_retry(passes: [Pass], line: Line) -> Bool {
+  match line {
+    :retry => true
+    :pass(pass) => passes.last() is some(last) and pass.number <= last.number
+    :other => false
+  }
+}
+
+// Whatever came before a retry, the passes that count are those of a log that began there.
+pub proof fn retry_forgets_everything(earlier: [Pass], before: [Line], retry: Line, since: [Line]) {
+  require begins_retry(current_attempt(earlier, before), retry)
+  claim identical(
+    current_attempt(earlier, before + [retry] + since),
+    current_attempt([], [retry] + since),
+  )
+}

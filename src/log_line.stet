@@ -1,5 +1,6 @@
-// Reads one line of a solver's log.
+// Reads the lines of a solver's log.
 import ./criteria { Criteria }
+import ./follower
 
 pub type PassNumber = Int where it >= 0
 
@@ -24,6 +25,20 @@ const decoration = ascii_set(" \t*#-=>!.")
 // Returns whether a log could have a reading of this name.
 pub fn is_name(text: Str) -> Bool {
   not text.is_empty() and text.find_in(separators) is none and not text.has('=')
+}
+
+spec fn lines_in(bytes: [u8]) -> List<List<u8>> {
+  bytes.split_where(byte => byte is '\n' | '\r').filter(line => not line.is_empty())
+}
+
+pub fn parse_all(bytes: [u8], criteria: Criteria) -> List<Line> {
+  claim result.size == lines_in(bytes).size
+  claim every at, line in lines_in(bytes) { identical(result[at], parse(line, criteria)) }
+
+  bytes
+    .split_where(byte => follower.is_line_break(byte))
+    .filter(line => not line.is_empty())
+    .map(line => parse(line, criteria))
 }
 
 pub fn parse(bytes: [u8], criteria: Criteria) -> Line {

@@ -41,6 +41,7 @@ pub fn Verdict.no_log() -> Verdict { Verdict { outlook: :no_log } }
 pub fn assess(criteria: Criteria, passes: [Pass]) -> Verdict {
   claim result.errors.size == criteria.measures.size
   claim result.outlook is not (:reading | :no_log)
+  claim if passes.is_empty() { result.outlook is :too_early }
   claim if result.outlook is :settled { settling.meets_every_limit(criteria, passes) }
   claim if settling.meets_every_limit(criteria, passes) and result.answer.period is none {
     result.outlook is :settled

@@ -27,6 +27,7 @@ pub type Run {
         @verdict.outlook is :settled | :reading | :no_log
       }
   claim if @is_acknowledged { @verdict.outlook is :oscillating | :stalled | :diverging }
+  claim if @verdict.outlook.is_hopeless { not @history.passes.is_empty() }
 
 pub fn Run.new(name: Str, log_name: Str, take criteria: Criteria) -> Run {
   Run { name, log_name, criteria }
@@ -45,9 +46,23 @@ pub fn Run.take_in(edit self, news: News) {
   // It's judged by the limits that it started with.
   claim identical(@criteria, old @criteria)
 
-  // An acknowledgment never carries over to a retry.
+  // Each line is taken in once and in order, and nothing is left of a log that was rewritten.
+  claim identical(
+    @history.passes,
+    history.current_attempt(
+      if news.is_rewritten { [] } else { old @history.passes },
+      log_line.parse_all(news.lines, old @criteria),
+    ),
+  )
+
+  // An acknowledgment never carries over to a retry, however that shows itself.
   claim if @is_acknowledged {
     old @is_acknowledged and @history.attempt == old @history.attempt
+  }
+
+  claim if @is_acknowledged {
+    not news.is_rewritten
+      and history.is_one_attempt(old @history.passes, log_line.parse_all(news.lines, old @criteria))
   }
 
   has_verdict = @verdict.outlook is not (:reading | :no_log)
@@ -59,7 +74,7 @@ pub fn Run.take_in(edit self, news: News) {
 
   attempt = @history.attempt
   if news.is_rewritten { @history.abandon_attempt() }
-  add_lines(edit @history, news.lines, @criteria)
+  @history.add_all(log_line.parse_all(news.lines, @criteria))
   @verdict = if news.has_more {
     Verdict.reading()
   } else {
@@ -67,12 +82,6 @@ pub fn Run.take_in(edit self, news: News) {
   }
 
   if @history.attempt != attempt or not @verdict.outlook.is_hopeless { @is_acknowledged = false }
-}
-
-fn add_lines(edit history: History, lines: [u8], criteria: Criteria) {
-  for line in lines.split_where(byte => follower.is_line_break(byte)) {
-    history.add(log_line.parse(line, criteria))
-  }
 }
 
 // The passes are kept, since the log may come back as it was.
