@@ -42,9 +42,26 @@ pub fn of_error(passes: [Pass], measure: Size, limit: Limit) -> Gauge {
   Gauge { progress: progress_of(trend.of_crests(crests, goal), goal, is_met), period: found.period }
 }
 
+// The swing finder sees the answer repeat a swing that's larger than its tolerance.
+pub spec fn answer_swings(passes: [Pass], criteria: Criteria) -> Bool {
+  passes.last() is some(last)
+    and last.answer is some(latest)
+    and swing.find(answers_of(passes), settling.allowed_movement(criteria.tolerance, latest))
+      is not none
+}
+
+fn answers_of(passes: [Pass]) -> List<Point> { series.of(passes, pass => pass.answer) }
+
 // The answer is judged like an error, whose size is how far the answer moves.
 pub fn of_answer(passes: [Pass], criteria: Criteria) -> Gauge {
   claim if result.progress is :met { settling.is_answer_steady(criteria, passes) }
+  claim if result.progress is not (:missing | :blown_up) {
+    (result.period is not none) == answer_swings(passes, criteria)
+  }
+
+  claim if settling.meets_every_limit(criteria, passes) {
+    result.progress is not (:missing | :blown_up)
+  }
 
   last = passes.last() else return Gauge { progress: :too_few }
   latest = last.answer else return Gauge { progress: :missing }
@@ -55,7 +72,7 @@ pub fn of_answer(passes: [Pass], criteria: Criteria) -> Gauge {
 
   allowed = settling.allowed_movement(criteria.tolerance, latest)
   goal = allowed.log10()
-  points = series.of(passes, pass => pass.answer)
+  points = answers_of(passes)
 
   // This comes first, since the answer can look steady at the turn of a slow swing.
   if swing.find(points, allowed) is some(found) {

@@ -25,6 +25,8 @@ pub type Verdict {
   pub readonly errors: List<Gauge> = [],
   pub readonly answer: Gauge = Gauge { progress: :too_few },
 }
+  // A run isn't settled while its answer is said to swing.
+  claim if @outlook is :settled { @answer.period is none }
   // Stalled or worsening runs get no finishing estimate.
   claim if @passes_left is some(left) { @outlook is :converging and left >= 1 }
   // Nor does a run of which any one part is stalled or worsening.
@@ -38,10 +40,15 @@ pub fn Verdict.reading() -> Verdict { Verdict { outlook: :reading } }
 
 pub fn Verdict.no_log() -> Verdict { Verdict { outlook: :no_log } }
 
+pub spec fn has_finished(criteria: Criteria, passes: [Pass]) -> Bool {
+  settling.meets_every_limit(criteria, passes) and not gauge.answer_swings(passes, criteria)
+}
+
 pub fn assess(criteria: Criteria, passes: [Pass]) -> Verdict {
   claim result.errors.size == criteria.measures.size
   claim result.outlook is not (:reading | :no_log)
   claim if passes.is_empty() { result.outlook is :too_early }
+  claim (result.outlook is :settled) == has_finished(criteria, passes)
   claim if result.outlook is :settled { settling.meets_every_limit(criteria, passes) }
   claim if settling.meets_every_limit(criteria, passes) and result.answer.period is none {
     result.outlook is :settled

@@ -1,3 +1,4 @@
+import random
 import ./samples { bracket, wave }
 
 // The limits are 1e-6 for the force, 1e-4 for the moment, and 0.5 in three passes for the stress.
@@ -40,6 +41,26 @@ test "small errors don't save an answer that keeps moving" {
 
 test "an answer that swings slowly is never settled, even as it turns" {
   expect judge(each(400..500), n => (0.0, 0.0, 5.0 * wave(n, 100.0))) == (:oscillating, none)
+}
+
+test "from its third repeat on, a swing of any length keeps a run from being settled" {
+  (period, size) = (each(2, 7, 16, 50, 300), each(0.6, 5.0))
+  var rng = random.new(1)
+  passes = samples.passes(5 * period + 12, n => {
+    (0.0, 0.0, 200.0 + size * wave(n + 0.5, F64(period)) + 0.02 * rng.normal())
+  })
+
+  for count in 3 * period..=passes.size by period.ceil_div(25) {
+    expect assess(bracket(), passes[..count]).outlook != :settled
+  }
+}
+
+test "a run whose answer has stopped swinging is settled within a cycle" {
+  period = each(7, 16, 50, 300)
+  stop = 4 * period + each(0..4) * period / 4
+  verdict = judge(stop + period, n => { (0.0, 0.0, 5.0 * wave(min(n, F64(stop)), F64(period))) })
+
+  expect verdict == (:settled, none)
 }
 
 test "there's no estimate while the answer roams or a small error climbs" {

@@ -22,10 +22,8 @@ pub type Run {
   claim @verdict.outlook is :reading | :no_log
     or identical(@verdict, outlook.assess(@criteria, @history.passes))
   claim if @verdict.outlook is :settled { settling.meets_every_limit(@criteria, @history.passes) }
-  claim if settling.meets_every_limit(@criteria, @history.passes)
-      and @verdict.answer.period is none {
-        @verdict.outlook is :settled | :reading | :no_log
-      }
+  claim @verdict.outlook is :reading | :no_log
+    or (@verdict.outlook is :settled) == outlook.has_finished(@criteria, @history.passes)
   claim if @is_acknowledged { @verdict.outlook is :oscillating | :stalled | :diverging }
   claim if @verdict.outlook.is_hopeless { not @history.passes.is_empty() }
 
