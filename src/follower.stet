@@ -25,11 +25,50 @@ pub type Follower {
   overlap: List<u8> = [],
   unfinished_line: List<u8> = [],
 }
+  claim @overlap.size == min(@offset, 64 * 1024)
+  // No line is held back once it's finished.
+  claim every byte in @unfinished_line { byte is not ('\n' | '\r') }
 
 pub fn Follower.new(take path: Path) -> Follower { Follower { path } }
 
-// After a failure nothing has been consumed, so it's safe to try again.
 pub fn Follower.read_news(edit self) -> News {
+  claim never uses files except [files.read]
+  claim identical(@path, old @path)
+
+  // After a failure nothing has been consumed, so it's safe to try again.
+  claim if fails { identical(self, old self) }
+
+  // A line that the solver is still writing is never handed on.
+  claim if succeeds and result.lines.last() is some(byte) { byte is '\n' | '\r' }
+
+  // Each byte of the log is handed on once and in order, from its start if it was rewritten.
+  claim every log: List<u8> {
+    if succeeds and io.holds(@path.display(), log) {
+      if result.is_rewritten {
+        result.lines + @unfinished_line == log[..@offset]
+      } else {
+        result.lines + @unfinished_line == old @unfinished_line + log[old @offset..@offset]
+      }
+    }
+  }
+
+  // It gets on toward the end of the log, and says whether it's there.
+  claim if succeeds {
+    any io.File.stat(_) returned stat {
+      result.has_more == (@offset < stat.size)
+        and (not result.has_more or @offset > if result.is_rewritten { 0 } else { old @offset })
+    }
+  }
+
+  // A log is only taken to go on if it still has what was last read, in the same place.
+  claim every log: List<u8> {
+    if succeeds and io.holds(@path.display(), log) {
+      appears_at(log, @overlap, @offset - @overlap.size)
+        and (result.is_rewritten
+          or appears_at(log, old @overlap, old @offset - (old @overlap).size))
+    }
+  }
+
   file = io.open(@path)
   stat = file.stat()
   if stat.kind is not :file { fail file.error(:not_file) }

@@ -54,6 +54,16 @@ test "another file under the same name is read from its start" {
   expect look(edit follower) == (true, "one\ntwo\n")
 }
 
+test "a long log that's written afresh is noticed, though it ends as it did" {
+  var follower = Follower.new("a.log")
+  ending = "123456789\n".repeat(6553)
+  write("earlier\n".repeat(2000) + "first\n" + ending)
+  _ = follower.read_news()
+  fresh = "earlier\n".repeat(2000) + "First\n" + ending
+  write(fresh)
+  expect look(edit follower) == (true, fresh)
+}
+
 test "a long log comes in chunks" {
   var follower = Follower.new("a.log")
   write("123456789\n".repeat(150_000))
