@@ -21,6 +21,9 @@ data Options {
 
 Options is cli.Cli { list as "LIST", out as "-o --out" }
 
+// Nothing but saving the list can change a file.
+claim never uses files except [files.read, save_list]
+
 // How long the program has to finish after a signal such as SIGTERM.
 const time_to_stop = 5s
 
@@ -43,9 +46,18 @@ fn read_logs(edit followers: [Follower], edit state: App) {
   }
 }
 
-fn save_list(edit state: App, out: Path) {
+fn save_list(edit state: App, out: Path, logs: [Path]) {
+  // It changes just that one file, and only after seeing that it's none of the logs.
+  claim never uses files except [files.read, io.save]
+  claim before io.save(path, _, _) { path == out and last is_a_log(out, logs) returned false }
+
   if state.is_behind() {
     return state.refuse("Not saved, since a log is still being read.")
+  }
+
+  // This was checked at the start, but a link may since have come to lead from one to the other.
+  if is_a_log(out, logs) {
+    return state.refuse("Not saved, since that would replace a log.")
   }
 
   io.save(out, shortlist.to_csv(state.runs)) catch e {
@@ -63,7 +75,9 @@ fn watch(edit followers: [Follower], edit state: App, out: Path) {
     read_logs(edit followers, edit state)
   }
 
-  view.show(edit state, Clock.now(), (edit current) => save_list(edit current, out))
+  view.show(edit state, Clock.now(), (edit current) => {
+    save_list(edit current, out, followers.map(each_follower => each_follower.path))
+  })
 }
 
 fn run_on_screen(entries: WatchList, out: Path) -> ui.Ending {
@@ -83,15 +97,15 @@ fn run_on_screen(entries: WatchList, out: Path) -> ui.Ending {
 }
 
 // Neither has to exist yet. A path that can't be looked up can't be saved to either.
-fn is_same_place(out: Path, input: Path) -> Bool {
-  io.is_within(out, input) catch _ { false }
+fn is_a_log(out: Path, logs: [Path]) -> Bool {
+  logs.any(log => io.is_within(out, log) catch _ { false })
 }
 
 fn main() -> u8 {
   options = cli.read<Options>("convwatch") catch e { return cli.report(e) }
   entries = load_watch_list() catch e { return io.report(2, "convwatch: {e}") }
   out: Path = options.out?.path() else "continue.csv"
-  if entries.any(entry => is_same_place(out, entry.log)) {
+  if is_a_log(out, entries.map(entry => entry.log)) {
     return io.report(2, "convwatch: saving to {out.display()} would replace a log")
   }
 

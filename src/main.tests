@@ -1,4 +1,5 @@
 // These tests run the real main on a fake terminal. Time is simulated, so waiting takes no time.
+import file_details
 import sockets { FakeSignals }
 import system { FakeDisk, FakeEnv, FakeLog, FakeStdin, FakeStdout }
 import unix { FakeTerminal }
@@ -86,7 +87,7 @@ test "a save that fails says so, and leaves the earlier list" with scenarios {
 
 test "nothing is saved while a log is unread" with Fs, Disk = FakeDisk.new() {
   var state = App { runs: [run.Run.new("duct", "duct.log", samples.bracket())] }
-  save_list(edit state, "continue.csv")
+  save_list(edit state, "continue.csv", ["duct.log"])
   expect Fs.files.is_empty() and state.notice?.is_failure == true
 }
 
@@ -101,6 +102,21 @@ test "the list is never saved over an input" with scenarios {
     denied = run_command("night.json -o night.json")
     expect denied.exit_code == 2 and denied.stderr.contains("access is denied")
   })
+}
+
+test "the list isn't saved over a log that a link has since come to lead to or from"
+    with Fs, Disk, FileInfo, FileControl = FakeDisk.new() {
+  var state = App { runs: [samples.run_with_log("duct", converging_log())] }
+  if each(false, true) {
+    file_details.make_symlink("duct.log", "continue.csv")
+  } else {
+    file_details.make_symlink("continue.csv", "duct.log")
+  }
+
+  io.save("duct.log", converging_log())
+  save_list(edit state, "continue.csv", ["pump.log", "duct.log"])
+  expect io.read_text("duct.log") == converging_log()
+  expect state.notice?.text == "Not saved, since that would replace a log."
 }
 
 test "Ctrl-C isn't a success" with scenarios {

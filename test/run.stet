@@ -1,6 +1,7 @@
 // Types into the built program, PROGRAM, on a terminal of its own, and checks what it draws.
 // One log has a million passes, which is far more than a night's worth.
 import exec
+import file_details
 import io
 import net
 import settings
@@ -55,6 +56,11 @@ fn main() {
   if not io.read_text("continue.csv").ends_with("\nlong.log,long.log,converging,1000000,500001\n") {
     panic("the saved list is wrong")
   }
+
+  io.remove("late.log")
+  file_details.make_symlink("continue.csv", "late.log")
+  terminal.add("s".bytes)
+  wait_for(terminal, edit screen, "that would replace a log")
 
   terminal.add("q".bytes)
 
