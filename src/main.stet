@@ -51,6 +51,15 @@ fn save_list(edit state: App, out: Path, logs: [Path]) {
   claim never uses files except [files.read, io.save]
   claim before io.save(path, _, _) { path == out and last is_a_log(out, logs) returned false }
 
+  // What's saved is the list as it stands, when every log has been read.
+  claim before io.save(_, contents, _) {
+    contents == shortlist.to_csv((old state).runs).bytes
+      and every listed in (old state).runs { listed.verdict.outlook is not :reading }
+  }
+
+  // The screen says that it was saved exactly when it was.
+  claim state.notice is some(notice) and (not notice.is_failure) == (io.save returned _)
+
   if state.is_behind() {
     return state.refuse("Not saved, since a log is still being read.")
   }
