@@ -154,3 +154,100 @@ test "the terminal is put back after SIGTERM"
   _ = main()
   expect Terminal.mode is :normal and Signals.exit_signal == :term
 }
+
+// What can happen to a solver's log.
+type Event =
+  | pass(is_within_limits: Bool)
+  | start_of_pass  // which the solver's next output finishes
+  | announced_retry
+  | counted_again
+  | emptied
+  | replaced
+  | look
+
+type Which = duct | pump
+type Events = List<(Which, Event)> where it.size <= 60
+
+// Writes a log, and knows without reading it what the monitor should make of it. Each pass has a
+// moment that no other has.
+type Solver {
+  name: Text,
+  log: Text = "",
+  number: Size = 0,
+  serial: Size = 0,
+  // The rest of a pass that has been started.
+  unwritten: Text = "",
+  // The serial number of each pass of this attempt, and whether it was within its limits.
+  attempt: List<(Size, Bool)> = [],
+}
+
+fn moment_of(serial: Size) -> F64 { 1e-9 * F64(serial) }
+
+fn Solver.next_pass(edit self, is_within_limits: Bool) -> Text {
+  (@number, @serial) = (@number + 1, @serial + 1)
+  force = if is_within_limits { "0.0000001" } else { "0.0000001e9" }
+  "pass {@number} stress=200 moment={moment_of(@serial)} force={force}\n"
+}
+
+fn Solver.finish_pass(edit self) {
+  if @unwritten.is_empty() { return }
+  @log.add(replace(edit @unwritten, ""))
+  @attempt.push((@serial, false))
+}
+
+fn Solver.play(edit self, event: Event) {
+  if event is not :look { @finish_pass() }
+  match event {
+    :pass(is_within_limits) => {
+      line = @next_pass(is_within_limits)
+      @log.add(line)
+      @attempt.push((@serial, is_within_limits))
+    }
+    // Without its ending, the force would seem to be within its limit.
+    :start_of_pass => {
+      ending = "e9\n"
+      line = @next_pass(is_within_limits: false)
+      @log.add(line.trim_suffix(ending))
+      @unwritten = ending
+    }
+    :announced_retry => {
+      @log.add("*** Restarting ***\n")
+      @attempt = []
+    }
+    :counted_again => {
+      (@number, @attempt) = (0, [])
+      @play(:pass(true))
+    }
+    // The count goes on, so only the log itself shows that these are retries.
+    :emptied | :replaced => (@log, @attempt) = ("", [])
+    :look => {}
+  }
+
+  if event is :replaced { io.save("./{@name}.log", "") }
+  file = io.open_to_write("./{@name}.log")
+  file.write_at(0, @log)
+  file.resize(@log.size)
+}
+
+test "however two solvers write and retry, each run has just its own attempt's finished passes" (
+  events: Events,
+) with Fs, Disk, FileInfo, FileControl = FakeDisk.new() {
+  var solvers = Which.all.map(which => Solver { name: which.name, serial: 1000 * Int(which) })
+  var followers = Which.all.map(which => Follower.new("./{which.name}.log"))
+  var state = App { runs: Which.all.map(which => run.Run.new(which.name, "", samples.bracket())) }
+  for edit solver in solvers { solver.play(:emptied) }
+
+  for (which, event) in events + [(:duct, :look)] {
+    solvers[Int(which)].play(event)
+    if event is not :look { continue }
+
+    read_logs(edit followers, edit state)
+    for at, solver in solvers {
+      watched = state.runs[at]
+      expect watched.history.passes.map(pass => pass.error(1))
+        == solver.attempt.map(((serial, _)) => some(moment_of(serial)))
+      expect (watched.verdict.outlook is :settled)
+        == (solver.attempt.size >= 3 and solver.attempt.last() is some((_, true)))
+    }
+  }
+}
