@@ -47,7 +47,7 @@ pub fn parse(bytes: [u8], criteria: Criteria) -> Line {
   start = all_words.find_where(word => not is_decoration(word)) else return :other
   words = all_words[start + 1..]
   match all_words[start].trim_chars(decoration).lower_ascii() {
-    "pass" | "iter" | "iteration" => if parse_pass(words, criteria) is some(pass) {
+    "pass" | "iter" | "iteration" => if parse_pass(spaced, words, criteria) is some(pass) {
       :pass(pass)
     } else {
       :other
@@ -62,12 +62,12 @@ pub fn parse(bytes: [u8], criteria: Criteria) -> Line {
 fn is_decoration(word: Str) -> Bool { word.trim_chars(decoration).is_empty() }
 
 // Reads what follows the word "pass". Returns none if there's no number or no reading of interest.
-fn parse_pass(words: [Str], criteria: Criteria) -> Pass? {
+fn parse_pass(line: Str, words: [Str], criteria: Criteria) -> Pass? {
   counter = try words.first_where(word => word != "=")
   (digits, _total) = counter.cut('/')
   number = try PassNumber.of(try digits.to_int())
 
-  readings = parse_readings(words).filter((name, _) => not criteria.ignored.has(name))
+  readings = parse_readings(line, words).filter((name, _) => not criteria.ignored.has(name))
   if readings.is_empty() { return none }
 
   Pass {
@@ -81,16 +81,25 @@ fn parse_pass(words: [Str], criteria: Criteria) -> Pass? {
 }
 
 // A name that comes twice has no value, since two lines have probably run together.
-fn parse_readings(words: [Str]) -> Map<Text, F64?> {
+fn parse_readings(line: Str, words: [Str]) -> Map<Text, F64?> {
   var readings = Map<Text, F64?>()
   for at in 1..words.size {
     if words[at] != "=" { continue }
     name = words[at - 1]
-    is_usable = at + 1 < words.size and not readings.has(name)
+    is_usable =
+      at + 1 < words.size and not readings.has(name) and not has_comma(line, words[at + 1..])
     readings[name] = if is_usable { parse_number(words[at + 1]) } else { none }
   }
 
   readings
+}
+
+// Returns whether the first of these words is only the start of a number such as 0,5 or 1,234.5. By
+// itself it could seem to meet a limit, and there's no telling what the comma means.
+fn has_comma(line: Str, words: [Str]) -> Bool {
+  [start, next, ..] = words else return false
+  is_next_a_name = words.size > 2 and words[2] == "="
+  not is_next_a_name and next.get(0) is some('0'..='9') and line.contains("{start},{next}")
 }
 
 // Fortran writes an exponent as D, and fills a field with stars when the number doesn't fit.

@@ -23,6 +23,20 @@ test "a reading that's left out, garbled or repeated has no value" {
   expect read(line) == :pass(Pass { number: 1, errors: [none, 1.0], answer: none })
 }
 
+test "a number with a comma in it has no value, and isn't read as its first digits" {
+  expect read("pass 1 force=0,5 moment=0,2e-1 stress=1,234.5")
+    == :pass(Pass { number: 1, errors: [none, none], answer: none })
+}
+
+test "a comma can still come right after a value" {
+  line = each(
+    "pass 1,force=1,moment=2,stress=3",
+    "pass 1, force=1, moment=2, stress=3, 40 s so far",
+    "pass 1 force=1,2nd=0 moment=2 stress=3,ok",
+  )
+  expect read(line) is :pass(pass) and pass.errors == [some(1.0), some(2.0)] and pass.answer == 3.0
+}
+
 test "a value that blew up is kept, and isn't finite" {
   value = each("NaN", "-nan", "-nan(ind)", "Inf", "-Infinity", "********")
   expect read("pass 1 force={value}") is :pass(pass)
