@@ -74,6 +74,91 @@ test "the estimate is gone after eight passes without progress" {
   expect passes_left is none
 }
 
+test "there's no estimate on the way up a slow swing, even one that's sinking" {
+  // The trend goes by the crests, so it has a count in both. The force turns upward on pass 430.
+  readings = samples.passes(440, n => (10.0.pow(-0.005 * n + wave(n, 40.0)), 0.0, 5.0))
+  (falling, climbing) = (assess(bracket(), readings[..430]), assess(bracket(), readings))
+  expect falling.passes_left is not none
+  expect climbing.errors[0].progress is :falling(some(_)) and climbing.passes_left is none
+}
+
+// A size that falls steadily for some passes, and then stays level or rises.
+data Turn {
+  fall: Size = 1000,
+  // What the size is multiplied by on each pass, before the turn and after it.
+  before: F64 = 0.995,
+  after: F64 = 1.0,
+  // These two are in decades.
+  noise: F64 = 0.05,
+  swing: F64 = 0.0,
+  // How much of its noise a pass hands to the next.
+  memory: F64 = 0.0,
+  // The size is how far the answer moves, and not an error.
+  is_answer: Bool = false,
+}
+
+fn Turn.passes(self, count: Size, edit rng: random.Rng) -> List<Pass> {
+  var wander = 0.0, stress = 0.0
+  samples.passes(count, n => {
+    wander = @memory * wander + @noise * (1.0 - @memory * @memory).sqrt() * rng.normal()
+    size = @before.pow(min(n, F64(@fall))) * @after.pow(max(n - F64(@fall), 0.0))
+      * 10.0.pow(wander + @swing * wave(n, 18.0))
+    stress += 1000.0 * size
+    if @is_answer { (0.0, 0.0, stress) } else { (size, 0.0, 5.0) }
+  })
+}
+
+// In each of 20 noisy copies, the estimate is there at the turn and gone `lag` passes later. Noise
+// can bring it back for a moment, but on no more than 1 in 100 of the passes from then on.
+fn expect_estimate_gone(turn: Turn, lag: Size) {
+  var rng = random.new(5), relapses = 0
+  for _ in 0..20 {
+    passes = turn.passes(turn.fall + 3 * lag, edit rng)
+    expect assess(bracket(), passes[..turn.fall]).passes_left is not none
+    for later in 0..=10 {
+      verdict = assess(bracket(), passes[..turn.fall + lag + later * lag / 5])
+      if verdict.passes_left is not none { relapses += 1 }
+    }
+  }
+
+  expect relapses <= 2
+}
+
+// README.md gives the lags in these three tests.
+test "an error that levels off under noise loses its estimate in about a fifth as long as it fell" {
+  set_time_limit(120s)
+  (turn, lag) = each(
+    (Turn { fall: 100, before: 0.95 }, 25),
+    (Turn {}, 180),
+    (Turn { fall: 10_000, before: 0.9995 }, 1800),
+    (Turn { noise: 0.01 }, 45),
+    (Turn { noise: 0.1 }, 190),
+    (Turn { memory: 0.8 }, 190),
+    (Turn { swing: 0.3 }, 200),
+  )
+  expect_estimate_gone(turn, lag)
+}
+
+test "an error that starts to rise by 1% a pass under noise loses its estimate sooner" {
+  set_time_limit(120s)
+  (turn, lag) = each(
+    (Turn { fall: 100, before: 0.95 }, 20),
+    (Turn {}, 55),
+    (Turn { fall: 10_000, before: 0.9995 }, 80),
+    (Turn { noise: 0.01 }, 15),
+    (Turn { noise: 0.1 }, 80),
+    (Turn { memory: 0.8 }, 65),
+    (Turn { swing: 0.3 }, 70),
+  )
+  expect_estimate_gone(Turn { ..turn, after: 1.01 }, lag)
+}
+
+test "an answer that stops calming down loses its estimate as soon as an error would" {
+  set_time_limit(120s)
+  (after, lag) = each((1.0, 180), (1.01, 55))
+  expect_estimate_gone(Turn { is_answer: true, after }, lag)
+}
+
 test "a run is incomplete if a reading is absent or has no limit" {
   var passes = samples.passes(30, _ => (0.0, 0.0, 5.0))
   match each(0..3) {
