@@ -91,6 +91,7 @@ data Turn {
   // These two are in decades.
   noise: F64 = 0.05,
   swing: F64 = 0.0,
+  period: F64 = 18.0,
   // How much of its noise a pass hands to the next.
   memory: F64 = 0.0,
   // The size is how far the answer moves, and not an error.
@@ -102,7 +103,7 @@ fn Turn.passes(self, count: Size, edit rng: random.Rng) -> List<Pass> {
   samples.passes(count, n => {
     wander = @memory * wander + @noise * (1.0 - @memory * @memory).sqrt() * rng.normal()
     size = @before.pow(min(n, F64(@fall))) * @after.pow(max(n - F64(@fall), 0.0))
-      * 10.0.pow(wander + @swing * wave(n, 18.0))
+      * 10.0.pow(wander + @swing * wave(n, @period))
     stress += 1000.0 * size
     if @is_answer { (0.0, 0.0, stress) } else { (size, 0.0, 5.0) }
   })
@@ -135,6 +136,7 @@ test "an error that levels off under noise loses its estimate in about a fifth a
     (Turn { noise: 0.1 }, 190),
     (Turn { memory: 0.8 }, 190),
     (Turn { swing: 0.3 }, 200),
+    (Turn { swing: 0.3, period: 200.0 }, 300),
   )
   expect_estimate_gone(turn, lag)
 }
@@ -149,6 +151,7 @@ test "an error that starts to rise by 1% a pass under noise loses its estimate s
     (Turn { noise: 0.1 }, 80),
     (Turn { memory: 0.8 }, 65),
     (Turn { swing: 0.3 }, 70),
+    (Turn { swing: 0.3, period: 200.0 }, 155),
   )
   expect_estimate_gone(Turn { ..turn, after: 1.01 }, lag)
 }
