@@ -54,6 +54,9 @@ pub fn assess(criteria: Criteria, passes: [Pass]) -> Verdict {
     result.outlook is :settled
   }
 
+  // A run that has blown up is never passed off as anything better.
+  claim if has_blown_up(criteria, passes) { result.outlook is :diverging }
+
   // Whatever the curve fitting makes of it, an error that's plainly stuck rules out an estimate.
   claim if result.passes_left is not none {
     every measure in 0..criteria.measures.size { not has_not_fallen(criteria, passes, measure) }
@@ -123,6 +126,15 @@ fn wait_for(part: Gauge) -> Int? {
     :falling(passes) => passes
     :slipping | :flat | :rising | :blown_up | :too_few | :missing => none
   }
+}
+
+// The answer or an error is NaN or infinite on the latest pass.
+spec fn has_blown_up(criteria: Criteria, passes: [Pass]) -> Bool {
+  latest = passes.last() else return false
+  (latest.answer is some(answer) and not answer.is_finite())
+    or any measure in 0..criteria.measures.size {
+      latest.error(measure) is some(error) and not error.is_finite()
+    }
 }
 
 // The error is above its limit, and hasn't come down once in the last eight passes.

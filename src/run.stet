@@ -82,8 +82,12 @@ pub fn Run.take_in(edit self, news: News) {
   if @history.attempt != attempt or not @verdict.outlook.is_hopeless { @is_acknowledged = false }
 }
 
-// The passes are kept, since the log may come back as it was.
 pub fn Run.lose_log(edit self, problem: Str) {
+  claim @verdict.outlook is :no_log
+
+  // The passes are kept, since the log may come back as it was.
+  claim identical(@history, old @history) and identical(@criteria, old @criteria)
+
   @verdict = Verdict.no_log()
   @problem = problem
   @is_acknowledged = false
