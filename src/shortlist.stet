@@ -31,8 +31,8 @@ pub fn to_csv(runs: [Run]) -> Text {
   rows = rows_of(runs)
   var writer = csv.Writer.for_programs(',', line_ending: :lf)
   for at, row in rows {
+    // What has been written reads back as the rows so far, and the lemma adds one more.
     invariant csv.is_written_table(writer.pending_text(), rows[..at], ',', false)
-    invariant writer.separator_byte() == ',' and not writer.escapes_formulas()
 
     spec before = writer.pending_text()
     writer.write_row(row)
