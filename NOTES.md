@@ -7,6 +7,12 @@
 - **Which runs are worth continuing?** We take it to be every run that's neither settled nor
   hopeless. That includes one that can't be judged yet, since stopping a good run costs a night.
   Acknowledging a run silences its alarm, and doesn't change the list.
+- **How soon must a stalled run lose its estimate?** We take rule 3 to apply once the trend can tell,
+  which under noise takes about a fifth as long as the error fell (README.md has a table). A quicker
+  trend would risk calling more slow, noisy runs stalled, and so leaving them off the list.
+- **Can a retry be announced in the middle of a line?** We take it that it can't. If a solver is killed
+  halfway through a line, and its job script adds "Restarting" with no line break first, the two are
+  read as one line. The retry is then noticed only if the pass number goes back.
 
 ## Rules that must always hold
 1. A run is called settled only when every error measure and its watched answer meet their limits
@@ -37,8 +43,9 @@
 - A value of all stars is a number that blew up. A name that comes twice in a line has no value,
   and nor has a number with a comma in it, such as `0,5` or `1,234.5`.
 - A run has no outlook until its log has been read to the end, and the list can't be saved until then.
-- An acknowledgment lapses when the run is retried or stops being hopeless, when its log can't be read,
-  and when the monitor quits. Acknowledged runs sort last.
-- The saved list is a CSV file in the watch list's order, and replaces the earlier one whole.
+- An acknowledgment lapses when the run is retried or stops being hopeless, when its log can't be read
+  or gains more than 1 MB between two looks, and when the monitor quits. Acknowledged runs sort last.
+- The saved list is a CSV file in the watch list's order, and replaces the earlier one whole. If it
+  would replace a log, even through a link, the monitor refuses to start or to save.
 - The watch list is read once, at the start. A mistake in it exits with 2, having no terminal with 1,
   and Ctrl-C with 130.

@@ -60,23 +60,62 @@ pass number that doesn't go up, or when the log is written afresh. Other lines a
 | stalled | Hopeless: an error has leveled off above its limit, or the answer keeps drifting | no |
 | diverging | Hopeless: an error is rising, the answer is running away, or a reading is NaN or infinite | no |
 
+## How long an estimate can outlast the progress
+
+A trend takes time to see through noise. When a steady fall ends, the run is still called converging
+for a while, and keeps its estimate for up to this many passes:
+
+| The error fell | Its noise, in decades | Then it stays level | Or rises by 1% a pass |
+|-|-|-:|-:|
+| 5% a pass for 100 passes | 0.05 | 25 | 20 |
+| 0.5% a pass for 1,000 passes | none | 7 | 7 |
+| the same | 0.01 | 45 | 15 |
+| the same | 0.05 | 180 | 55 |
+| the same | 0.1 | 190 | 80 |
+| the same | 0.05, and a swing of 0.3 every 18 passes | 200 | 70 |
+| the same | 0.05, and a swing of 0.3 every 200 passes | 300 | 155 |
+| 0.05% a pass for 10,000 passes | 0.05 | 1,800 | 80 |
+
+So expect a noisy stall to show after about a fifth as long as the error fell, or later under a slow
+swing. An answer that stops calming down lags in the same way. Noise can also bring an estimate back
+for a moment later on, on up to about 2 passes in 100 under a slow swing and far fewer otherwise.
+
+Only the row without noise is proved. The others are tested on 20 made-up curves each, and aren't
+guarantees: no limit is proved for an error that dips now and then.
+
 ## What's proved
 
-- A run is called settled only if, on its latest pass, every error is within its limit and the answer
-  has stopped moving. Once its log is read, such a run is always called settled, unless a swing was
-  found in its answer.
-- A retry drops all earlier passes, and an outlook comes from the remaining passes alone.
-- Only a converging run has an estimate. It has none if any of its errors or its answer was judged to
-  be flat or rising, or if an error above its limit hasn't come down once in the last eight passes.
-- Only a hopeless run can be acknowledged, and a retry clears that.
-- The runs chosen for the saved list are exactly those that are neither settled nor hopeless.
+- **Settled.** As soon as a log has been read to its end, its run is judged. It's called settled
+  exactly when, on its latest pass, every error is within its limit, the answer has stopped moving,
+  no reading is unlisted, and no swing was found in the answer. Finding swings is only tested. One
+  has to repeat three times, and until then a run can be called settled as its answer turns.
+- **Retries.** A run takes in each line once and in order. It keeps just the passes since the last
+  retry, and nothing from a log that was found to be rewritten. Its outlook comes from those passes
+  alone. Telling what a line says, a pass with its readings or a retry, is only tested.
+- **Reading.** Only finished lines are handed on, and a read that fails loses nothing. If the log
+  holds still during a look, no byte is skipped or repeated, and the log is only taken to go on if it
+  still has the last 64 KB that were read. Noticing that it's another file is only tested.
+- **Estimates.** Only a converging run has one. It has none if any of its errors or its answer was
+  judged to be flat or rising, or if an error above its limit hasn't come down once in the last eight
+  passes. A run is diverging if an error or its answer is NaN or infinite on its latest pass. Judging
+  trends and the size of an estimate are only tested.
+- **Acknowledging.** Only a hopeless run can be acknowledged, and every retry that's found clears
+  that.
+- **The list.** What's saved is CSV with one row for each run that's neither settled nor hopeless, in
+  order, which names the run and its log. Nothing is saved while a log is still being read, and the
+  notice reports success exactly when the save succeeded. The other columns are only tested, except
+  that a run with no estimate has none there.
+- **Logs are left alone.** Saving the list is the only change that the program makes to any file.
+  That the list isn't one of the logs is checked at run time, at the start and before each save. The
+  comparison of paths is only tested, and would miss a link made between the check and the save.
 
-These hold for the passes and retries that were found. Finding them in a log as it grows or is
-rewritten is only tested, as are the screen and writing the list. So are trends, swings and the size
-of an estimate, on made-up curves with and without noise and not on real solvers' logs. They're
-statistical, so a very noisy run can be misjudged for a while: look at its plot before you stop it.
+The proofs are about calls that return, so they don't rule out a crash. They stop short of the loop
+that hands each log's lines to its run once a second, the watch list, the keys and the screen, which
+are only tested. Trends, swings and estimates are tested on made-up curves, and not on real solvers'
+logs. They're statistical, so a very noisy run can be misjudged for a while: look at its plot before
+you stop it.
 
-The runtime lets the program write only the saved list, and it refuses to start if that's a log.
+The runtime also denies any write except to continue.csv and the file given by `--out`.
 
 With six error measures, 50,000 passes load in 0.2 s and take 18 MB. A million take 2.5 s and 260 MB,
 and a key then takes 0.3 s while that run is plotted.
