@@ -28,6 +28,12 @@ test "a number with a comma in it has no value, and isn't read as its first digi
     == :pass(Pass { number: 1, errors: [none, none], answer: none })
 }
 
+test "a reading isn't taken from a number that's only part of it, or isn't its own" {
+  value = each("(0, 5, 3)", "0 5 3", "0,-5", "1 234.5", "1.5 E+03", "1.5 x 10^3", ", 0 warnings")
+  expect read("pass 1 force={value} moment=1")
+    == :pass(Pass { number: 1, errors: [none, 1.0], answer: none })
+}
+
 test "a comma can still come right after a value" {
   line = each(
     "pass 1,force=1,moment=2,stress=3",
