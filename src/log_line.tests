@@ -34,6 +34,40 @@ test "a reading isn't taken from a number that's only part of it, or isn't its o
     == :pass(Pass { number: 1, errors: [none, 1.0], answer: none })
 }
 
+// Returns the force in a line that gives it as this text, at the line's end or before more.
+fn force_of(text: Str) -> F64? {
+  line = each("pass 1 force={text}", "pass 1 force = {text}, cpu = 3", "pass 1|force={text}|cpu=3")
+  :pass(pass) = read(line) else panic("it's a pass")
+  pass.error(0)
+}
+
+type Brackets = bare | round | square
+
+table enclose(brackets: Brackets) -> (Str, Str) {
+  :bare   => ("", "")
+  :round  => ("(", ")")
+  :square => ("[ ", " ]")
+}
+
+test "a reading has a value exactly when it's one number" (
+  first: F64,
+  others: List<F64>,
+  brackets: Brackets,
+) {
+  if not first.is_finite() { return }
+  (open, close) = enclose(brackets)
+  numbers = ([first] + others).map(number => "{number}").join(each(" ", "\t", ",", ", ", "; ", ":"))
+  expected = if others.is_empty() { some(first) } else { none }
+  expect force_of("{open}{numbers}{close}") == expected
+}
+
+test "a unit or a remark may follow a value, but not another number with its own unit" {
+  remark =
+    each(" N", " kg/m3", " ***", " (1e-6)", "(ok)", " N, 40 s", "; 40 s", " | 7", " 23:59:07")
+  expect force_of("2.5{remark}") == 2.5
+  expect force_of(each("(2.5 N, 4 N)", "[2.5, 4 N]", "2.5 4 N", "2.5, 4, 1 N")) is none
+}
+
 test "a comma can still come right after a value" {
   line = each(
     "pass 1,force=1,moment=2,stress=3",
