@@ -1,6 +1,7 @@
 // Reads the lines of a solver's log.
 import ./criteria { Criteria }
 import ./follower
+import ./reading
 
 pub type PassNumber = Int where it >= 0
 
@@ -21,11 +22,11 @@ pub type Line = pass(Pass) | retry | other
 
 const separators = ascii_set(" \t,;:|()[]")
 const decoration = ascii_set(" \t*#-=>!.")
+const word_ends = ascii_set_where(byte => separators.has(byte) or byte == '=')
+const filler = ascii_set_where(byte => separators.has(byte) or decoration.has(byte))
 
 // Returns whether a log could have a reading of this name.
-pub fn is_name(text: Str) -> Bool {
-  not text.is_empty() and text.find_in(separators) is none and not text.has('=')
-}
+pub fn is_name(text: Str) -> Bool { not text.is_empty() and text.find_in(word_ends) is none }
 
 spec fn lines_in(bytes: [u8]) -> List<List<u8>> {
   bytes.split_where(byte => byte is '\n' | '\r').filter(line => not line.is_empty())
@@ -42,32 +43,35 @@ pub fn parse_all(bytes: [u8], criteria: Criteria) -> List<Line> {
 }
 
 pub fn parse(bytes: [u8], criteria: Criteria) -> Line {
-  spaced = bytes.utf8_lossy().trim_prefix("\u{feff}").replace("=", " = ")
-  all_words = spaced.split_in(separators).filter(word => not word.is_empty())
-  start = all_words.find_where(word => not is_decoration(word)) else return :other
-  words = all_words[start + 1..]
-  match all_words[start].trim_chars(decoration).lower_ascii() {
-    "pass" | "iter" | "iteration" => if parse_pass(spaced, words, criteria) is some(pass) {
+  line = bytes.utf8_lossy()
+  (first, rest) = cut_word(line.trim_prefix("\u{feff}").trim_start_chars(filler))
+  match first.trim_chars(decoration).lower_ascii() {
+    "pass" | "iter" | "iteration" => if parse_pass(rest, criteria) is some(pass) {
       :pass(pass)
     } else {
       :other
     }
     "retry" | "retrying" | "restarting" => :retry
     // Solvers also print lines such as "Restart file written", in the middle of an attempt.
-    "restart" if words.all(word => is_decoration(word)) => :retry
+    "restart" if rest.trim_chars(filler).is_empty() => :retry
     else => :other
   }
 }
 
-fn is_decoration(word: Str) -> Bool { word.trim_chars(decoration).is_empty() }
+// Returns the first word, and all that follows it.
+fn cut_word(text: Str) -> (Str, Str) {
+  word = text.trim_start_chars(word_ends)
+  end = word.find_in(word_ends) else word.size
+  (word[..end], word[end..])
+}
 
 // Reads what follows the word "pass". Returns none if there's no number or no reading of interest.
-fn parse_pass(line: Str, words: [Str], criteria: Criteria) -> Pass? {
-  counter = try words.first_where(word => word != "=")
+fn parse_pass(text: Str, criteria: Criteria) -> Pass? {
+  (counter, rest) = cut_word(text)
   (digits, _total) = counter.cut('/')
   number = try PassNumber.of(try digits.to_int())
 
-  readings = parse_readings(line, words).filter((name, _) => not criteria.ignored.has(name))
+  readings = parse_readings(rest).filter((name, _) => not criteria.ignored.has(name))
   if readings.is_empty() { return none }
 
   Pass {
@@ -81,31 +85,24 @@ fn parse_pass(line: Str, words: [Str], criteria: Criteria) -> Pass? {
 }
 
 // A name that comes twice has no value, since two lines have probably run together.
-fn parse_readings(line: Str, words: [Str]) -> Map<Text, F64?> {
+fn parse_readings(text: Str) -> Map<Text, F64?> {
   var readings = Map<Text, F64?>()
-  for at in 1..words.size {
-    if words[at] != "=" { continue }
-    name = words[at - 1]
-    is_usable =
-      at + 1 < words.size and not readings.has(name) and not has_comma(line, words[at + 1..])
-    readings[name] = if is_usable { parse_number(words[at + 1]) } else { none }
+
+  // Between one equals sign and the next are a value and then a name.
+  pieces = text.split('=').list()
+  for at in 1..pieces.size {
+    (_, name) = cut_name(pieces[at - 1])
+    if name.is_empty() { continue }
+    value = if at + 1 < pieces.size { cut_name(pieces[at]).0 } else { pieces[at] }
+    readings[name] = if readings.has(name) { none } else { reading.parse(value) }
   }
 
   readings
 }
 
-// Returns whether the first of these words is only the start of a number such as 0,5 or 1,234.5. By
-// itself it could seem to meet a limit, and there's no telling what the comma means.
-fn has_comma(line: Str, words: [Str]) -> Bool {
-  [start, next, ..] = words else return false
-  is_next_a_name = words.size > 2 and words[2] == "="
-  not is_next_a_name and next.get(0) is some('0'..='9') and line.contains("{start},{next}")
-}
-
-// Fortran writes an exponent as D, and fills a field with stars when the number doesn't fit.
-fn parse_number(word: Str) -> F64? {
-  if word.to_float() is some(value) { return value }
-  if word.to_inf_or_nan() is some(value) { return value }
-  if word.trim_chars("*").is_empty() { return F64.infinity() }
-  word.lower_ascii().replace("d", "e").to_float()
+// Returns all that comes before the last word, and that word.
+fn cut_name(text: Str) -> (Str, Str) {
+  trimmed = text.trim_end_chars(separators)
+  start = trimmed.bytes.find_last_where(byte => separators.has(byte)) else return ("", trimmed)
+  (trimmed[..start], trimmed[start + 1..])
 }

@@ -1,0 +1,50 @@
+// Reads the value of one reading, which is what follows its equals sign.
+
+const blanks = ascii_set(" \t")
+const gaps = ascii_set(" \t,;")
+const brackets = ascii_set("()[]")
+const openers = ascii_set(" \t([")
+const column_marks = ascii_set(":|")
+
+// Returns none unless the text is one number, with or without a unit or a remark. The start of a
+// vector, or of a number such as 0,5 or 1 234.5, could seem to meet a limit that the whole doesn't.
+pub fn parse(text: Str) -> F64? {
+  is_bracketed = text.trim_start_chars(blanks).get(0) is some('(' | '[')
+  (inside, _) = text.trim_start_chars(openers).cut_in(brackets)
+  end = inside.find_in(gaps) else inside.size
+  value = try parse_number(inside[..end].trim_end_chars(column_marks))
+  if value.is_finite() and goes_on(inside[end..], is_bracketed) { none } else { value }
+}
+
+// Returns whether what follows a number belongs to the same value.
+fn goes_on(rest: Str, is_bracketed: Bool) -> Bool {
+  words = rest.split_in(gaps).filter(word => not word.is_empty())
+  if is_bracketed and words.any(word => is_numeric(word)) { return true }
+
+  next = words.first() else return false
+  if next is "x" | "×" | "*" {
+    return words.get(1) is some(power) and power.starts_with("10")
+  }
+
+  // As in "stress=182, 40 s so far".
+  is_remark = (rest.starts_with(", ") or rest.starts_with("; "))
+    and words.get(1) is some(unit)
+    and unit[0].is_letter()
+    and not is_numeric(unit)
+  is_numeric(next) and not is_remark
+}
+
+// A number, or the end of one such as E+03. Stars here are only decoration.
+fn is_numeric(word: Str) -> Bool {
+  bare = word.trim_chars("*").trim_end_chars(column_marks)
+  not bare.is_empty() and (parse_number(bare) is not none or parse_number("1{bare}") is not none)
+}
+
+// Fortran writes an exponent as D, and fills a field with stars when the number doesn't fit.
+fn parse_number(word: Str) -> F64? {
+  if word.is_empty() { return none }
+  if word.to_float() is some(value) { return value }
+  if word.to_inf_or_nan() is some(value) { return value }
+  if word.trim_chars("*").is_empty() { return F64.infinity() }
+  word.lower_ascii().replace("d", "e").to_float()
+}
