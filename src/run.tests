@@ -7,6 +7,13 @@ test "a run is judged again as its log grows" {
   expect run.verdict.outlook == :diverging and run.verdict.passes_left is none
 }
 
+test "a run is diverging when its error has grown too large to be written in the usual way" {
+  force = each("1e999", "0.1234+101", "1.#INF00", "-1.#IND")
+  var run = run_with_log("a", diverging_log())
+  run.take_in(news("pass 41 force={force} moment=0 stress=200\n"))
+  expect run.verdict.outlook == :diverging
+}
+
 test "a retry is judged as if its first attempt had never been" {
   var run = run_with_log("a", each(settled_log(), stalled_log(), diverging_log()))
   match each(0..3) {
