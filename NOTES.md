@@ -40,7 +40,8 @@
 - A log has been written afresh if it's a different file, is shorter, or differs in the last 64 KB that
   were read. So a tool that replaces the log with a longer copy counts as a retry each time, though
   the outlook is still right.
-- A value of all stars is a number that blew up. A name that comes twice in a line has no value.
+- A value of all stars, `1.#INF` or the like, or a number as large as `1e999` has blown up. Fortran's
+  `1.2D-04` and `1.2-104` are numbers. A name that comes twice in a line has no value.
 - A reading has a value only if it's one number, which a unit or a remark may follow. A vector has
   none, and nor has a number in pieces, such as `0,5`, `1 234.5` or `1.5 E+03`.
 - A run has no outlook until its log has been read to the end, and the list can't be saved until then.

@@ -40,11 +40,28 @@ fn is_numeric(word: Str) -> Bool {
   not bare.is_empty() and (parse_number(bare) is not none or parse_number("1{bare}") is not none)
 }
 
-// Fortran writes an exponent as D, and fills a field with stars when the number doesn't fit.
 fn parse_number(word: Str) -> F64? {
   if word.is_empty() { return none }
   if word.to_float() is some(value) { return value }
   if word.to_inf_or_nan() is some(value) { return value }
-  if word.trim_chars("*").is_empty() { return F64.infinity() }
-  word.lower_ascii().replace("d", "e").to_float()
+
+  // Fortran fills a field with stars when the number doesn't fit, and older Windows programs write
+  // 1.#INF, 1.#IND or 1.#QNAN.
+  if word.trim_chars("*").is_empty() or word.trim_prefix("-").starts_with("1.#") {
+    return F64.infinity()
+  }
+
+  with_usual_exponent(word).parse_float() catch e {
+    return if e is :too_large { F64.infinity() } else { none }
+  }
+}
+
+// Fortran may write an exponent with a D, and has no letter before one of three digits.
+fn with_usual_exponent(word: Str) -> Text {
+  exponent = word.last_bytes(4)
+  mantissa = word.trim_suffix(exponent)
+  lacks_letter = exponent.get(0) is some('+' | '-')
+    and mantissa.has('.')
+    and mantissa.bytes.last() is some('0'..='9')
+  if lacks_letter { "{mantissa}e{exponent}" } else { word.lower_ascii().replace("d", "e") }
 }
