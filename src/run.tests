@@ -14,6 +14,12 @@ test "a run is diverging when its error has grown too large to be written in the
   expect run.verdict.outlook == :diverging
 }
 
+test "a run is still followed when its pass number gains a fourth digit" {
+  var run = run_with_log("a", settled_log())
+  run.take_in(news("{each("Iteration1000", "Iteration 1,000")} force=NaN moment=0 stress=200\n"))
+  expect run.verdict.outlook == :diverging and run.history.attempt == 1
+}
+
 test "a retry is judged as if its first attempt had never been" {
   var run = run_with_log("a", each(settled_log(), stalled_log(), diverging_log()))
   match each(0..3) {
