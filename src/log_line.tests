@@ -112,6 +112,12 @@ test "any bytes can be read" (bytes: List<u8>) {
   }
 }
 
+test "a pass's number is read whole, however it's padded or grouped" (number: PassNumber) {
+  digits = each("{number}", number.with_commas()).pad_start(each(0, 4, 8))
+  line = "{each("pass", "Iter.", "** ITERATION")}{digits}{each(" ", ",", ": ", "/5000 ")}force=1"
+  expect read(line) == :pass(Pass { number, errors: [1.0, none], answer: none })
+}
+
 test "a number reads back exactly" (number: PassNumber, value: F64) {
   if value.is_finite() {
     expected = Pass { number, errors: [value, none], answer: value }
