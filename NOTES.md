@@ -44,6 +44,7 @@
   `1.2D-04` and `1.2-104` are numbers. A name that comes twice in a line has no value.
 - A reading has a value only if it's one number, which a unit or a remark may follow. A vector has
   none, and nor has a number in pieces, such as `0,5`, `1 234.5` or `1.5 E+03`.
+- A pass's number may touch its word or have commas, as in `Iteration1000` or `pass 1,200`.
 - A run has no outlook until its log has been read to the end, and the list can't be saved until then.
 - An acknowledgment lapses when the run is retried or stops being hopeless, when its log can't be read
   or gains more than 1 MB between two looks, and when the monitor quits. Acknowledged runs sort last.

@@ -43,19 +43,33 @@ pub fn parse_all(bytes: [u8], criteria: Criteria) -> List<Line> {
 }
 
 pub fn parse(bytes: [u8], criteria: Criteria) -> Line {
-  line = bytes.utf8_lossy()
-  (first, rest) = cut_word(line.trim_prefix("\u{feff}").trim_start_chars(filler))
-  match first.trim_chars(decoration).lower_ascii() {
-    "pass" | "iter" | "iteration" => if parse_pass(rest, criteria) is some(pass) {
-      :pass(pass)
-    } else {
-      :other
-    }
-    "retry" | "retrying" | "restarting" => :retry
-    // Solvers also print lines such as "Restart file written", in the middle of an attempt.
-    "restart" if rest.trim_chars(filler).is_empty() => :retry
-    else => :other
+  text = bytes.utf8_lossy()
+  line = text.trim_prefix("\u{feff}").trim_start_chars(filler)
+  if announces_retry(line) { return :retry }
+
+  (heading, rest) = cut_heading(line)
+  if heading is "pass" | "iter" | "iteration" and parse_pass(rest, criteria) is some(pass) {
+    return :pass(pass)
   }
+
+  :other
+}
+
+fn announces_retry(text: Str) -> Bool {
+  (first, rest) = cut_word(text)
+  match first.trim_chars(decoration).lower_ascii() {
+    "retry" | "retrying" | "restarting" => true
+    // Solvers also print lines such as "Restart file written", in the middle of an attempt.
+    "restart" => rest.trim_chars(filler).is_empty()
+    else => false
+  }
+}
+
+// Returns a line's first word in small letters, and the rest. A count that has outgrown its padding
+// comes right after the word, as in "Iteration1000".
+fn cut_heading(line: Str) -> (Text, Str) {
+  end = line.bytes.find_where(byte => word_ends.has(byte) or byte.is_digit()) else line.size
+  (line[..end].trim_chars(decoration).lower_ascii(), line[end..])
 }
 
 // Returns the first word, and all that follows it.
@@ -67,10 +81,7 @@ fn cut_word(text: Str) -> (Str, Str) {
 
 // Reads what follows the word "pass". Returns none if there's no number or no reading of interest.
 fn parse_pass(text: Str, criteria: Criteria) -> Pass? {
-  (counter, rest) = cut_word(text)
-  (digits, _total) = counter.cut('/')
-  number = try PassNumber.of(try digits.to_int())
-
+  (number, rest) = try cut_number(text)
   readings = parse_readings(rest).filter((name, _) => not criteria.ignored.has(name))
   if readings.is_empty() { return none }
 
@@ -82,6 +93,23 @@ fn parse_pass(text: Str, criteria: Criteria) -> Pass? {
       name => name != criteria.answer and not criteria.measures.any(measure => measure.name == name)
     ),
   }
+}
+
+// Returns the pass's number, as in 12, 12/500 or 1,200, and what follows it.
+fn cut_number(text: Str) -> (PassNumber, Str)? {
+  start = text.trim_start_chars(word_ends)
+  (counter, rest) = cut_word(start)
+  (digits, _total) = counter.cut('/')
+  number = try PassNumber.of(try digits.to_int())
+  if not rest.starts_with(",") { return (number, rest) }
+
+  end = start.bytes.find_where(byte => byte is not ('0'..='9' | ',')) else start.size
+  grouped = start[..end].trim_suffix(",")
+  if grouped.replace(",", "").to_int() is some(whole) and whole.with_commas() == grouped {
+    return (try PassNumber.of(whole), start[end..])
+  }
+
+  (number, rest)
 }
 
 // A name that comes twice has no value, since two lines have probably run together.
