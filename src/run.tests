@@ -32,6 +32,13 @@ test "a retry is judged as if its first attempt had never been" {
   expect run.verdict.outlook == :converging
 }
 
+test "a retry is noticed though its first attempt was killed in the middle of a line" {
+  var run = run_with_log("a", settled_log())
+  run.take_in(news("pass 71 force=1e-7 moment=1e-5 stress=200 cp*** Restarting ***\n"))
+  run.take_in(news("pass 72 force=0 moment=0 stress=200\n"))
+  expect run.verdict.outlook == :too_early and run.history.passes.size == 1
+}
+
 test "a settled run that starts again is no longer settled" {
   var run = run_with_log("a", settled_log())
   expect run.verdict.outlook == :settled
