@@ -92,11 +92,37 @@ test "a retry is announced by its first word" {
   expect read(each("restart", "*** RESTART ***", "Restarting from pass 40", "-- retry 2")) == :retry
 }
 
+test "a retry is announced wherever a pass was cut off" {
+  whole = each(
+    "pass 12 force=0.002 moment=-3e-5 stress=182.5",
+    "** Iteration 12: stress = 182.5 MPa, force = 2.0D-03 (cpu = 3s)",
+  )
+  announcement =
+    each("restarting", "Retrying from pass 9", "*** RESTART ***", "=== Restarting ===", "Retry 2")
+  for size in 0..=whole.size { expect read(whole[..size] + announcement) == :retry }
+}
+
+test "a plain retry or restart is one only if it runs into the cut-off pass" {
+  expect read("pass 12 force=1e-3" + each("restart", "retry 2")) == :retry
+  remark = each(
+    "(restart)",
+    "no retry needed",
+    "Restart file written",
+    "wrote job.restart",
+    "mode=restart",
+    "Retry=0",
+    "Retrying = 0",
+    "Retrying_cells=0",
+  )
+  expect read("pass 12 force=1e-3 {remark}") is :pass(_)
+}
+
 test "the solver's other output is passed over" {
   line = each(
     "",
     "=====",
     "Restart file written",
+    "Saved a checkpoint for restarting",
     "Iteration 5 begins",
     "pass 5 cpu=3",
     "pass -1 force=1",

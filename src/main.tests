@@ -160,6 +160,7 @@ type Event =
   | pass(is_within_limits: Bool)
   | start_of_pass  // which the solver's next output finishes
   | announced_retry
+  | killed  // and retried, with any pass that was started left as it is
   | counted_again
   | emptied
   | replaced
@@ -196,7 +197,7 @@ fn Solver.finish_pass(edit self) {
 }
 
 fn Solver.play(edit self, event: Event) {
-  if event is not :look { @finish_pass() }
+  if event is not (:look | :killed) { @finish_pass() }
   match event {
     :pass(is_within_limits) => {
       line = @next_pass(is_within_limits)
@@ -210,9 +211,9 @@ fn Solver.play(edit self, event: Event) {
       @log.add(line.trim_suffix(ending))
       @unwritten = ending
     }
-    :announced_retry => {
+    :announced_retry | :killed => {
       @log.add("*** Restarting ***\n")
-      @attempt = []
+      (@unwritten, @attempt) = ("", [])
     }
     :counted_again => {
       (@number, @attempt) = (0, [])
