@@ -10,9 +10,10 @@
 - **How soon must a stalled run lose its estimate?** We take rule 3 to apply once the trend can tell,
   which under noise takes about a fifth as long as the error fell (README.md has a table). A quicker
   trend would risk calling more slow, noisy runs stalled, and so leaving them off the list.
-- **Can a retry be announced in the middle of a line?** We take it that it can't. If a solver is killed
-  halfway through a line, and its job script adds "Restarting" with no line break first, the two are
-  read as one line. The retry is then noticed only if the pass number goes back.
+- **Can job scripts print a line break before they announce a retry?** That's the only sure way. A
+  solver that's killed may leave half a line. An announcement that lands on half a pass is noticed, but
+  not one that lands on other output, where it can't be told from prose, nor a small-lettered `retry`
+  or `restart` that stands apart, nor a new pass. Those retries show only if the pass number goes back.
 
 ## Rules that must always hold
 1. A run is called settled only when every error measure and its watched answer meet their limits
@@ -44,6 +45,8 @@
   `1.2D-04` and `1.2-104` are numbers. A name that comes twice in a line has no value.
 - A reading has a value only if it's one number, which a unit or a remark may follow. A vector has
   none, and nor has a number in pieces, such as `0,5`, `1 234.5` or `1.5 E+03`.
+- A line that begins like a pass is a retry if an announcement comes later in it, since that's what a
+  killed solver leaves. A reading's name isn't one, and nor is a remark such as `(restart)`.
 - A pass's number may touch its word or have commas, as in `Iteration1000` or `pass 1,200`.
 - A run has no outlook until its log has been read to the end, and the list can't be saved until then.
 - An acknowledgment lapses when the run is retried or stops being hopeless, when its log can't be read

@@ -20,6 +20,8 @@ pub fn Pass.error(self, measure: Size) -> F64? { try @errors.get(measure) }
 
 pub type Line = pass(Pass) | retry | other
 
+const pass_words: List<Text> = ["pass", "iter", "iteration"]
+
 const separators = ascii_set(" \t,;:|()[]")
 const decoration = ascii_set(" \t*#-=>!.")
 const word_ends = ascii_set_where(byte => separators.has(byte) or byte == '=')
@@ -45,12 +47,10 @@ pub fn parse_all(bytes: [u8], criteria: Criteria) -> List<Line> {
 pub fn parse(bytes: [u8], criteria: Criteria) -> Line {
   text = bytes.utf8_lossy()
   line = text.trim_prefix("\u{feff}").trim_start_chars(filler)
-  if announces_retry(line) { return :retry }
+  if announces_retry(line) or is_cut_off_by_retry(line) { return :retry }
 
   (heading, rest) = cut_heading(line)
-  if heading is "pass" | "iter" | "iteration" and parse_pass(rest, criteria) is some(pass) {
-    return :pass(pass)
-  }
+  if pass_words.has(heading) and parse_pass(rest, criteria) is some(pass) { return :pass(pass) }
 
   :other
 }
@@ -63,6 +63,36 @@ fn announces_retry(text: Str) -> Bool {
     "restart" => rest.trim_chars(filler).is_empty()
     else => false
   }
+}
+
+// A solver that's killed can leave any part of a pass, and its retry's announcement lands on that.
+fn is_cut_off_by_retry(line: Str) -> Bool {
+  for at, byte in line.bytes {
+    if byte is not ('r' | 'R') or not is_retry_word_at(line, at) { continue }
+    if is_start_of_pass(line[..at]) and announces_retry(line[at..]) { return true }
+  }
+
+  false
+}
+
+fn is_start_of_pass(text: Str) -> Bool {
+  fragment = text.trim_end_chars(filler).lower_ascii()
+  pass_words.has(cut_heading(text).0) or pass_words.any(word => word.starts_with(fragment))
+}
+
+// Leaves out a reading's name, and a remark such as "(restart)" or "no retry needed".
+fn is_retry_word_at(line: Str, at: Size) -> Bool {
+  start = line.bytes[at..].first_items(5)
+  if not (start.equals_no_case_ascii("retry") or start.equals_no_case_ascii("resta")) {
+    return false
+  }
+
+  (word, rest) = cut_word(line[at..])
+  following = rest.trim_start()
+  if following.starts_with("=") and not following.starts_with("==") { return false }
+
+  runs_on = line.get(at - 1) is some(before) and (before.is_letter() or before.is_digit())
+  runs_on or word.trim_chars(decoration) is not ("retry" | "restart")
 }
 
 // Returns a line's first word in small letters, and the rest. A count that has outgrown its padding

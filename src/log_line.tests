@@ -123,6 +123,8 @@ test "the solver's other output is passed over" {
     "=====",
     "Restart file written",
     "Saved a checkpoint for restarting",
+    "12 blocks were saved for restarting",
+    "It can go on without restarting",
     "Iteration 5 begins",
     "pass 5 cpu=3",
     "pass -1 force=1",
