@@ -82,6 +82,13 @@ test "there's no estimate on the way up a slow swing, even one that's sinking" {
   expect climbing.errors[0].progress is :falling(some(_)) and climbing.passes_left is none
 }
 
+test "an error that swings and sinks loses its estimate when it jumps" {
+  expect judge(590, n => (10.0.pow(-0.008 * n + wave(n, 6.0)), 0.0, 5.0)).1 is not none
+  jumped =
+    judge(591, n => (if n < 591.0 { 10.0.pow(-0.008 * n + wave(n, 6.0)) } else { 0.005 }, 0.0, 5.0))
+  expect jumped == (:diverging, none)
+}
+
 // A size that falls steadily for some passes, and then stays level or rises.
 data Turn {
   fall: Size = 1000,
