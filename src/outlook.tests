@@ -116,6 +116,34 @@ fn Turn.passes(self, count: Size, edit rng: random.Rng) -> List<Pass> {
   })
 }
 
+type Length = Int where 8 <= it <= 600
+type Period = Int where 2 <= it <= 60
+type Tenths = Int where 0 <= it <= 10
+
+test "whatever an error was doing, a jump to ten times its recent values is diverging" (
+  count: Length,
+  period: Period,
+  fall: Tenths,
+  swing: Tenths,
+  noise: Tenths,
+) {
+  var rng = random.new(count)
+  turn = Turn {
+    before: 0.1.pow(0.5 * F64(fall) / F64(count)),
+    noise: 0.01 * F64(noise),
+    swing: 0.1 * F64(swing),
+    period: F64(period) + 0.3,
+  }
+
+  var passes = turn.passes(count, edit rng)
+  recent = passes.last_items(max(3 * period, 16) + 4).filter_map(pass => pass.error(0))
+  peak = recent.max() else panic("every pass has a force")
+  passes.push(Pass { number: count + 1, errors: [each(15.0, 100.0) * peak, 0.0], answer: 5.0 })
+
+  verdict = assess(bracket(), passes)
+  expect verdict.outlook == :diverging and verdict.passes_left is none
+}
+
 // In each of 20 noisy copies, the estimate is there at the turn and gone `lag` passes later. Noise
 // can bring it back for a moment, but on no more than 1 in 100 of the passes from then on.
 fn expect_estimate_gone(turn: Turn, lag: Size) {
