@@ -32,7 +32,8 @@
 - A run isn't settled while its latest pass has a reading that the watch list doesn't mention, since
   that may be a forgotten error measure.
 - An error has stalled if running for as long again wouldn't cut it by a fifth, or reach its limit.
-- An error that jumps to ten times its recent values is rising at once.
+- An error that jumps to ten times its recent values is rising at once. If it swings, those include
+  its last crest.
 - The answer's trend can make a run hopeless only once all its errors meet their limits.
 - A converging run has no estimate while its answer isn't calming down, while an error that meets its
   limit is climbing, or while a fall is too faint to confirm.

@@ -39,7 +39,13 @@ pub fn of_error(passes: [Pass], measure: Size, limit: Limit) -> Gauge {
   // A swing that only dips below the limit hasn't met it.
   crests = found.crests(points)
   is_met = is_within_limit and crests.last() is some(crest) and crest.value <= goal
-  Gauge { progress: progress_of(trend.of_crests(crests, goal), goal, is_met), period: found.period }
+  course: Trend = if trend.has_jumped(points, found.period) {
+    :rising
+  } else {
+    trend.of_crests(crests, goal)
+  }
+
+  Gauge { progress: progress_of(course, goal, is_met), period: found.period }
 }
 
 // The swing finder sees the answer repeat a swing that's larger than its tolerance.

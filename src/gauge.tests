@@ -42,6 +42,12 @@ test "a swing that sinks is falling at every point of its cycle" {
   expect has_period(gauge, 20.0)
 }
 
+test "a spike that keeps repeating isn't a jump" {
+  period = each(9, 17, 40)
+  gauge = force(6 * period + each(0..5), n => if n % F64(period) == 0.0 { -1.0 } else { -3.0 })
+  expect gauge.progress == :flat and has_period(gauge, F64(period))
+}
+
 test "a swing that grows is rising" {
   expect force(100, n => -4.0 + 0.02 * n * wave(n, 10.0)).progress == :rising
 }

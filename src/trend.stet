@@ -35,10 +35,22 @@ const confirming_errors = 3.0
 // decades, which is about a fifth.
 const least_progress = 0.1
 
+// A change is sudden if it's more than this many decades beyond that many recent points.
+const least_leap = 1.0
+const recent_points = 12
+
 // The trend of an error that doesn't swing. `limit` is the level that it has to reach.
 pub fn of_passes(points: [Point], limit: F64) -> Trend {
   if points.size < fewest_passes { return :too_few }
   judge(points, fewest_passes, limit)
+}
+
+// Returns whether an error that swings with this period has jumped far above its last crest. The
+// period is only approximate, so this looks back a little further.
+pub fn has_jumped(points: [Point], period: F64) -> Bool {
+  if points.size < fewest_passes { return false }
+  since = points[points.size - 1].pass - 1.25 * period
+  leap(points, max(recent_points, points.count(point => point.pass > since))) > least_leap
 }
 
 // The trend of an error that swings, given the top of each swing.
@@ -50,12 +62,12 @@ pub fn of_crests(crests: [Point], limit: F64) -> Trend {
 fn judge(points: [Point], fewest: Size, limit: F64) -> Trend {
   require 3 <= fewest <= points.size
 
-  sudden_change = if points.size >= fewest_passes { leap(points) } else { 0.0 }
-  if sudden_change > 1.0 { return :rising }
+  sudden_change = if points.size >= fewest_passes { leap(points, recent_points) } else { 0.0 }
+  if sudden_change > least_leap { return :rising }
 
   (stretch, later_half) = telling_stretch(points, fewest)
   slope = stretch.line.slope
-  if not (stretch.is_clear() or sudden_change < -1.0) { return :flat }
+  if not (stretch.is_clear() or sudden_change < -least_leap) { return :flat }
 
   change = slope * series.span(points)
   if change > least_progress { return :rising }
@@ -72,11 +84,11 @@ fn judge(points: [Point], fewest: Size, limit: F64) -> Trend {
 
 // Returns how far the latest point is above, or below, all that came a little earlier. A line fits
 // a sudden change so badly that it would seem to be no trend at all.
-fn leap(points: [Point]) -> F64 {
-  require points.size >= fewest_passes
+fn leap(points: [Point], recent: Int) -> F64 {
+  require points.size >= fewest_passes and recent >= 1
 
   latest = points[points.size - 1].value
-  (low, high) = series.extent(points[..points.size - 4].last_items(12))
+  (low, high) = series.extent(points[..points.size - 4].last_items(recent))
   latest - latest.clamp(low, high)
 }
 
