@@ -68,6 +68,12 @@ test "there's no estimate while the answer roams or a small error climbs" {
   expect judge(60, n => (0.9.pow(n), 1e-9 * 1.1.pow(n), 5.0)) == (:converging, none)
 }
 
+test "there's no estimate while the answer drifts under a swing that's dying away" {
+  // It moves four times as far as it may, and always will.
+  (_, passes_left) = judge(300, n => (0.0, 0.0, n + 20.0 * 0.99.pow(n) * wave(n + 0.5, 2.0)))
+  expect passes_left is none
+}
+
 test "the estimate is gone after eight passes without progress" {
   stop = each(10, 40, 3000)
   (_, passes_left) = judge(stop + each(7..30), n => (0.001.pow(min(n / F64(stop), 1.0)), 0.0, 5.0))
