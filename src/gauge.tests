@@ -83,6 +83,43 @@ test "an answer's swing may die away, or be too small to matter" {
   expect stress(100, n => 200.0 + 0.2 * wave(n, 10.0)) == Gauge { progress: :met }
 }
 
+type Period = Int where 2 <= it <= 60
+type Multiple = Int where 2 <= it <= 20
+
+// A swing that has shrunk to a quarter by the last pass, when it's `size` either way.
+fn dying_swing(n: F64, count: Size, period: F64, size: F64) -> F64 {
+  size * 4.0.pow(1.0 - n / F64(count)) * wave(n + 0.5, period)
+}
+
+test "a swinging answer is never expected to settle before its drift lets it" (
+  period: Period,
+  repeats: Multiple,
+  excess: Multiple,
+) {
+  count = 40 + (repeats + 3) * period
+  cycle = F64(period) + each(0.0, 0.3)
+
+  // By the last pass it moves `excess` times as far as it may, and that halves in `half_life`.
+  speed = each(0.25, -0.25) * F64(excess)
+  half_life = each(1e9, 2.0 * F64(count))
+  rate = 2.0.ln() / half_life
+  gauge = stress(count, n => {
+    drift = speed * (1.0 - (rate * (F64(count) - n)).exp()) / rate
+    drift + dying_swing(n, count, cycle, size: 2.0 * speed * cycle)
+  })
+
+  if gauge.period is not none and gauge.progress is :falling(some(left)) {
+    expect F64(left) >= 0.5 * half_life * F64(excess).log2()
+  }
+}
+
+test "a dying swing about a fixed value has an estimate" {
+  period = each(2.0, 2.5, 4.4, 6.4, 17.3, 50.0)
+  count = each(400..406)
+  gauge = stress(count, n => 200.0 + dying_swing(n, count, period, size: 300.0))
+  expect gauge.progress is :falling(some(_))
+}
+
 // Gauges 100 noisy copies of a force, which end at different points of any cycle.
 fn noisy_forces(fewest: Size, decades: fn(F64) -> F64) -> List<Progress> {
   var rng = random.new(3)
