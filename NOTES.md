@@ -37,6 +37,8 @@
 - The answer's trend can make a run hopeless only once all its errors meet their limits.
 - A converging run has no estimate while its answer isn't calming down, while an error that meets its
   limit is climbing, or while a fall is too faint to confirm.
+- An answer that swings is calming down only if any drift beneath the swing is too, and its estimate is
+  that of the slower of the two.
 - A run whose solver has stopped keeps its last outlook. Only "Quiet" shows that it has stopped.
 - Logs are looked at once a second. A last line with no line break is never read.
 - A log has been written afresh if it's a different file, is shorter, or differs in the last 64 KB that

@@ -3,7 +3,7 @@ import ./criteria { Criteria, Limit }
 import ./log_line { Pass }
 import ./series { Point }
 import ./settling
-import ./swing
+import ./swing { Swing }
 import ./trend { Trend }
 
 pub type Progress =
@@ -23,6 +23,9 @@ pub data Gauge { progress: Progress, period: F64? = none }
 
 // An error's swing is reported from about 6% either way. Less may just be the log's rounding.
 const least_error_swing = 0.025
+
+// A swing's middle can seem to shift by up to this share of its size, when it isn't drifting.
+const least_drift = 0.03
 
 pub fn of_error(passes: [Pass], measure: Size, limit: Limit) -> Gauge {
   last = passes.last() else return Gauge { progress: :too_few }
@@ -82,16 +85,46 @@ pub fn of_answer(passes: [Pass], criteria: Criteria) -> Gauge {
 
   // This comes first, since the answer can look steady at the turn of a slow swing.
   if swing.find(points, allowed) is some(found) {
-    sizes = series.in_decades(found.sizes(points))
-    return Gauge {
-      progress: progress_of(trend.of_crests(sizes, goal), goal, is_met: false),
-      period: found.period,
-    }
+    progress = progress_of_swing(found, points, criteria.steady_passes, allowed)
+    return Gauge { progress, period: found.period }
   }
 
   if settling.is_answer_steady(criteria, passes) { return Gauge { progress: :met } }
   movements = series.in_decades(movements_of(points, criteria.steady_passes))
   Gauge { progress: progress_of(trend.of_passes(movements, goal), goal, is_met: false) }
+}
+
+// The swing has to die away, and so does any drift beneath it.
+fn progress_of_swing(
+  found: Swing,
+  answers: [Point],
+  window: criteria.SteadyPasses,
+  allowed: F64,
+) -> Progress {
+  goal = allowed.log10()
+  sizes = found.sizes(answers)
+  progress = progress_of(trend.of_crests(series.in_decades(sizes), goal), goal, is_met: false)
+  :falling(some(for_swing)) = progress else return progress
+
+  // Each shift of the middle is over enough whole repeats to cover the window.
+  middles = found.middles(answers)
+  repeats = (window - 1).ceil_div(found.repeat_size)
+  if middles.size <= repeats { return :falling(none) }
+  shifts = List.filled_by(middles.size - repeats, at => {
+    Point {
+      ..middles[at + repeats],
+      value: (middles[at + repeats].value - middles[at].value).abs(),
+    }
+  })
+
+  allowed_shift = allowed * F64(repeats * found.repeat_size) / F64(window - 1)
+  hidden_shift = least_drift * sizes[sizes.size - 1].value
+  if shifts[shifts.size - 1].value <= max(allowed_shift, hidden_shift) { return progress }
+
+  drift_goal = allowed_shift.log10()
+  :falling(descent) =
+    trend.of_crests(series.in_decades(shifts), drift_goal) else return :falling(none)
+  :falling(descent.passes_to(drift_goal).map(for_drift => max(for_drift, for_swing)))
 }
 
 fn progress_of(found: Trend, goal: F64, is_met: Bool) -> Progress {

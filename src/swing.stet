@@ -107,6 +107,22 @@ pub fn Swing.sizes(self, points: [Point]) -> List<Point> {
   @each_repeat(points, (low, high) => high - low)
 }
 
+// Returns the series without its swing, as a point for each repeat after the first. A repeat is
+// only roughly a whole number of cycles, so a plain average would leave some of the swing in. This
+// is over two repeats, and gives less weight to their ends.
+pub fn Swing.middles(self, points: [Point]) -> List<Point> {
+  size = @repeat_size
+  var middles = List<Point>()
+  for start in points.size % size..=points.size - 2 * size by size {
+    pair = points[start..start + 2 * size]
+    var total = 0.0
+    for at, point in pair { total += F64(min(at + 1, pair.size - 1 - at)) * point.value }
+    middles.push(Point { ..pair[size - 1], value: total / F64(size * size) })
+  }
+
+  middles
+}
+
 // Makes a point from the extent of each whole repeat, counting back from the latest pass.
 fn Swing.each_repeat(self, points: [Point], value: fn(F64, F64) -> F64) -> List<Point> {
   points[points.size % @repeat_size..].chunks(@repeat_size).map(repeat => {
