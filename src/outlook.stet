@@ -33,6 +33,21 @@ pub type Verdict {
   claim if @passes_left is not none {
     is_on_course(@answer) and every error in @errors { is_on_course(error) }
   }
+  // An error that was found stalled or worsening always gets the run flagged, unless it has
+  // settled.
+  claim if any error in @errors { is_in_trouble(error) } {
+    @outlook is :settled | :oscillating | :stalled | :diverging
+  }
+  // No run is given up on unless some part of it is in trouble.
+  claim if @outlook is :oscillating | :stalled | :diverging {
+    is_in_trouble(@answer) or any error in @errors { is_in_trouble(error) }
+  }
+  // A run is only said to converge on a bad answer while its errors are still coming down.
+  claim if @outlook is :converging and is_in_trouble(@answer) {
+    any error in @errors { error.progress is :falling(_) }
+  }
+
+spec fn is_in_trouble(part: Gauge) -> Bool { part.progress is :flat | :rising | :blown_up }
 
 spec fn is_on_course(part: Gauge) -> Bool { part.progress is :met | :falling(some(_)) }
 
