@@ -80,6 +80,9 @@ So expect a noisy stall to show after about a fifth as long as the error fell, o
 swing. An answer that stops calming down lags in the same way. Noise can also bring an estimate back
 for a moment later on, on up to about 2 passes in 100 under a slow swing and far fewer otherwise.
 
+An error that eases onto a floor lags even without noise. One that falls 1% a pass toward 1e-4 is
+within a fifth of that by pass 1,055, and keeps a growing estimate until about pass 1,420.
+
 Only the row without noise is proved. The others are tested on 20 made-up curves each, and aren't
 guarantees: no limit is proved for an error that dips now and then.
 

@@ -182,6 +182,15 @@ test "an error that levels off under noise loses its estimate in about a fifth a
   expect_estimate_gone(turn, lag)
 }
 
+// It's within a fifth of its floor from pass 1,055. README.md gives this lag too.
+test "an error that eases onto a floor loses its estimate about 400 passes after it has stalled" {
+  passes = samples.passes(3000, n => (1e-4 + 0.99.pow(n), 0.0, 5.0))
+  for count in 1430..=passes.size by 10 {
+    verdict = assess(bracket(), passes[..count])
+    expect verdict.outlook == :stalled and verdict.passes_left is none
+  }
+}
+
 test "an error that starts to rise by 1% a pass under noise loses its estimate sooner" {
   set_time_limit(120s)
   (turn, lag) = each(
