@@ -43,9 +43,13 @@ readings that aren't errors. A relative `log` is found from the folder that you 
     Iteration 42: force = 2.9D-04, moment = 7.7D-05, stress = 182.33 MPa
     *** Restarting with a smaller step ***
 
-A pass is one line that has `pass`, `iter` or `iteration`, its number, and `name=value` readings. A
-retry begins at a line that starts with `retry`, `retrying` or `restarting` or is just `restart`, at a
-pass number that doesn't go up, or when the log is written afresh. Other lines are passed over.
+A pass is one line that has `pass`, `iter` or `iteration`, its number, and `name=value` readings. Each
+value is one number, and not a vector. A retry begins at a line that starts with `retry`, `retrying` or
+`restarting` or is just `restart`, at a pass number that doesn't go up, or when the log is written
+afresh. Other lines are passed over.
+
+Have a job script print a line break before it announces a retry, since a solver that's killed may
+leave half a line.
 
 ## Outlooks
 
@@ -91,7 +95,8 @@ guarantees: no limit is proved for an error that dips now and then.
 - **Settled.** As soon as a log has been read to its end, its run is judged. It's called settled
   exactly when, on its latest pass, every error is within its limit, the answer has stopped moving,
   no reading is unlisted, and no swing was found in the answer. Finding swings is only tested. One
-  has to repeat three times, and until then a run can be called settled as its answer turns.
+  has to repeat three times, and until then a run can be called settled as its answer turns. A run
+  whose error swings is called settled whenever that dips within its limit and the rest holds.
 - **Retries.** A run takes in each line once and in order. It keeps just the passes since the last
   retry, and nothing from a log that was found to be rewritten. Its outlook comes from those passes
   alone. Telling what a line says, a pass with its readings or a retry, is only tested.
@@ -102,6 +107,9 @@ guarantees: no limit is proved for an error that dips now and then.
   judged to be flat or rising, or if an error above its limit hasn't come down once in the last eight
   passes. A run is diverging if an error or its answer is NaN or infinite on its latest pass. Judging
   trends and the size of an estimate are only tested.
+- **Hopeless.** A run that isn't settled is hopeless if one of its errors was judged to be flat or
+  rising. No run is hopeless unless an error or its answer was judged to be flat,
+  rising or blown up. Which of the three hopeless outlooks it gets is otherwise only tested.
 - **Acknowledging.** Only a hopeless run can be acknowledged, and every retry that's found clears
   that.
 - **The list.** What's saved is CSV with one row for each run that's neither settled nor hopeless, in
@@ -110,7 +118,8 @@ guarantees: no limit is proved for an error that dips now and then.
   that a run with no estimate has none there.
 - **Logs are left alone.** Saving the list is the only change that the program makes to any file.
   That the list isn't one of the logs is checked at run time, at the start and before each save. The
-  comparison of paths is only tested, and would miss a link made between the check and the save.
+  comparison of paths is only tested. It would miss a link made between the check and the save, and
+  the first save goes ahead if a log is a link to a list that doesn't exist yet.
 
 The proofs are about calls that return, so they don't rule out a crash. They stop short of the loop
 that hands each log's lines to its run once a second, the watch list, the keys and the screen, which
