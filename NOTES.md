@@ -1,33 +1,14 @@
 # Notes
 
 ## Open questions
-- **What does a log look like?** The brief names no solver. A pass is a line such as
-  `pass 12 force=3e-4 stress=182.4`, and the limits come from a watch list that the designer writes.
-  A solver that prints something else needs a filter in its job script. Two cases mislead without
-  one. A pass whose number has overflowed to `***` is passed over, so the run keeps the outlook of its
-  last numbered pass. And `force=0, 5 N` is read as 0, since it looks like `stress=182, 40 s so far`.
-- **Should a swing that touches the limits count as settled?** We take it that it does, since a solver
-  may stop there. So a run whose error swings across its limit is settled in each trough and
-  oscillating in between, and a slow answer can be settled at its turns until it has swung three
-  times. A list that's saved just then leaves the run out. The alternatives are to ask that an error's
-  crests meet the limit too, and to raise `steady_passes` for a slow answer.
-- **Which runs are worth continuing?** We take it to be every run that's neither settled nor
-  hopeless. That includes one that can't be judged yet, since stopping a good run costs a night.
-  Acknowledging a run silences its alarm, and doesn't change the list.
-- **How soon must a stalled run lose its estimate?** We take rule 3 to apply once the trend can tell,
-  which takes about a fifth as long as the error fell under noise, and a third if it eases onto a floor
-  (README.md has figures). Noise can also bring an estimate back for a moment. A quicker trend would
-  risk calling more slow, noisy runs stalled, and so leaving them off the list.
-- **Can job scripts print a line break before they announce a retry?** That's the only sure way. A
-  solver that's killed may leave half a line. An announcement that lands on half a pass is noticed, but
-  not one that lands on other output, where it can't be told from prose, nor a small-lettered `retry`
-  or `restart` that stands apart, nor a new pass. Those retries show only if the pass number goes back.
+None.
 
 ## Rules that must always hold
 1. A run is called settled only when every error measure and its watched answer meet their limits
    together, on its latest pass.
 2. Passes from an abandoned attempt never enter the retry's trend.
-3. Stalled or worsening runs get no finishing estimate.
+3. Stalled or worsening runs get no finishing estimate, once the trend can tell. README.md gives the
+   lag.
 4. A line that the solver is still writing is never read as a pass.
 5. Only a hopeless run can be acknowledged, and that never hides trouble in its retry.
 6. The saved list has every run that's worth continuing, and no other.

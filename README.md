@@ -37,6 +37,9 @@ That watches seven made-up solvers, which stop after five minutes.
 (10 by default) are all `within` that amount of the latest, or `within_percent` of it. `ignore` names
 readings that aren't errors. A relative `log` is found from the folder that you start the monitor in.
 
+Raise `steady_passes` for a slow answer, which can look still at its turns until it has swung three
+times.
+
 ## The logs
 
     pass 41 force=3.2e-4 moment=8.0e-5 stress=182.31
@@ -46,10 +49,17 @@ readings that aren't errors. A relative `log` is found from the folder that you 
 A pass is one line that has `pass`, `iter` or `iteration`, its number, and `name=value` readings. Each
 value is one number, and not a vector. A retry begins at a line that starts with `retry`, `retrying` or
 `restarting` or is just `restart`, at a pass number that doesn't go up, or when the log is written
-afresh. Other lines are passed over.
+afresh. Other lines are passed over, so a solver that prints another form needs a filter in its job
+script. So does one that prints `force=0, 5 N`, which is read as 0, since it looks like
+`stress=182, 40 s so far`.
 
 Have a job script print a line break before it announces a retry, since a solver that's killed may
-leave half a line.
+leave half a line. An announcement that lands on half a pass is noticed, but not one that lands on
+other output, nor a small-lettered `retry` or `restart` that stands apart, nor a new pass. Those
+retries show only if the pass number goes back.
+
+**A pass with a remark such as `(restarting GMRES)` counts as a retry.** A solver that prints one often
+is never judged, so filter the remark out.
 
 ## Outlooks
 
@@ -64,10 +74,17 @@ leave half a line.
 | stalled | Hopeless: an error has leveled off above its limit, or the answer keeps drifting | no |
 | diverging | Hopeless: an error is rising, the answer is running away, or a reading is NaN or infinite | no |
 
+A run is settled whenever its limits are met together, even in the trough of an error's swing, since a
+solver may stop there. A list that's saved just then leaves the run out.
+
+A run is worth continuing when it's neither settled nor hopeless. That includes one that can't be
+judged yet, since stopping a good run costs a night. Acknowledging a run doesn't change the list.
+
 ## How long an estimate can outlast the progress
 
-A trend takes time to see through noise. When a steady fall ends, the run is still called converging
-for a while, and keeps its estimate for up to this many passes:
+A trend takes time to see through noise, and a quicker one would call more slow, noisy runs stalled.
+When a steady fall ends, the run is still called converging for a while, and keeps its estimate for up
+to this many passes:
 
 | The error fell | Its noise, in decades | Then it stays level | Or rises by 1% a pass |
 |-|-|-:|-:|
