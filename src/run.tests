@@ -1,4 +1,6 @@
+import ./numbers
 import ./samples { converging_log, diverging_log, news, run_with_log, settled_log, stalled_log }
+import ./shortlist
 
 test "a run is judged again as its log grows" {
   var run = run_with_log("a", converging_log().replace("\n", each("\n", "\r\n", "\r")))
@@ -92,4 +94,77 @@ test "a run that recovers and then fails needs attention again" {
   expect run.verdict.outlook == :settled and not run.toggle_acknowledged()
   run.take_in(news("pass 42 force=NaN\n"))
   expect run.needs_attention()
+}
+
+// The error r has the limit 1e-6, and the answer s has to stay within 0.01.
+fn overnight_run(log: Str) -> Run {
+  criteria = Criteria {
+    measures: [criteria.Measure { name: "r", limit: 1e-6 }],
+    answer: "s",
+    tolerance: :absolute(0.01),
+    steady_passes: 10,
+  }
+
+  var run = Run.new("a", "a.log", criteria)
+  run.take_in(news(log))
+  run
+}
+
+// The log of a solver that gives the pass's number three columns.
+fn narrow_log(last: Size, step: Size, error: fn(F64) -> F64) -> Text {
+  var log = ""
+  for number in step..=last by step {
+    counter = if number < 1000 { "{number}" } else { "***" }
+    log.add("pass {counter} r={numbers.scientific(error(F64(number)), 4)} s=100\n")
+  }
+
+  log
+}
+
+fn slow_log(last: Size, step: Size = 1) -> Text { narrow_log(last, step, n => 0.99.pow(n)) }
+
+// Returns the outlook, the try, the pass and the passes to go, as the table has them.
+fn standing(run: Run) -> (outlook.Outlook, Int, Int?, Int?) {
+  number = run.history.passes.last().map(pass => Int(pass.number))
+  (run.verdict.outlook, run.history.attempt, number, run.verdict.passes_left)
+}
+
+fn saved_rows(run: Run) -> Text { shortlist.to_csv([run]).cut('\n').1 else "" }
+
+test "a run that turns bad after its pass number overflows is diverging" {
+  run = overnight_run(
+    narrow_log(1300, 1, n => 0.98.pow(min(n, 999.0)) * 1.1.pow(max(n - 999.0, 0.0)))
+  )
+  expect standing(run) == (:diverging, 1, 1300, none) and saved_rows(run) == ""
+}
+
+test "a run can settle after its pass number overflows" {
+  run = overnight_run(slow_log(1500))
+  expect standing(run) == (:settled, 1, 1500, none) and saved_rows(run) == ""
+}
+
+test "starred passes are counted on in the solver's own steps, for the estimate and the list" {
+  run = overnight_run(slow_log(1100, step: each(1, 10)))
+  expect standing(run) == (:converging, 1, 1100, 275)
+  expect saved_rows(run) == "a,a.log,converging,1100,275\n"
+}
+
+test "a starred line is a pass only if it has readings, and its stars may touch its word" {
+  var run = overnight_run(slow_log(1100))
+  run.take_in(news("pass *** complete\n"))
+  expect standing(run) == (:converging, 1, 1100, 275)
+  run.take_in(news("Iteration*** r=NaN s=NaN\n"))
+  expect standing(run) == (:diverging, 1, 1101, none) and saved_rows(run) == ""
+}
+
+test "a retry's starred passes count from 1, and a printed number after them is another retry" {
+  var run = overnight_run(slow_log(1100) + "Restarting\n" + "pass *** r=1e-9 s=100\n".repeat(20))
+  expect standing(run) == (:settled, 2, 20, none)
+  run.take_in(news("pass 900 r=1e-9 s=100\n"))
+  expect standing(run) == (:too_early, 3, 900, none)
+}
+
+test "a retry is noticed on a half-written starred pass" {
+  retry = "pass *** r=1.5Restarting\n" + "pass *** r=1e-9 s=100\n".repeat(3)
+  expect standing(overnight_run(slow_log(1100) + retry)) == (:too_early, 2, 3, none)
 }
