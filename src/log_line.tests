@@ -113,6 +113,7 @@ test "a plain retry or restart is one only if it runs into the cut-off pass" {
     "Retry=0",
     "Retrying = 0",
     "Retrying_cells=0",
+    "***restart***",
   )
   expect read("pass 12 force=1e-3 {remark}") is :pass(_)
 }
@@ -129,6 +130,11 @@ test "the solver's other output is passed over" {
     "pass 5 cpu=3",
     "pass -1 force=1",
     "pass five force=1",
+    "pass *5* force=1",
+    "pass -*** force=1",
+    "pass force=***",
+    "*** pass force=1",
+    "bypass *** force=1",
     "bypass 1 force=1",
   )
   expect read(line) == :other
@@ -144,6 +150,47 @@ test "a pass's number is read whole, however it's padded or grouped" (number: Pa
   digits = each("{number}", number.with_commas()).pad_start(each(0, 4, 8))
   line = "{each("pass", "Iter.", "** ITERATION")}{digits}{each(" ", ",", ": ", "/5000 ")}force=1"
   expect read(line) == :pass(Pass { number, errors: [1.0, none], answer: none })
+}
+
+// All that a line says, apart from a pass's number.
+fn gist(line: Str) -> Text {
+  match read(line) {
+    :pass(pass) => "{(pass.errors, pass.answer, pass.unlisted)}"
+    :retry => "retry"
+    :other => "other"
+  }
+}
+
+// Returns the start of a pass, in one of many layouts, with 999 for its number.
+fn each_heading() -> Text {
+  each("pass ", "Iteration", "Iter.", "ITER=", "*** Pass ", "**Iteration** ", "[pass#")
+    + each("999", "999/5000", "999/999")
+    + each(" ", ",", ": ", "] ", " *** ")
+}
+
+type Stars = Int where 1 <= it <= 12
+
+test "a line says the same whether or not its pass's number fits" (stars: Stars, remark: Text) {
+  heading = each_heading()
+  rest = each("force=1 stress=NaN", "heat=3", "cpu=3", "complete") + " {remark}"
+  expect gist(heading.replace("999", "*".repeat(stars)) + rest) == gist(heading + rest)
+}
+
+test "a retry that's noticed on a cut-off pass is noticed when that pass is starred" {
+  whole = each_heading() + "force=1e-3"
+  starred = whole.replace("999", "***")
+  for announcement in ["Restarting", "*** RESTART ***", "restart", "retry 2"] {
+    for size in 0..=whole.size {
+      if read(whole[..size] + announcement) is :retry {
+        expect read(starred[..size] + announcement) == :retry
+      }
+    }
+  }
+}
+
+test "stars around a pass's word don't hide the number that follows" {
+  line = each("**Iteration** 12", "***Pass***12", "*** Pass 12 ***", "Iter*: 12/500") + " force=1"
+  expect read(line) == :pass(Pass { number: 12, errors: [1.0, none], answer: none })
 }
 
 test "a number reads back exactly" (number: PassNumber, value: F64) {

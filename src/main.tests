@@ -162,6 +162,8 @@ type Event =
   | announced_retry
   | killed  // and retried, with any pass that was started left as it is
   | counted_again
+  | overflowed  // so its passes' numbers are stars from here on
+  | resumed     // unannounced, from a pass whose number fits again
   | emptied
   | replaced
   | look
@@ -175,6 +177,7 @@ type Solver {
   name: Text,
   log: Text = "",
   number: Size = 0,
+  has_overflowed: Bool = false,
   serial: Size = 0,
   // The rest of a pass that has been started.
   unwritten: Text = "",
@@ -187,7 +190,8 @@ fn moment_of(serial: Size) -> F64 { 1e-9 * F64(serial) }
 fn Solver.next_pass(edit self, is_within_limits: Bool) -> Text {
   (@number, @serial) = (@number + 1, @serial + 1)
   force = if is_within_limits { "0.0000001" } else { "0.0000001e9" }
-  "pass {@number} stress=200 moment={moment_of(@serial)} force={force}\n"
+  counter = if @has_overflowed { "***" } else { "{@number}" }
+  "pass {counter} stress=200 moment={moment_of(@serial)} force={force}\n"
 }
 
 fn Solver.finish_pass(edit self) {
@@ -216,7 +220,15 @@ fn Solver.play(edit self, event: Event) {
       (@unwritten, @attempt) = ("", [])
     }
     :counted_again => {
-      (@number, @attempt) = (0, [])
+      (@number, @has_overflowed, @attempt) = (0, false, [])
+      @play(:pass(true))
+    }
+    :overflowed => {
+      @has_overflowed = true
+      @play(:pass(true))
+    }
+    :resumed => if @has_overflowed {
+      (@has_overflowed, @attempt) = (false, [])
       @play(:pass(true))
     }
     // The count goes on, so only the log itself shows that these are retries.

@@ -168,3 +168,25 @@ test "a retry is noticed on a half-written starred pass" {
   retry = "pass *** r=1.5Restarting\n" + "pass *** r=1e-9 s=100\n".repeat(3)
   expect standing(overnight_run(slow_log(1100) + retry)) == (:too_early, 2, 3, none)
 }
+
+type Step = Int where 1 <= it <= 1000
+type PassCount = Int where 2 <= it <= 40
+
+test "a run is judged the same however few of its passes' numbers fit" (
+  first: u32,
+  step: Step,
+  fitting: PassCount,
+) {
+  var wide = "", narrow = ""
+  for at, line in each(converging_log(), stalled_log(), diverging_log(), settled_log()).lines() {
+    readings = line.trim_prefix("pass {at + 1}")
+    number = "{Int(first) + at * step}"
+    wide.add("pass {number}{readings}\n")
+    narrow.add("pass {if at < fitting { number } else { "***" }}{readings}\n")
+  }
+
+  (expected, run) = (run_with_log("a", wide), run_with_log("a", narrow))
+  expect run.history.passes.map(pass => (pass.number, pass.errors, pass.answer))
+    == expected.history.passes.map(pass => (pass.number, pass.errors, pass.answer))
+  expect standing(run) == standing(expected)
+}
