@@ -1,18 +1,23 @@
 # Notes
 
 ## Open questions
-None.
+- **Is `Iteration*** 12 r=…` pass 12, or a starred pass with another column?** We take it to be pass
+  12, as it was before stars were read, since it looks like `**Iteration** 12`. So a solver whose stars
+  touch the word and are followed by a whole number, or a time such as `12:30`, needs a filter.
 
 ## Rules that must always hold
 1. A run is called settled only when every error measure and its watched answer meet their limits
    together, on its latest pass.
-2. Passes from an abandoned attempt never enter the retry's trend.
+2. Passes from an abandoned attempt never enter the retry's trend. Among starred passes, that takes an
+   announcement, a printed number or a log that's written afresh.
 3. Stalled or worsening runs get no finishing estimate, once the trend can tell. README.md gives the
    lag.
 4. A line that the solver is still writing is never read as a pass.
 5. Only a hopeless run can be acknowledged, and that never hides trouble in its retry.
 6. The saved list has every run that's worth continuing, and no other.
 7. The monitor never changes a log.
+8. Whether a pass's number fits its columns never decides whether that pass is read.
+9. The rules for starred passes change no answer for a log that has none.
 
 ## Other rules
 - An error counts by its size, whatever its sign. One that equals its limit meets it.
@@ -40,6 +45,8 @@ None.
 - A line that begins like a pass is a retry if an announcement comes later in it, since that's what a
   killed solver leaves. A reading's name isn't one, and nor is a remark such as `(restart)`.
 - A pass's number may touch its word or have commas, as in `Iteration1000` or `pass 1,200`.
+- Any number of stars will do for a pass's number, and a total may follow, as in `pass ***/5000`. A
+  starred pass that would be counted past 2^63 - 1 begins a retry, as its pass 1.
 - A run has no outlook until its log has been read to the end, and the list can't be saved until then.
 - An acknowledgment lapses when the run is retried or stops being hopeless, when its log can't be read
   or gains more than 1 MB between two looks, and when the monitor quits. Acknowledged runs sort last.

@@ -53,6 +53,14 @@ afresh. Other lines are passed over, so a solver that prints another form needs 
 script. So does one that prints `force=0, 5 N`, which is read as 0, since it looks like
 `stress=182, 40 s so far`.
 
+A Fortran solver prints stars for a number that doesn't fit, as in `pass ***` or `Iteration***`. That's
+the attempt's next pass, and **its number is the monitor's own count:** the last pass's plus the step
+between the last two, or plus 1 if there's only one. As the first of an attempt, it's pass 1. The
+table, the plot, the estimate and the saved list all use that count, which may differ from the
+solver's. A printed number after a starred pass always begins a retry. A retry from stars to stars
+can't be seen unless it's announced or the log is written afresh, so the abandoned passes stay in its
+trend.
+
 Have a job script print a line break before it announces a retry, since a solver that's killed may
 leave half a line. An announcement that lands on half a pass is noticed, but not one that lands on
 other output, nor a small-lettered `retry` or `restart` that stands apart, nor a new pass. Those
@@ -116,7 +124,9 @@ guarantees: no limit is proved for an error that dips now and then.
   whose error swings is called settled whenever that dips within its limit and the rest holds.
 - **Retries.** A run takes in each line once and in order. It keeps just the passes since the last
   retry, and nothing from a log that was found to be rewritten. Its outlook comes from those passes
-  alone. Telling what a line says, a pass with its readings or a retry, is only tested.
+  alone. A starred pass is kept and counted as above, and a printed number after one always begins a
+  retry. Telling what a line says, a pass with its number or stars and its readings, or a retry, is
+  only tested.
 - **Reading.** Only finished lines are handed on, and a read that fails loses nothing. If the log
   holds still during a look, no byte is skipped or repeated, and the log is only taken to go on if it
   still has the last 64 KB that were read. Noticing that it's another file is only tested.

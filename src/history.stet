@@ -1,6 +1,6 @@
 // The passes of a run's current attempt. Those of an abandoned attempt aren't kept at all, so
 // nothing can draw or judge them by mistake.
-import ./log_line { Line, Pass }
+import ./log_line { Line, Pass, PassNumber }
 
 pub type History {
   // Counts from 1. An attempt that had no passes isn't counted.
@@ -9,6 +9,10 @@ pub type History {
 }
   // A solver that counts a pass again has gone back, so that never happens within an attempt.
   claim every i in 1..@passes.size { @passes[i - 1].number < @passes[i].number }
+  // A number that no longer fits never fits again, unless the solver has gone back.
+  claim every i in 1..@passes.size {
+    if @passes[i - 1].is_starred { @passes[i].is_starred }
+  }
 
 pub fn History.new() -> History { History {} }
 
@@ -24,10 +28,10 @@ pub fn History.add(edit self, take line: Line) {
   claim match line {
     :other => identical(self, old self)
     :retry => @passes.is_empty()
-    :pass(pass) => if (old @passes).last() is some(last) and pass.number <= last.number {
-      identical(@passes, [pass])
+    :pass(pass) => if begins_retry(old @passes, line) {
+      identical(@passes, [counted([], pass)])
     } else {
-      identical(@passes, old @passes + [pass])
+      identical(@passes, old @passes + [counted(old @passes, pass)])
     }
   }
 
@@ -38,11 +42,26 @@ pub fn History.add(edit self, take line: Line) {
   match take line {
     :other => {}
     :retry => @abandon_attempt()
-    :pass(pass) => {
-      if @passes.last() is some(last) and pass.number <= last.number { @abandon_attempt() }
+    :pass(pass) => if pass.is_starred {
+      // Only a garbled number can leave no room to count on, and then the count starts again.
+      number = next_number(@passes)
+      if number is none { @abandon_attempt() }
+      @passes.push(Pass { ..pass, number: number else 1 })
+    } else {
+      if @passes.last() is some(last) and (last.is_starred or pass.number <= last.number) {
+        @abandon_attempt()
+      }
+
       @passes.push(pass)
     }
   }
+}
+
+// Counts on from these passes, in the solver's own steps. Returns none if that's too large to hold.
+fn next_number(passes: [Pass]) -> PassNumber? {
+  last = passes.last() else return 1
+  step = if passes.get(passes.size - 2) is some(before) { last.number - before.number } else { 1 }
+  PassNumber.of(try last.number.checked_add(step))
 }
 
 pub fn History.add_all(edit self, take lines: List<Line>) {
@@ -68,7 +87,7 @@ pub spec fn current_attempt(earlier: [Pass], lines: [Line]) -> [Pass] {
   latest = lines.last() else return earlier
   before = current_attempt(earlier, lines[..lines.size - 1])
   kept = if begins_retry(before, latest) { [] } else { before }
-  if latest is :pass(pass) { kept + [pass] } else { kept }
+  if latest is :pass(pass) { kept + [counted(kept, pass)] } else { kept }
 }
 
 // None of these lines begins a retry.
@@ -81,8 +100,22 @@ pub spec fn is_one_attempt(earlier: [Pass], lines: [Line]) -> Bool {
 spec fn begins_retry(passes: [Pass], line: Line) -> Bool {
   match line {
     :retry => true
-    :pass(pass) => passes.last() is some(last) and pass.number <= last.number
+    :pass(pass) if pass.is_starred => not 0 <= starred_number(passes) <= Int.max_value()
+    :pass(pass) => passes.last() is some(last) and (last.is_starred or pass.number <= last.number)
     :other => false
+  }
+}
+
+// The pass as it's kept, when it follows these in its attempt.
+spec fn counted(passes: [Pass], pass: Pass) -> Pass {
+  if pass.is_starred { Pass { ..pass, number: starred_number(passes) } } else { pass }
+}
+
+spec fn starred_number(passes: [Pass]) -> Int {
+  match passes.last_items(2) {
+    [before, last] => last.number + (last.number - before.number)
+    [only] => only.number + 1
+    else => 1
   }
 }
 

@@ -9,6 +9,9 @@ pub type PassNumber = Int where it >= 0
 // NaN or infinite if the solver blew up.
 pub data Pass {
   number: PassNumber,
+  // The solver printed stars for a number that didn't fit, so `number` is our own count. It's 1
+  // until a History has counted the pass.
+  is_starred: Bool = false,
   // One for each of the criteria's measures, in their order.
   errors: List<F64?>,
   answer: F64?,
@@ -25,6 +28,7 @@ const pass_words: List<Text> = ["pass", "iter", "iteration"]
 const separators = ascii_set(" \t,;:|()[]")
 const decoration = ascii_set(" \t*#-=>!.")
 const word_ends = ascii_set_where(byte => separators.has(byte) or byte == '=')
+const star_marks = ascii_set_where(byte => word_ends.has(byte) or byte is '*' | '/')
 const filler = ascii_set_where(byte => separators.has(byte) or decoration.has(byte))
 
 // Returns whether a log could have a reading of this name.
@@ -92,14 +96,22 @@ fn is_retry_word_at(line: Str, at: Size) -> Bool {
   if following.starts_with("=") and not following.starts_with("==") { return false }
 
   runs_on = line.get(at - 1) is some(before) and (before.is_letter() or before.is_digit())
-  runs_on or word.trim_chars(decoration) is not ("retry" | "restart")
+  runs_on
+    or ends_in_starred_number(line[..at])
+    or word.trim_chars(decoration) is not ("retry" | "restart")
+}
+
+// Stars anywhere else in a line may be a remark's decoration.
+fn ends_in_starred_number(text: Str) -> Bool {
+  text.ends_with("*") and cut_heading(text).1.trim_chars(star_marks).is_empty()
 }
 
 // Returns a line's first word in small letters, and the rest. A count that has outgrown its padding
-// comes right after the word, as in "Iteration1000".
+// comes right after the word, as in "Iteration1000", "Iteration***" or "Iteration***/5000".
 fn cut_heading(line: Str) -> (Text, Str) {
   end = line.bytes.find_where(byte => word_ends.has(byte) or byte.is_digit()) else line.size
-  (line[..end].trim_chars(decoration).lower_ascii(), line[end..])
+  word = line[..end].cut_text("*/").0.trim_end_chars("*")
+  (word.trim_chars(decoration).lower_ascii(), line[word.size..])
 }
 
 // Returns the first word, and all that follows it.
@@ -109,20 +121,32 @@ fn cut_word(text: Str) -> (Str, Str) {
   (word[..end], word[end..])
 }
 
-// Reads what follows the word "pass". Returns none if there's no number or no reading of interest.
+// Reads what follows the word "pass". Returns none if there's no count or no reading of interest.
 fn parse_pass(text: Str, criteria: Criteria) -> Pass? {
-  (number, rest) = try cut_number(text)
+  (number, rest) = try cut_count(text)
   readings = parse_readings(rest).filter((name, _) => not criteria.ignored.has(name))
   if readings.is_empty() { return none }
 
   Pass {
-    number,
+    number: number else 1,
+    is_starred: number is none,
     errors: criteria.measures.map(measure => readings.get(measure.name) else none),
     answer: readings.get(criteria.answer) else none,
     unlisted: readings.keys().first_where(
       name => name != criteria.answer and not criteria.measures.any(measure => measure.name == name)
     ),
   }
+}
+
+// Returns the pass's number, which is none if there are only stars in its place, and what follows.
+fn cut_count(text: Str) -> (PassNumber?, Str)? {
+  // Stars that touch the word are only decoration if a number follows, as in "**Iteration** 12".
+  if cut_number(text.trim_start_chars("*")) is some((number, rest)) { return (number, rest) }
+
+  (counter, rest) = cut_word(text)
+  (stars, _total) = counter.cut('/')
+  if stars.is_empty() or not stars.trim_chars("*").is_empty() { return none }
+  (none, rest)
 }
 
 // Returns the pass's number, as in 12, 12/500 or 1,200, and what follows it.
