@@ -119,6 +119,20 @@ test "the list isn't saved over a log that a link has since come to lead to or f
   expect state.notice?.text == "Not saved, since that would replace a log."
 }
 
+test "a log is told from the list however much of it exists, and however either is spelled"
+    with Fs, Disk, FileInfo, FileControl = FakeDisk.new() {
+  name = each("a.log", "continue.csv", "Böe 1")
+  (folder_exists, log_exists) = each((false, false), (true, false), (true, true))
+  io.make_folders("other")
+  file_details.make_symlink(".", "here")
+  if folder_exists { io.make_folders("later") }
+  if log_exists { io.save("later/{name}", "") }
+
+  log: Path = each("later/{name}", "here/later/{name}")
+  expect is_a_log(each("later/{name}", "./later/{name}", "here/later/{name}"), [log])
+  expect not is_a_log(each("other/{name}", "./{name}", "later/{name}.csv"), [log])
+}
+
 test "Ctrl-C isn't a success" with scenarios {
   scenarios.run(main, autostart: false, () => {
     write_watch_list(["duct"])
