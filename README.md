@@ -37,6 +37,10 @@ That watches seven made-up solvers, which stop after five minutes.
 (10 by default) are all `within` that amount of the latest, or `within_percent` of it. `ignore` names
 readings that aren't errors. A relative `log` is found from the folder that you start the monitor in.
 
+A log and its folder needn't exist yet. If the folder doesn't, and the log has the same name as the
+saved list or one of its folders, you may find `Limits: denied a read of …` on the terminal after
+quitting. That's harmless, and comes from checking that the list wouldn't replace the log.
+
 Raise `steady_passes` for a slow answer, which can look still at its turns until it has swung three
 times.
 

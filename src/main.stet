@@ -107,7 +107,14 @@ fn run_on_screen(entries: WatchList, out: Path) -> ui.Ending {
 
 // Neither has to exist yet. A path that can't be looked up can't be saved to either.
 fn is_a_log(out: Path, logs: [Path]) -> Bool {
-  logs.any(log => io.is_within(out, log) catch _ { false })
+  logs.any(log => (could_lead_to(out, log) and io.is_within(out, log)) catch _ { false })
+}
+
+// `is_within` compares a missing log's name as written, so only a path with that name in it can
+// match. It also looks for that log's folder, and the runtime complains if that's missing too.
+fn could_lead_to(out: Path, log: Path) -> Bool {
+  name = log.name() else return true
+  out.display().bytes.split('/').has(name.bytes) or io.exists(log)
 }
 
 fn main() -> u8 {
