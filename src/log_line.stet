@@ -103,7 +103,8 @@ fn is_retry_word_at(line: Str, at: Size) -> Bool {
 
 // Stars anywhere else in a line may be a remark's decoration.
 fn ends_in_starred_number(text: Str) -> Bool {
-  text.ends_with("*") and cut_heading(text).1.trim_chars(star_marks).is_empty()
+  (heading, rest) = cut_heading(text)
+  pass_words.has(heading) and rest.ends_with("*") and rest.trim_chars(star_marks).is_empty()
 }
 
 // Returns a line's first word in small letters, and the rest. A count that has outgrown its padding

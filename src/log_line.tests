@@ -135,6 +135,8 @@ test "the solver's other output is passed over" {
     "pass force=***",
     "*** pass force=1",
     "bypass *** force=1",
+    "It*** restart ***",
+    "It***restart***",
     "bypass 1 force=1",
   )
   expect read(line) == :other
