@@ -52,9 +52,9 @@ times.
 
 A pass is one line that has `pass`, `iter` or `iteration`, its number, and `name=value` readings. Each
 value is one number, and not a vector. A retry begins at a line that starts with `retry`, `retrying` or
-`restarting` or is just `restart`, at a pass number that doesn't go up, or when the log is written
-afresh. Other lines are passed over, so a solver that prints another form needs a filter in its job
-script. So does one that prints `force=0, 5 N`, which is read as 0, since it looks like
+`restarting` or is just `restart`, at a pass number that doesn't go up or follows stars, or when the
+log is written afresh. Other lines are passed over, so a solver that prints another form needs a filter
+in its job script. So does one that prints `force=0, 5 N`, which is read as 0, since it looks like
 `stress=182, 40 s so far`.
 
 A Fortran solver prints stars for a number that doesn't fit, as in `pass ***` or `Iteration***`. That's
@@ -68,7 +68,7 @@ trend.
 Have a job script print a line break before it announces a retry, since a solver that's killed may
 leave half a line. An announcement that lands on half a pass is noticed, but not one that lands on
 other output, nor a small-lettered `retry` or `restart` that stands apart, nor a new pass. Those
-retries show only if the pass number goes back.
+retries show only if the pass number goes back, or a printed one follows stars.
 
 **A pass with a remark such as `(restarting GMRES)` counts as a retry.** A solver that prints one often
 is never judged, so filter the remark out.
@@ -128,9 +128,9 @@ guarantees: no limit is proved for an error that dips now and then.
   whose error swings is called settled whenever that dips within its limit and the rest holds.
 - **Retries.** A run takes in each line once and in order. It keeps just the passes since the last
   retry, and nothing from a log that was found to be rewritten. Its outlook comes from those passes
-  alone. A starred pass is kept and counted as above, and a printed number after one always begins a
-  retry. Telling what a line says, a pass with its number or stars and its readings, or a retry, is
-  only tested.
+  alone. A starred pass is kept and counted as above, unless its count would pass 2^63 - 1 and so
+  starts again. A printed number after one always begins a retry. Telling what a line says, a pass
+  with its number or stars and its readings, or a retry, is only tested.
 - **Reading.** Only finished lines are handed on, and a read that fails loses nothing. If the log
   holds still during a look, no byte is skipped or repeated, and the log is only taken to go on if it
   still has the last 64 KB that were read. Noticing that it's another file is only tested.
@@ -150,7 +150,8 @@ guarantees: no limit is proved for an error that dips now and then.
 - **Logs are left alone.** Saving the list is the only change that the program makes to any file.
   That the list isn't one of the logs is checked at run time, at the start and before each save. The
   comparison of paths is only tested. It would miss a link made between the check and the save, and
-  the first save goes ahead if a log is a link to a list that doesn't exist yet.
+  the first save goes ahead if a log is a link to a list that doesn't exist yet, or the list is a link
+  to a log that doesn't.
 
 The proofs are about calls that return, so they don't rule out a crash. They stop short of the loop
 that hands each log's lines to its run once a second, the watch list, the keys and the screen, which

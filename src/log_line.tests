@@ -118,6 +118,10 @@ test "a plain retry or restart is one only if it runs into the cut-off pass" {
   expect read("pass 12 force=1e-3 {remark}") is :pass(_)
 }
 
+test "a pass whose remark says that something is restarting is a retry" {
+  expect read("pass {each("12", "***")} force=1e-3 (restarting GMRES)") == :retry
+}
+
 test "the solver's other output is passed over" {
   line = each(
     "",
