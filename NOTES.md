@@ -1,9 +1,14 @@
 # Notes
 
 ## Open questions
-- **Is `Iteration*** 12 r=…` pass 12, or a starred pass with another column?** We take it to be pass
-  12, as it was before stars were read, since it looks like `**Iteration** 12`. So a solver whose stars
-  touch the word and are followed by a whole number, or a time such as `12:30`, needs a filter.
+- **Should a row in which every cell has overflowed to stars be read?** The ticket says that a line of
+  only stars and blanks is other output, so it isn't, though `999 **** ****` is. That's an exception
+  to rule 8. A run that goes from finite values straight to such rows keeps its last outlook.
+- **Is `Restarting since continuity rose on this iter` a heading or a retry?** It has a heading's names
+  and no number, and a heading is never a retry, so we take it for a heading. The same goes for an
+  announcement that lands on most of a heading. Such a retry shows only if the pass number goes back.
+- **Does a column with no name keep a run from settling?** We pass it over, as we do `=5` in a pass,
+  since a comma at the end of a heading makes one and the watch list has no way to ignore it.
 
 ## Rules that must always hold
 1. A run is called settled only when every error measure and its watched answer meet their limits
@@ -16,8 +21,15 @@
 5. Only a hopeless run can be acknowledged, and that never hides trouble in its retry.
 6. The saved list has every run that's worth continuing, and no other.
 7. The monitor never changes a log.
-8. Whether a pass's number fits its columns never decides whether that pass is read.
+8. Whether a pass's number fits its columns never decides whether that pass is read, unless that leaves
+   a line of only stars and blanks.
 9. The rules for starred passes change no answer for a log that has none.
+10. In a table, a reading comes only from the column that has its name in the latest heading, and a
+    row that doesn't fit gives none.
+11. The same passes get the same outlook and estimate, whether they're printed as a table or as
+    `name=value`.
+12. The rules for tables and logarithms change no answer for an entry that has neither `pass_column`
+    nor `log10`.
 
 ## Other rules
 - An error counts by its size, whatever its sign. One that equals its limit meets it.
@@ -47,6 +59,15 @@
 - A pass's number may touch its word or have commas, as in `Iteration1000` or `pass 1,200`.
 - Any number of stars will do for a pass's number, and a total may follow, as in `pass ***/5000`. A
   starred pass that would be counted past 2^63 - 1 begins a retry, as its pass 1.
+- The numbers that a heading can't have are those written in digits, so a column may be named `Inf`.
+  If the pass column's name comes twice, the first counts. Between blanks, names are matched from the
+  left, and the longest that starts at each place wins.
+- A row's number may have commas, as in `1,200`, but not a total. A letter is one of any alphabet. NaN
+  and Inf may have a unit or a remark in their cell, as in `nan(ind)`.
+- An announcement is noticed on any start of a row, except one that has a word and stops short of the
+  pass column. A row with a remark such as `restarting` is a retry, as any other pass is.
+- With `log10`, `-1.#INF` is 0 as `-Inf` is, while `-1.#IND` and `-1e999` have blown up. A vector that
+  starts with `-Inf` has no value.
 - A run has no outlook until its log has been read to the end, and the list can't be saved until then.
 - An acknowledgment lapses when the run is retried or stops being hopeless, when its log can't be read
   or gains more than 1 MB between two looks, and when the monitor quits. Acknowledged runs sort last.

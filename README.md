@@ -65,6 +65,9 @@ solver's. A printed number after a starred pass always begins a retry. A retry f
 can't be seen unless it's announced or the log is written afresh, so the abandoned passes stay in its
 trend.
 
+`Iteration*** 12` is pass 12, since it looks like `**Iteration** 12`. So a solver whose stars touch the
+word and are followed by a whole number, or a time such as `12:30`, needs a filter.
+
 Have a job script print a line break before it announces a retry, since a solver that's killed may
 leave half a line. An announcement that lands on half a pass is noticed, but not one that lands on
 other output, nor a small-lettered `retry` or `restart` that stands apart, nor a new pass. Those
