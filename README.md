@@ -76,6 +76,14 @@ retries show only if the pass number goes back, or a printed one follows stars.
 **A pass with a remark such as `(restarting GMRES)` counts as a retry.** A solver that prints one often
 is never judged, so filter the remark out.
 
+### Logarithms
+
+    pass 50 r=-3.50 s=0.25
+
+Some solvers print -3.5 for an error of ten to the -3.5. With `"log10": true` in the entry, each error
+is ten to the power printed. `-Inf` is then 0, while NaN, stars and a power too large to hold have
+blown up. Limits, plots and shown errors are plain sizes, such as 1e-6. The answer is read as printed.
+
 ## Outlooks
 
 | Outlook | Meaning | Saved by s |

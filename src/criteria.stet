@@ -20,4 +20,11 @@ pub data Criteria {
   steady_passes: SteadyPasses,
   // Readings that aren't errors, such as the processor time.
   ignored: List<Text> = [],
+  // The log gives each error as a power of ten.
+  is_log10: Bool = false,
 }
+
+pub fn Criteria.is_error(self, name: Str) -> Bool { @measures.any(measure => measure.name == name) }
+
+// Returns whether the log gives this reading as a power of ten.
+pub fn Criteria.is_power(self, name: Str) -> Bool { @is_log10 and @is_error(name) }

@@ -125,7 +125,7 @@ fn cut_word(text: Str) -> (Str, Str) {
 // Reads what follows the word "pass". Returns none if there's no count or no reading of interest.
 fn parse_pass(text: Str, criteria: Criteria) -> Pass? {
   (number, rest) = try cut_count(text)
-  readings = parse_readings(rest).filter((name, _) => not criteria.ignored.has(name))
+  readings = parse_readings(rest, criteria).filter((name, _) => not criteria.ignored.has(name))
   if readings.is_empty() { return none }
 
   Pass {
@@ -133,9 +133,8 @@ fn parse_pass(text: Str, criteria: Criteria) -> Pass? {
     is_starred: number is none,
     errors: criteria.measures.map(measure => readings.get(measure.name) else none),
     answer: readings.get(criteria.answer) else none,
-    unlisted: readings.keys().first_where(
-      name => name != criteria.answer and not criteria.measures.any(measure => measure.name == name)
-    ),
+    unlisted: readings.keys()
+      .first_where(name => name != criteria.answer and not criteria.is_error(name)),
   }
 }
 
@@ -168,7 +167,7 @@ fn cut_number(text: Str) -> (PassNumber, Str)? {
 }
 
 // A name that comes twice has no value, since two lines have probably run together.
-fn parse_readings(text: Str) -> Map<Text, F64?> {
+fn parse_readings(text: Str, criteria: Criteria) -> Map<Text, F64?> {
   var readings = Map<Text, F64?>()
 
   // Between one equals sign and the next are a value and then a name.
@@ -177,7 +176,11 @@ fn parse_readings(text: Str) -> Map<Text, F64?> {
     (_, name) = cut_name(pieces[at - 1])
     if name.is_empty() { continue }
     value = if at + 1 < pieces.size { cut_name(pieces[at]).0 } else { pieces[at] }
-    readings[name] = if readings.has(name) { none } else { reading.parse(value) }
+    readings[name] = if readings.has(name) {
+      none
+    } else {
+      reading.parse(value, criteria.is_power(name))
+    }
   }
 
   readings

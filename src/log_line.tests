@@ -205,3 +205,9 @@ test "a number reads back exactly" (number: PassNumber, value: F64) {
     expect read("pass {number} force={value} stress={value}") == :pass(expected)
   }
 }
+
+test "logarithms are taken of the errors, and not of the answer" {
+  criteria = Criteria { ..samples.bracket(), is_log10: true }
+  expect parse("pass 1 force=-6 moment=2 stress=-6", criteria)
+    == :pass(Pass { number: 1, errors: [1e-6, 100.0], answer: -6.0 })
+}

@@ -8,11 +8,13 @@ const column_marks = ascii_set(":|")
 
 // Returns none unless the text is one number, with or without a unit or a remark. The start of a
 // vector, or of a number such as 0,5 or 1 234.5, could seem to meet a limit that the whole doesn't.
-pub fn parse(text: Str) -> F64? {
+// If the number is a power, this returns ten to that power.
+pub fn parse(text: Str, is_power: Bool = false) -> F64? {
   is_bracketed = text.trim_start_chars(blanks).get(0) is some('(' | '[')
   (inside, _) = text.trim_start_chars(openers).cut_in(brackets)
   end = inside.find_in(gaps) else inside.size
-  value = try parse_number(inside[..end].trim_end_chars(column_marks))
+  word = inside[..end].trim_end_chars(column_marks)
+  value = try (if is_power { parse_power(word) } else { parse_number(word) })
   if value.is_finite() and goes_on(inside[end..], is_bracketed) { none } else { value }
 }
 
@@ -38,6 +40,12 @@ fn goes_on(rest: Str, is_bracketed: Bool) -> Bool {
 fn is_numeric(word: Str) -> Bool {
   bare = word.trim_chars("*").trim_end_chars(column_marks)
   not bare.is_empty() and (parse_number(bare) is not none or parse_number("1{bare}") is not none)
+}
+
+fn parse_power(word: Str) -> F64? {
+  // This is how older Windows programs write -Inf, and `parse_number` doesn't keep its sign.
+  if word.starts_with("-1.#INF") { return 0.0 }
+  10.0.pow(try parse_number(word))
 }
 
 fn parse_number(word: Str) -> F64? {

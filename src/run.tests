@@ -97,12 +97,13 @@ test "a run that recovers and then fails needs attention again" {
 }
 
 // The error r has the limit 1e-6, and the answer s has to stay within 0.01.
-fn overnight_run(log: Str) -> Run {
+fn overnight_run(log: Str, is_log10: Bool = false) -> Run {
   criteria = Criteria {
     measures: [criteria.Measure { name: "r", limit: 1e-6 }],
     answer: "s",
     tolerance: :absolute(0.01),
     steady_passes: 10,
+    is_log10,
   }
 
   var run = Run.new("a", "a.log", criteria)
@@ -189,4 +190,18 @@ test "a run is judged the same however few of its passes' numbers fit" (
   expect run.history.passes.map(pass => (pass.number, pass.errors, pass.answer))
     == expected.history.passes.map(pass => (pass.number, pass.errors, pass.answer))
   expect standing(run) == standing(expected)
+}
+
+// Returns the lines for passes 1 to `last`, given each one's number and the logarithm of its error.
+fn powers(last: Size, line: fn(Int, Str) -> Text) -> Text {
+  List.filled_by(last, at => line(at + 1, (-0.07 * F64(at + 1)).to_fixed(2)) + "\n").join("")
+}
+
+test "a run whose errors are logarithms converges as they fall, and settles at its limit" {
+  line_count = each(50, 85)
+  log = powers(line_count, (number, power) => "pass {number} r={power} s=0.25")
+  var run = overnight_run(log, is_log10: true)
+  expect standing(run) == (:converging, 1, line_count, 86 - line_count)
+  run.take_in(news("pass 86 r=-6.00 s=0.25\n"))
+  expect standing(run) == (:settled, 1, 86, none)
 }

@@ -144,3 +144,11 @@ test "a screen of any size can be drawn" (columns: u8, rows: u8, selected: u8) {
   state.selected = Int(selected) % 4
   expect render(edit session, edit state).rows == rows
 }
+
+test "an error that's printed as a logarithm is shown and plotted as a plain size" {
+  var run = Run.new("wing", "wing.log", criteria.Criteria { ..samples.bracket(), is_log10: true })
+  run.take_in(samples.news(samples.log(50, n => (-0.07 * n, -5.0, -2.0))))
+  screen = screen_of(run)
+  expect screen.contains("wing converging 1 50 ~36 force 3.2e-4") and screen.contains("1e-6┤")
+  expect screen.contains("force 3.16e-4 limit 1.00e-6 improving") and screen.contains("stress -2 ")
+}

@@ -18,6 +18,7 @@ pub data Entry {
   within_percent: Limit? = none,
   steady_passes: SteadyPasses = 10,
   ignore: List<Name> = [],
+  log10: Bool = false,
 }
   where not limits.is_empty(), "needs a limit for at least one error measure",
     (within is none) != (within_percent is none), "needs either within or within_percent",
@@ -41,6 +42,7 @@ pub fn Entry.new_run(self) -> Run {
     },
     steady_passes: @steady_passes,
     ignored: @ignore.map(name => "{name}"),
+    is_log10: @log10,
   }
 
   log_name = @log.display()

@@ -49,3 +49,8 @@ test "a mistake in the list is refused, with its reason" {
 }
 
 test "an empty list is refused" { expect refusal("[]").contains("at least one run") }
+
+test "an entry can say that its errors are logarithms" {
+  made = read(bracket.replace(`"within"`, `"log10": true, "within"`))[0].new_run()
+  expect made.criteria == Criteria { ..samples.bracket(), is_log10: true }
+}
