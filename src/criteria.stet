@@ -20,11 +20,23 @@ pub data Criteria {
   steady_passes: SteadyPasses,
   // Readings that aren't errors, such as the processor time.
   ignored: List<Text> = [],
+  // If the log is a table, this column has each pass's number.
+  pass_column: Text? = none,
   // The log gives each error as a power of ten.
   is_log10: Bool = false,
 }
 
 pub fn Criteria.is_error(self, name: Str) -> Bool { @measures.any(measure => measure.name == name) }
 
+// Returns whether this is the name of an error or of the answer.
+pub fn Criteria.is_watched(self, name: Str) -> Bool { name == @answer or @is_error(name) }
+
 // Returns whether the log gives this reading as a power of ten.
 pub fn Criteria.is_power(self, name: Str) -> Bool { @is_log10 and @is_error(name) }
+
+// Returns every name that the watch list has for this run.
+pub fn Criteria.names(self) -> List<Text> {
+  var names = @measures.map(measure => measure.name) + [@answer] + @ignored
+  if @pass_column is some(name) { names.push(name) }
+  names
+}

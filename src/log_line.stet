@@ -17,7 +17,11 @@ pub data Pass {
   answer: F64?,
   // A reading that the criteria don't mention. It may be an error measure that was forgotten.
   unlisted: Text? = none,
+  // The pass is a row that doesn't fit its heading, so it has no readings.
+  misfit: Misfit? = none,
 }
+
+pub data Misfit { cells: Size, columns: Size }
 
 pub fn Pass.error(self, measure: Size) -> F64? { try @errors.get(measure) }
 
@@ -133,8 +137,7 @@ fn parse_pass(text: Str, criteria: Criteria) -> Pass? {
     is_starred: number is none,
     errors: criteria.measures.map(measure => readings.get(measure.name) else none),
     answer: readings.get(criteria.answer) else none,
-    unlisted: readings.keys()
-      .first_where(name => name != criteria.answer and not criteria.is_error(name)),
+    unlisted: readings.keys().first_where(name => not criteria.is_watched(name)),
   }
 }
 

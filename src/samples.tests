@@ -59,3 +59,17 @@ pub fn run_with_log(name: Str, lines: Str) -> Run {
   made.take_in(news(lines))
   made
 }
+
+// A flow calculation whose log is a table.
+pub fn duct() -> Criteria {
+  Criteria {
+    measures: ["continuity", "x-velocity"].map(name => Measure { name, limit: 1e-6 }),
+    answer: "Drag (N)",
+    tolerance: :absolute(0.01),
+    steady_passes: 10,
+    ignored: ["time/iter"],
+    pass_column: "iter",
+  }
+}
+
+pub const duct_heading = "  iter  continuity  x-velocity    Drag (N)   time/iter"

@@ -1,0 +1,107 @@
+// Reads a log that prints a heading, and then a row of numbers for each pass.
+import unicode
+import ./cells { Parting }
+import ./criteria { Criteria }
+import ./log_line { Misfit, Pass, PassNumber }
+import ./reading
+
+pub type Heading {
+  parting: Parting,
+  // One for each column, from the left.
+  names: List<Text>,
+  pass_at: Size,
+  // The first column that the criteria don't mention.
+  unlisted: Text?,
+}
+
+const number_openers = ascii_set("+-.([")
+const stars_and_blanks = ascii_set("* \t")
+
+// Returns none unless the line is a heading.
+pub fn parse_heading(line: Str, criteria: Criteria) -> Heading? {
+  pass_column = try criteria.pass_column
+
+  // This spares nearly every row from being cut twice.
+  if not line.contains(pass_column) { return none }
+
+  text = line.trim_start().trim_prefix("#")
+  listed = criteria.names()
+  parting = Parting.of_heading(text, listed)
+  names = cells.cut(text, parting).map(cell => "{cell}")
+  pass_at = try names.find(pass_column)
+  if not names.any(name => criteria.is_watched(name)) or names.any(name => is_number(name)) {
+    return none
+  }
+
+  unlisted = names.first_where(name => not name.is_empty() and not listed.has(name))
+  Heading { parting, names, pass_at, unlisted }
+}
+
+// "Inf" and "2 norm" can be read as values, but in a heading they're names.
+fn is_number(cell: Str) -> Bool {
+  cell.trim_start_chars(number_openers).get(0) is some('0'..='9')
+    and not cell.has(' ')
+    and reading.parse(cell) is not none
+}
+
+// Returns none unless the line is a row.
+pub fn Heading.parse_row(self, line: Str, criteria: Criteria) -> Pass? {
+  row = cells.cut(line, @parting)
+  counter = try row.get(@pass_at)
+  number = whole_number(counter)
+  if number is none and not is_stars(counter) { return none }
+  if row.size < 2 or line.trim_chars(stars_and_blanks).is_empty() { return none }
+  if @has_word_for_reading(row, criteria) { return none }
+
+  fits = @fits(row.size, criteria)
+  Pass {
+    number: number else 1,
+    is_starred: number is none,
+    errors: criteria.measures.map(measure => {
+      if fits { @value_of(measure.name, row, criteria.is_log10) } else { none }
+    }),
+    answer: if fits { @value_of(criteria.answer, row, is_power: false) } else { none },
+    unlisted: if fits { @unlisted } else { none },
+    misfit: if fits { none } else { Misfit { cells: row.size, columns: @names.size } },
+  }
+}
+
+// As in 12 or 1,200.
+fn whole_number(cell: Str) -> PassNumber? {
+  if cell.to_int() is some(number) { return PassNumber.of(number) }
+  number = try cell.replace(",", "").to_int()
+  if number.with_commas() == cell { PassNumber.of(number) } else { none }
+}
+
+fn is_stars(cell: Str) -> Bool { not cell.is_empty() and cell.trim_chars("*").is_empty() }
+
+// Other output can begin with a number too, as in "12345 hexahedral cells".
+fn Heading.has_word_for_reading(self, row: [Str], criteria: Criteria) -> Bool {
+  for at, cell in row.first_items(@names.size) {
+    if is_word(cell) and criteria.is_watched(@names[at]) { return true }
+  }
+
+  false
+}
+
+// The only values that begin with a letter are NaN, Inf and Infinity.
+fn is_word(cell: Str) -> Bool {
+  cell.bytes.decode_char(0) is some((first, _))
+    and unicode.is_letter(first)
+    and reading.parse(cell) is none
+    and not cell.equals_no_case_ascii("n/a")
+}
+
+// A last column that's ignored may hold several words, such as a time and a count.
+fn Heading.fits(self, cell_count: Size, criteria: Criteria) -> Bool {
+  cell_count == @names.size
+    or (cell_count > @names.size and @names.last() is some(last) and criteria.ignored.has(last))
+}
+
+fn Heading.value_of(self, name: Str, row: [Str], is_power: Bool) -> F64? {
+  require row.size >= @names.size
+
+  at = try @names.find_where(heading => heading == name)
+  if @names[at + 1..].any(heading => heading == name) { return none }
+  reading.parse(row[at], is_power)
+}
