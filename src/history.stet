@@ -26,7 +26,7 @@ pub fn History.abandon_attempt(edit self) {
 
 pub fn History.add(edit self, take line: Line) {
   claim match line {
-    :other => identical(self, old self)
+    :heading(_) | :other => identical(self, old self)
     :retry => @passes.is_empty()
     :pass(pass) => if begins_retry(old @passes, line) {
       identical(@passes, [counted([], pass)])
@@ -40,7 +40,7 @@ pub fn History.add(edit self, take line: Line) {
     == (@passes.size == (old @passes).size + if line is :pass(_) { 1 } else { 0 })
 
   match take line {
-    :other => {}
+    :heading(_) | :other => {}
     :retry => @abandon_attempt()
     :pass(pass) => if pass.is_starred {
       // Only a garbled number can leave no room to count on, and then the count starts again.
@@ -102,7 +102,7 @@ spec fn begins_retry(passes: [Pass], line: Line) -> Bool {
     :retry => true
     :pass(pass) if pass.is_starred => not 0 <= starred_number(passes) <= Int.max_value()
     :pass(pass) => passes.last() is some(last) and (last.is_starred or pass.number <= last.number)
-    :other => false
+    :heading(_) | :other => false
   }
 }
 

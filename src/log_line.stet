@@ -1,4 +1,5 @@
 // Reads the lines of a solver's log.
+import ./columns { Heading }
 import ./criteria { Criteria }
 import ./follower
 import ./reading
@@ -25,7 +26,7 @@ pub data Misfit { cells: Size, columns: Size }
 
 pub fn Pass.error(self, measure: Size) -> F64? { try @errors.get(measure) }
 
-pub type Line = pass(Pass) | retry | other
+pub type Line = pass(Pass) | heading(Heading) | retry | other
 
 const pass_words: List<Text> = ["pass", "iter", "iteration"]
 
@@ -42,23 +43,52 @@ spec fn lines_in(bytes: [u8]) -> List<List<u8>> {
   bytes.split_where(byte => byte is '\n' | '\r').filter(line => not line.is_empty())
 }
 
-pub fn parse_all(bytes: [u8], criteria: Criteria) -> List<Line> {
-  claim result.size == lines_in(bytes).size
-  claim every at, line in lines_in(bytes) { identical(result[at], parse(line, criteria)) }
-
-  bytes
-    .split_where(byte => follower.is_line_break(byte))
-    .filter(line => not line.is_empty())
-    .map(line => parse(line, criteria))
+// The heading that's in force once these lines have followed the `earlier` one.
+pub spec fn latest_heading(earlier: Heading?, lines: [Line]) -> Heading? {
+  latest = lines.last() else return earlier
+  if latest is :heading(heading) {
+    heading
+  } else {
+    latest_heading(earlier, lines[..lines.size - 1])
+  }
 }
 
-pub fn parse(bytes: [u8], criteria: Criteria) -> Line {
+// Returns what each line says, and the heading that's in force after the last.
+pub fn parse_all(bytes: [u8], criteria: Criteria, earlier: Heading?) -> (List<Line>, Heading?) {
+  claim result.0.size == lines_in(bytes).size
+  claim every at, line in lines_in(bytes) {
+    identical(result.0[at], parse(line, criteria, latest_heading(earlier, result.0[..at])))
+  }
+
+  claim identical(result.1, latest_heading(earlier, result.0))
+
+  texts =
+    bytes.split_where(byte => follower.is_line_break(byte)).filter(text => not text.is_empty())
+  var lines = List<Line>(), heading = earlier
+  for text in texts {
+    line = parse(text, criteria, heading)
+    if line is :heading(found) { heading = found }
+    lines.push(line)
+  }
+
+  (lines, heading)
+}
+
+// `heading` is the latest that the log has had, if it's a table.
+pub fn parse(bytes: [u8], criteria: Criteria, heading: Heading? = none) -> Line {
   text = bytes.utf8_lossy()
-  line = text.trim_prefix("\u{feff}").trim_start_chars(filler)
+  whole = text.trim_prefix("\u{feff}")
+  if columns.parse_heading(whole, criteria) is some(found) { return :heading(found) }
+
+  line = whole.trim_start_chars(filler)
   if announces_retry(line) or is_cut_off_by_retry(line) { return :retry }
 
-  (heading, rest) = cut_heading(line)
-  if pass_words.has(heading) and parse_pass(rest, criteria) is some(pass) { return :pass(pass) }
+  if criteria.pass_column is none {
+    (word, rest) = cut_pass_word(line)
+    if pass_words.has(word) and parse_pass(rest, criteria) is some(pass) { return :pass(pass) }
+  } else if heading is some(latest) and latest.parse_row(whole, criteria) is some(pass) {
+    return :pass(pass)
+  }
 
   :other
 }
@@ -85,7 +115,7 @@ fn is_cut_off_by_retry(line: Str) -> Bool {
 
 fn is_start_of_pass(text: Str) -> Bool {
   fragment = text.trim_end_chars(filler).lower_ascii()
-  pass_words.has(cut_heading(text).0) or pass_words.any(word => word.starts_with(fragment))
+  pass_words.has(cut_pass_word(text).0) or pass_words.any(word => word.starts_with(fragment))
 }
 
 // Leaves out a reading's name, and a remark such as "(restart)" or "no retry needed".
@@ -107,13 +137,13 @@ fn is_retry_word_at(line: Str, at: Size) -> Bool {
 
 // Stars anywhere else in a line may be a remark's decoration.
 fn ends_in_starred_number(text: Str) -> Bool {
-  (heading, rest) = cut_heading(text)
-  pass_words.has(heading) and rest.ends_with("*") and rest.trim_chars(star_marks).is_empty()
+  (word, rest) = cut_pass_word(text)
+  pass_words.has(word) and rest.ends_with("*") and rest.trim_chars(star_marks).is_empty()
 }
 
 // Returns a line's first word in small letters, and the rest. A count that has outgrown its padding
 // comes right after the word, as in "Iteration1000", "Iteration***" or "Iteration***/5000".
-fn cut_heading(line: Str) -> (Text, Str) {
+fn cut_pass_word(line: Str) -> (Text, Str) {
   end = line.bytes.find_where(byte => word_ends.has(byte) or byte.is_digit()) else line.size
   word = line[..end].cut_text("*/").0.trim_end_chars("*")
   (word.trim_chars(decoration).lower_ascii(), line[word.size..])

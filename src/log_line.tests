@@ -162,6 +162,7 @@ test "a pass's number is read whole, however it's padded or grouped" (number: Pa
 fn gist(line: Str) -> Text {
   match read(line) {
     :pass(pass) => "{(pass.errors, pass.answer, pass.unlisted)}"
+    :heading(_) => "heading"
     :retry => "retry"
     :other => "other"
   }

@@ -1,4 +1,5 @@
 // One calculation: what its log has said so far, and what we make of that.
+import ./columns { Heading }
 import ./criteria { Criteria }
 import ./follower { News }
 import ./history { History }
@@ -11,6 +12,8 @@ pub type Run {
   pub readonly log_name: Text,
   pub readonly criteria: Criteria,
   pub readonly history: History = History.new(),
+  // The latest that the log has had, if it's a table. A solver needn't print it again for a retry.
+  pub readonly heading: Heading? = none,
   pub readonly verdict: Verdict = Verdict.reading(),
   pub readonly last_write: Moment? = none,
   // Why the log couldn't be read last time.
@@ -44,14 +47,17 @@ pub fn Run.take_in(edit self, news: News) {
   // It's judged by the limits that it started with.
   claim identical(@criteria, old @criteria)
 
+  spec earlier = if news.is_rewritten { none } else { old @heading }
+  spec lines = log_line.parse_all(news.lines, old @criteria, earlier).0
+
   // Each line is taken in once and in order, and nothing is left of a log that was rewritten.
   claim identical(
     @history.passes,
-    history.current_attempt(
-      if news.is_rewritten { [] } else { old @history.passes },
-      log_line.parse_all(news.lines, old @criteria),
-    ),
+    history.current_attempt(if news.is_rewritten { [] } else { old @history.passes }, lines),
   )
+
+  // A heading lasts until the next, or until the log is rewritten.
+  claim identical(@heading, log_line.latest_heading(earlier, lines))
 
   // An acknowledgment never carries over to a retry, however that shows itself.
   claim if @is_acknowledged {
@@ -59,8 +65,7 @@ pub fn Run.take_in(edit self, news: News) {
   }
 
   claim if @is_acknowledged {
-    not news.is_rewritten
-      and history.is_one_attempt(old @history.passes, log_line.parse_all(news.lines, old @criteria))
+    not news.is_rewritten and history.is_one_attempt(old @history.passes, lines)
   }
 
   has_verdict = @verdict.outlook is not (:reading | :no_log)
@@ -71,8 +76,14 @@ pub fn Run.take_in(edit self, news: News) {
   }
 
   attempt = @history.attempt
-  if news.is_rewritten { @history.abandon_attempt() }
-  @history.add_all(log_line.parse_all(news.lines, @criteria))
+  if news.is_rewritten {
+    @history.abandon_attempt()
+    @heading = none
+  }
+
+  (added, heading) = log_line.parse_all(news.lines, @criteria, @heading)
+  @history.add_all(added)
+  @heading = heading
   @verdict = if news.has_more {
     Verdict.reading()
   } else {
@@ -85,8 +96,9 @@ pub fn Run.take_in(edit self, news: News) {
 pub fn Run.lose_log(edit self, problem: Str) {
   claim @verdict.outlook is :no_log
 
-  // The passes are kept, since the log may come back as it was.
+  // The passes and the heading are kept, since the log may come back as it was.
   claim identical(@history, old @history) and identical(@criteria, old @criteria)
+  claim identical(@heading, old @heading)
 
   @verdict = Verdict.no_log()
   @problem = problem

@@ -1,5 +1,8 @@
 import ./numbers
-import ./samples { converging_log, diverging_log, news, run_with_log, settled_log, stalled_log }
+import ./samples {
+  converging_log, diverging_log, duct_heading, duct_log, duct_row, duct_rows, duct_with_log, news,
+  run_with_log, settled_log, stalled_log,
+}
 import ./shortlist
 
 test "a run is judged again as its log grows" {
@@ -204,4 +207,101 @@ test "a run whose errors are logarithms converges as they fall, and settles at i
   expect standing(run) == (:converging, 1, line_count, 86 - line_count)
   run.take_in(news("pass 86 r=-6.00 s=0.25\n"))
   expect standing(run) == (:settled, 1, 86, none)
+}
+
+test "a table is followed until it settles, and other output changes nothing" {
+  var run = duct_with_log(duct_log(40))
+  for line in [
+    "",
+    "12345 hexahedral cells, zone 2, binary.",
+    "* * * * *",
+    "7",
+    "pass 3 continuity=1",
+  ] {
+    run.take_in(news("{line}\n"))
+    expect standing(run) == (:converging, 1, 40, 92)
+    expect saved_rows(run) == "duct,duct.log,converging,40,92\n"
+  }
+
+  run.take_in(news(duct_log(140).trim_prefix(duct_log(40))))
+  expect standing(run) == (:settled, 1, 140, none)
+}
+
+test "a settled table is judged again by a row that doesn't fit, lacks a value or has blown up" {
+  (row, expected, saved) = each<(Str, outlook.Outlook, Bool)>(
+    ("141 1.0E+03-2.0E+04 1.8231e+02", :incomplete, true),
+    ("141 N/A 1e-9 182.31 0:00:12", :incomplete, true),
+    ("141 NaN 1e-9 182.31 0:00:12", :diverging, false),
+  )
+  run = duct_with_log(duct_log(140) + "{row}\n")
+  expect standing(run) == (expected, 1, 141, none)
+  expect saved_rows(run) == if saved { "duct,duct.log,incomplete,141,\n" } else { "" }
+}
+
+test "a new heading may put the columns in another order" {
+  rows = List.filled_by(20, at => "{at + 1} 1e-9 1e-9 0.5\n").join("")
+  var run = duct_with_log(duct_log(40) + "iter  Drag (N)  x-velocity  continuity\n")
+  expect standing(run) == (:converging, 1, 40, 92)
+  run.take_in(news(rows))
+  expect standing(run) == (:stalled, 2, 20, none) and run.history.passes[19].errors[0] == 0.5
+  run.take_in(news("21 1e-9 1e-9 1e-9 1e-9\n"))
+  expect standing(run) == (:incomplete, 2, 21, none)
+}
+
+test "a heading is never a retry, whatever its columns are called" {
+  heading = each("Retry iter continuity", "# restarting, iter, continuity", "iter continuity Retry")
+  expect standing(duct_with_log(duct_log(40) + "{heading}\n")) == (:converging, 1, 40, 92)
+}
+
+test "a heading outlasts a retry, and a log that was lost for a while" {
+  var run = duct_with_log(duct_log(40) + "*** Restarting ***\n")
+  run.lose_log("access is denied")
+  run.take_in(news(duct_rows(50, 52)))
+  expect standing(run) == (:too_early, 2, 52, none)
+}
+
+test "starred rows are counted on" {
+  starred = List.filled_by(10, at => duct_row(41 + at, "***")).join("")
+  expect standing(duct_with_log(duct_log(40) + starred)) == (:converging, 1, 50, 82)
+}
+
+test "a table that's written afresh needs its heading again" {
+  var run = duct_with_log(duct_log(40))
+  run.take_in(News { ..news(duct_rows(1, 20)), is_rewritten: true })
+  expect standing(run) == (:too_early, 2, none, none)
+  run.take_in(news("{duct_heading}\n{duct_rows(21, 40)}"))
+  expect standing(run) == (:converging, 2, 40, 92)
+}
+
+fn wing_run(log: Str) -> Run {
+  criteria = Criteria {
+    measures: [criteria.Measure { name: "rms[Rho]", limit: 1e-6 }],
+    answer: "CD",
+    tolerance: :absolute(0.01),
+    steady_passes: 10,
+    ignored: ["Time_Iter"],
+    pass_column: "Inner_Iter",
+    is_log10: true,
+  }
+
+  var run = Run.new("wing", "wing.log", criteria)
+  run.take_in(news(log))
+  run
+}
+
+test "a table of logarithms between bars converges as they fall, and settles at its limit" {
+  row_count = each(50, 85)
+  rows = powers(row_count, (number, power) => "| 0| {number}| {power}| 0.25|")
+  var run = wing_run("| Time_Iter| Inner_Iter| rms[Rho]| CD|\n+-----+\n{rows}")
+  expect standing(run) == (:converging, 1, row_count, 86 - row_count)
+  run.take_in(news("| 0| 86| -6.00| 0.25|\n"))
+  expect standing(run) == (:settled, 1, 86, none)
+}
+
+test "a logarithm between commas may be -Inf, missing or too large" {
+  (last, expected) =
+    each<(Str, outlook.Outlook)>(("-Inf", :settled), ("", :incomplete), ("400", :diverging))
+  heading = each("", "\u{feff}") + `"Time_Iter", "Inner_Iter", "rms[Rho]", "CD"`
+  rows = powers(85, (number, power) => "0, {number}, {power}, 0.25")
+  expect standing(wing_run("{heading}\n{rows}0, 86, {last}, 0.25\n")) == (expected, 1, 86, none)
 }

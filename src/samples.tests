@@ -3,6 +3,7 @@ import math
 import ./criteria { Criteria, Measure }
 import ./follower { News }
 import ./log_line { Pass }
+import ./numbers
 import ./run { Run }
 import ./series { Point }
 
@@ -73,3 +74,29 @@ pub fn duct() -> Criteria {
 }
 
 pub const duct_heading = "  iter  continuity  x-velocity    Drag (N)   time/iter"
+
+// Returns the row that `duct` prints for this pass, with `counter` in the pass column.
+pub fn duct_row(number: Int, counter: Str) -> Text {
+  errors = [0.9, 0.8].map(rate => numbers.scientific(rate.pow(F64(number)), 4)).join("  ")
+  "{counter.pad_start(6)}  {errors}  1.8231e+02  0:00:12  59\n"
+}
+
+pub fn duct_rows(first: Int, last: Int) -> Text {
+  List.filled_by(last - first + 1, at => duct_row(first + at, "{first + at}")).join("")
+}
+
+// The heading comes before every ten passes. The run settles on pass 132.
+pub fn duct_log(last: Int) -> Text {
+  var text = ""
+  for first in 1..=last by 10 {
+    text.add("{duct_heading}\n{duct_rows(first, min(first + 9, last))}")
+  }
+
+  text
+}
+
+pub fn duct_with_log(lines: Str) -> Run {
+  var made = Run.new("duct", "duct.log", duct())
+  made.take_in(news(lines))
+  made
+}
