@@ -2,7 +2,7 @@
 import unicode
 import ./cells { Parting }
 import ./criteria { Criteria }
-import ./log_line { Misfit, Pass, PassNumber }
+import ./log_line { Misfit, Pass, PassNumber, filler }
 import ./reading
 
 pub type Heading {
@@ -16,6 +16,8 @@ pub type Heading {
 
 const number_openers = ascii_set("+-.([")
 const stars_and_blanks = ascii_set("* \t")
+const counter_marks = ascii_set("0123456789,+*\"")
+const word_gaps = ascii_set(" \t,|\"")
 
 // Returns none unless the line is a heading.
 pub fn parse_heading(line: Str, criteria: Criteria) -> Heading? {
@@ -51,7 +53,9 @@ pub fn Heading.parse_row(self, line: Str, criteria: Criteria) -> Pass? {
   number = whole_number(counter)
   if number is none and not is_stars(counter) { return none }
   if row.size < 2 or line.trim_chars(stars_and_blanks).is_empty() { return none }
-  if @has_word_for_reading(row, criteria) { return none }
+
+  // Other output can begin with a number too, as in "12345 hexahedral cells".
+  if @has_cell_for_reading(row, criteria, cell => is_word(cell)) { return none }
 
   fits = @fits(row.size, criteria)
   Pass {
@@ -75,10 +79,15 @@ fn whole_number(cell: Str) -> PassNumber? {
 
 fn is_stars(cell: Str) -> Bool { not cell.is_empty() and cell.trim_chars("*").is_empty() }
 
-// Other output can begin with a number too, as in "12345 hexahedral cells".
-fn Heading.has_word_for_reading(self, row: [Str], criteria: Criteria) -> Bool {
+// Returns whether there's such a cell where an error or the answer belongs.
+fn Heading.has_cell_for_reading(
+  self,
+  row: [Str],
+  criteria: Criteria,
+  is_such: fn(Str) -> Bool,
+) -> Bool {
   for at, cell in row.first_items(@names.size) {
-    if is_word(cell) and criteria.is_watched(@names[at]) { return true }
+    if is_such(cell) and criteria.is_watched(@names[at]) { return true }
   }
 
   false
@@ -104,4 +113,30 @@ fn Heading.value_of(self, name: Str, row: [Str], is_power: Bool) -> F64? {
   at = try @names.find_where(heading => heading == name)
   if @names[at + 1..].any(heading => heading == name) { return none }
   reading.parse(row[at], is_power)
+}
+
+// Returns whether a row could begin with this text. An announcement's decoration may follow it.
+pub fn Heading.is_start_of_row(self, text: Str, criteria: Criteria) -> Bool {
+  row = cells.cut(text, @parting)
+  counter = row.get(@pass_at) else ""
+  digits = counter.trim_end_chars(filler)
+
+  // Short of its number, only a lack of words tells a row from "| Saved a file for restarting |".
+  if digits.is_empty() and not counter.starts_with("*") {
+    return not text.split_in(word_gaps).any(word => is_start_of_word(word.trim_start_chars(filler)))
+  }
+
+  digits.trim_chars(counter_marks).is_empty()
+    and not @has_cell_for_reading(row, criteria, cell => is_start_of_word(cell))
+}
+
+// Leaves out a value that was cut off, such as "Na".
+fn is_start_of_word(cell: Str) -> Bool {
+  start = cell.trim_end_chars(filler).trim_end_chars("\"").lower_ascii()
+  is_word(start) and not ["nan", "infinity", "n/a"].any(value => value.starts_with(start))
+}
+
+pub fn Heading.ends_in_starred_number(self, text: Str) -> Bool {
+  row = cells.cut(text, @parting)
+  text.ends_with("*") and row.size == @pass_at + 1 and is_stars(row[@pass_at])
 }

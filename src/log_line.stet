@@ -34,7 +34,9 @@ const separators = ascii_set(" \t,;:|()[]")
 const decoration = ascii_set(" \t*#-=>!.")
 const word_ends = ascii_set_where(byte => separators.has(byte) or byte == '=')
 const star_marks = ascii_set_where(byte => word_ends.has(byte) or byte is '*' | '/')
-const filler = ascii_set_where(byte => separators.has(byte) or decoration.has(byte))
+
+// What may come before a line's first word, or before an announcement.
+pub const filler = ascii_set_where(byte => separators.has(byte) or decoration.has(byte))
 
 // Returns whether a log could have a reading of this name.
 pub fn is_name(text: Str) -> Bool { not text.is_empty() and text.find_in(word_ends) is none }
@@ -77,16 +79,18 @@ pub fn parse_all(bytes: [u8], criteria: Criteria, earlier: Heading?) -> (List<Li
 // `heading` is the latest that the log has had, if it's a table.
 pub fn parse(bytes: [u8], criteria: Criteria, heading: Heading? = none) -> Line {
   text = bytes.utf8_lossy()
-  whole = text.trim_prefix("\u{feff}")
-  if columns.parse_heading(whole, criteria) is some(found) { return :heading(found) }
+  line = text.trim_prefix("\u{feff}")
+  if columns.parse_heading(line, criteria) is some(found) { return :heading(found) }
 
-  line = whole.trim_start_chars(filler)
-  if announces_retry(line) or is_cut_off_by_retry(line) { return :retry }
+  if announces_retry(line.trim_start_chars(filler))
+      or is_cut_off_by_retry(line, criteria, heading) {
+    return :retry
+  }
 
   if criteria.pass_column is none {
     (word, rest) = cut_pass_word(line)
     if pass_words.has(word) and parse_pass(rest, criteria) is some(pass) { return :pass(pass) }
-  } else if heading is some(latest) and latest.parse_row(whole, criteria) is some(pass) {
+  } else if heading is some(latest) and latest.parse_row(line, criteria) is some(pass) {
     return :pass(pass)
   }
 
@@ -104,22 +108,24 @@ fn announces_retry(text: Str) -> Bool {
 }
 
 // A solver that's killed can leave any part of a pass, and its retry's announcement lands on that.
-fn is_cut_off_by_retry(line: Str) -> Bool {
+fn is_cut_off_by_retry(line: Str, criteria: Criteria, heading: Heading?) -> Bool {
   for at, byte in line.bytes {
-    if byte is not ('r' | 'R') or not is_retry_word_at(line, at) { continue }
-    if is_start_of_pass(line[..at]) and announces_retry(line[at..]) { return true }
+    if byte is not ('r' | 'R') or not is_retry_word_at(line, at, heading) { continue }
+    if not announces_retry(line[at..]) { continue }
+    if is_start_of_pass(line[..at]) { return true }
+    if heading is some(latest) and latest.is_start_of_row(line[..at], criteria) { return true }
   }
 
   false
 }
 
 fn is_start_of_pass(text: Str) -> Bool {
-  fragment = text.trim_end_chars(filler).lower_ascii()
+  fragment = text.trim_chars(filler).lower_ascii()
   pass_words.has(cut_pass_word(text).0) or pass_words.any(word => word.starts_with(fragment))
 }
 
 // Leaves out a reading's name, and a remark such as "(restart)" or "no retry needed".
-fn is_retry_word_at(line: Str, at: Size) -> Bool {
+fn is_retry_word_at(line: Str, at: Size, heading: Heading?) -> Bool {
   start = line.bytes[at..].first_items(5)
   if not (start.equals_no_case_ascii("retry") or start.equals_no_case_ascii("resta")) {
     return false
@@ -132,6 +138,7 @@ fn is_retry_word_at(line: Str, at: Size) -> Bool {
   runs_on = line.get(at - 1) is some(before) and (before.is_letter() or before.is_digit())
   runs_on
     or ends_in_starred_number(line[..at])
+    or (heading is some(latest) and latest.ends_in_starred_number(line[..at]))
     or word.trim_chars(decoration) is not ("retry" | "restart")
 }
 
@@ -143,7 +150,8 @@ fn ends_in_starred_number(text: Str) -> Bool {
 
 // Returns a line's first word in small letters, and the rest. A count that has outgrown its padding
 // comes right after the word, as in "Iteration1000", "Iteration***" or "Iteration***/5000".
-fn cut_pass_word(line: Str) -> (Text, Str) {
+fn cut_pass_word(text: Str) -> (Text, Str) {
+  line = text.trim_start_chars(filler)
   end = line.bytes.find_where(byte => word_ends.has(byte) or byte.is_digit()) else line.size
   word = line[..end].cut_text("*/").0.trim_end_chars("*")
   (word.trim_chars(decoration).lower_ascii(), line[word.size..])

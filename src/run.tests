@@ -305,3 +305,8 @@ test "a logarithm between commas may be -Inf, missing or too large" {
   rows = powers(85, (number, power) => "0, {number}, {power}, 0.25")
   expect standing(wing_run("{heading}\n{rows}0, 86, {last}, 0.25\n")) == (expected, 1, 86, none)
 }
+
+test "a retry is noticed on a half-written row, and its rows need no new heading" {
+  run = duct_with_log(duct_log(40) + "    41  1.33Restarting\n" + duct_rows(50, 52))
+  expect standing(run) == (:too_early, 2, 52, none) and run.history.passes.size == 3
+}
