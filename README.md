@@ -36,6 +36,8 @@ That watches seven made-up solvers, which stop after five minutes.
 `limits` has each error measure. The `answer` has stopped moving when its last `steady_passes` values
 (10 by default) are all `within` that amount of the latest, or `within_percent` of it. `ignore` names
 readings that aren't errors. A relative `log` is found from the folder that you start the monitor in.
+`pass_column` is for a log that's a [table](#tables), and `log10` for one of
+[logarithms](#logarithms).
 
 A log and its folder needn't exist yet. If the folder doesn't, and the log has the same name as the
 saved list or one of its folders, you may find `Limits: denied a read of …` on the terminal after
@@ -53,9 +55,9 @@ times.
 A pass is one line that has `pass`, `iter` or `iteration`, its number, and `name=value` readings. Each
 value is one number, and not a vector. A retry begins at a line that starts with `retry`, `retrying` or
 `restarting` or is just `restart`, at a pass number that doesn't go up or follows stars, or when the
-log is written afresh. Other lines are passed over, so a solver that prints another form needs a filter
-in its job script. So does one that prints `force=0, 5 N`, which is read as 0, since it looks like
-`stress=182, 40 s so far`.
+log is written afresh. Other lines are passed over, so a solver that prints neither this form nor a
+table needs a filter in its job script. So does one that prints `force=0, 5 N`, which is read as 0,
+since it looks like `stress=182, 40 s so far`.
 
 A Fortran solver prints stars for a number that doesn't fit, as in `pass ***` or `Iteration***`. That's
 the attempt's next pass, and **its number is the monitor's own count:** the last pass's plus the step
@@ -76,13 +78,66 @@ retries show only if the pass number goes back, or a printed one follows stars.
 **A pass with a remark such as `(restarting GMRES)` counts as a retry.** A solver that prints one often
 is never judged, so filter the remark out.
 
+### Tables
+
+```json
+{"log": "duct.log", "pass_column": "iter", "limits": {"continuity": 1e-6, "x-velocity": 1e-6},
+ "answer": "Drag (N)", "within": 0.01, "ignore": ["time/iter"]}
+```
+
+With a `pass_column`, a run's passes come only from the rows of a table, and its names may have
+brackets and inner spaces. The pass column can't also be an error, the answer or ignored. That entry
+reads any of these:
+
+      iter  continuity  x-velocity    Drag (N)   time/iter
+        40  1.4781e-02  1.3292e-04  1.8231e+02  0:00:12  59
+
+    | iter| continuity| x-velocity| Drag (N)|
+    +---------------------------------------+
+    |   40| 1.4781e-02| 1.3292e-04|   182.31|
+
+    # "iter", "continuity", "x-velocity", "Drag (N)"
+    40, 1.4781e-02, 1.3292e-04, 182.31
+
+**A heading** is a line whose cells include the pass column's name and an error's or the answer's,
+exactly as they're listed, and no number. A leading `#` is dropped. It and its rows are parted by bars
+if it has one, else by commas if it has one, else by blanks. One bar at each end is dropped, as are
+blanks and double quotes around a cell. Between blanks, a listed name is one cell even if it has
+spaces, the longest name first. Each heading replaces the last, and is never a retry. It outlasts a
+retry, but not a log that's written afresh. Until there's one, rows are passed over, and the run's
+details say which names it awaits.
+
+**A row** has a whole number or stars in the pass column, counting from the left, and at least one
+other cell. A line of only stars and blanks is other output. So is one with a cell that begins with a
+letter where an error or the answer belongs, except NaN, Inf, Infinity or N/A. Retries, starred passes
+and half-written lines work as above.
+
+A row fits if it has as many cells as its heading, or more when the last column is ignored. Its cells
+are then readings. An empty cell or N/A has no value, nor has a name that heads two columns, and an
+unlisted column keeps the run from settling. A row that doesn't fit, as when swelling numbers run
+together, is a pass with no readings. While it's the latest, the run is incomplete, and its details
+give both counts of cells.
+
+These need a filter:
+- **A second table in one log.** If its heading lacks the listed names, its rows are taken for the first
+  table's, and may look like passes or retries. If it has them, it replaces the first, and so does a
+  sentence that has those names and no number.
+- **A missing cell hidden by extra ones.** If two numbers run together in the first table above, the
+  `59` makes up the count, and the cells after them are read as the wrong columns.
+- **Passes spread over several lines.** Only the line that has the pass's number is read as that pass.
+- **A column whose name has any of `= , ; : |`,** since it can't be listed or ignored.
+
 ### Logarithms
 
     pass 50 r=-3.50 s=0.25
 
-Some solvers print -3.5 for an error of ten to the -3.5. With `"log10": true` in the entry, each error
-is ten to the power printed. `-Inf` is then 0, while NaN, stars and a power too large to hold have
-blown up. Limits, plots and shown errors are plain sizes, such as 1e-6. The answer is read as printed.
+    | Inner_Iter| rms[Rho]|   CD|
+    |         50|    -3.50| 0.25|
+
+Some solvers print -3.5 for an error of ten to the -3.5. With `"log10": true`, in either form of log,
+each error is ten to the power printed. `-Inf` is then 0, while NaN, stars and a power too large to
+hold have blown up. Limits, plots and shown errors are plain sizes, such as 1e-6. The answer is read as
+printed.
 
 ## Outlooks
 
@@ -91,7 +146,7 @@ blown up. Limits, plots and shown errors are plain sizes, such as 1e-6. The answ
 | settled | Every error and the answer meet their limits together | no |
 | converging | The errors that are too large are falling, or the answer is calming down | yes |
 | too early | There are too few passes for a trend, which takes eight | yes |
-| incomplete | A reading is missing, or is in the log but not in the watch list | yes |
+| incomplete | A reading is missing or isn't in the watch list, or the latest row doesn't fit | yes |
 | no log | The log doesn't exist yet, or can't be read | yes |
 | oscillating | Hopeless: an error or the answer repeats a swing without getting anywhere | no |
 | stalled | Hopeless: an error has leveled off above its limit, or the answer keeps drifting | no |

@@ -14,10 +14,16 @@ pub type Heading {
   unlisted: Text?,
 }
 
+const not_in_names = ascii_set("\t=,;:|")
 const number_openers = ascii_set("+-.([")
 const stars_and_blanks = ascii_set("* \t")
 const counter_marks = ascii_set("0123456789,+*\"")
 const word_gaps = ascii_set(" \t,|\"")
+
+// Returns whether a table could have a column of this name, which may have brackets and spaces.
+pub fn is_name(text: Str) -> Bool {
+  not text.is_empty() and text == text.trim_chars(" ") and text.find_in(not_in_names) is none
+}
 
 // Returns none unless the line is a heading.
 pub fn parse_heading(line: Str, criteria: Criteria) -> Heading? {

@@ -23,21 +23,33 @@ pub fn show(state: App, most_legend_rows: Size) {
     if why_blank(shown) is some(reason) { return ui.text(reason) }
 
     ui.canvas((edit frame) => draw(edit frame, shown, state))
-    if shown.history.passes.last()?.unlisted is some(name) {
-      ui.label(
-        "{name} has no limit. Give it one in the watch list, or ignore it there.",
-        style: Style { color: :magenta, bold: true },
-      )
+    if shown.history.passes.last() is some(latest) and warning(latest) is some(text) {
+      ui.label(text, style: Style { color: :magenta, bold: true })
     }
 
     legend(shown, most_legend_rows)
   })
 }
 
+fn warning(latest: Pass) -> Text? {
+  if latest.misfit is some(misfit) {
+    return "The latest row has {misfit.cells} cells and the heading {misfit.columns}, so it has no readings."
+  }
+
+  "{try latest.unlisted} has no limit. Give it one in the watch list, or ignore it there."
+}
+
 fn why_blank(shown: Run) -> Text? {
   if shown.problem is some(problem) { return "Can't read {problem}" }
   if shown.verdict.outlook is :reading { return "Reading {shown.log_name}" }
   if not shown.history.passes.is_empty() { return none }
+
+  if shown.heading is not none { return "Waiting for a row in {shown.log_name}" }
+  if shown.criteria.pass_column is some(pass_column) {
+    watched = shown.criteria.measures.map(measure => measure.name) + [shown.criteria.answer]
+    return "Waiting for a heading in {shown.log_name} with {pass_column} and any of:\n"
+      + watched.join(", ")
+  }
 
   "Waiting for a line in {shown.log_name} such as: pass 1"
     + shown.criteria.measures.map(measure => " {measure.name}=0.1").join("")

@@ -38,7 +38,7 @@ const star_marks = ascii_set_where(byte => word_ends.has(byte) or byte is '*' | 
 // What may come before a line's first word, or before an announcement.
 pub const filler = ascii_set_where(byte => separators.has(byte) or decoration.has(byte))
 
-// Returns whether a log could have a reading of this name.
+// Returns whether a `name=value` reading could have this name.
 pub fn is_name(text: Str) -> Bool { not text.is_empty() and text.find_in(word_ends) is none }
 
 spec fn lines_in(bytes: [u8]) -> List<List<u8>> {

@@ -5,8 +5,8 @@ import system { FakeDisk, FakeEnv, FakeLog, FakeStdin, FakeStdout }
 import unix { FakeTerminal }
 import extra/tui
 import server/scenarios {
-  HostProcess, becomes_true, read_file, remove_file, run_command, set_disk_fault, start_command,
-  write_file,
+  HostProcess, becomes_true, main_host, read_file, remove_file, run_command, set_disk_fault,
+  start_command, write_file,
 }
 import ./run
 import ./samples { converging_log, diverging_log, settled_log, stalled_log }
@@ -69,6 +69,41 @@ test "s saves the runs that are worth continuing, as they are at that moment" wi
     program.type_text("s")
     expect_shown(program, "Saved 0 runs")
     expect read_file(out) == "run,log,outlook,pass,passes_to_go\n"
+  })
+}
+
+const duct_entry =
+  `[{"log": "duct.log", "pass_column": "iter", "limits": {"continuity": 1e-6, "x-velocity": 1e-6},`
+    + ` "answer": "Drag (N)", "within": 0.01, "ignore": ["time/iter"]}]`
+
+test "a table is followed and saved, and needs its heading again when it's written afresh"
+    with scenarios {
+  scenarios.run(main, autostart: false, () => {
+    write_file("night.json", duct_entry)
+    write_file("duct.log", samples.duct_log(40))
+    program = start_command("night.json", has_terminal: true)
+    expect_shown(program, "duct.log converging 1 40 ~92")
+    program.type_text("s")
+    expect_shown(program, "Saved 1 run")
+    expect read_file("continue.csv")?.lines()[1] == "duct.log,duct.log,converging,40,92"
+
+    var log = samples.duct_rows(1, 20)
+    write_file("duct.log", log)
+    expect_shown(program, "duct.log too early 2 - -")
+    expect_shown(program, "Waiting for a heading in duct.log with iter")
+    log.add("{samples.duct_heading}\n{samples.duct_rows(21, 40)}")
+    main_host().edit_disk(disk => disk.files["duct.log"] = copy log.bytes)
+    expect_shown(program, "duct.log converging 2 40 ~92")
+  })
+}
+
+test "it won't start with a pass column that's wrong, or missing where the names need one"
+    with scenarios {
+  scenarios.run(main, autostart: false, () => {
+    key = each(`"pass_column": "continuity",`, `"pass_column": "",`, "")
+    write_file("night.json", duct_entry.replace(`"pass_column": "iter",`, key))
+    refused = run_command("night.json")
+    expect refused.exit_code == 2 and refused.stderr.contains("pass_column")
   })
 }
 

@@ -152,3 +152,30 @@ test "an error that's printed as a logarithm is shown and plotted as a plain siz
   expect screen.contains("wing converging 1 50 ~36 force 3.2e-4") and screen.contains("1e-6┤")
   expect screen.contains("force 3.16e-4 limit 1.00e-6 improving") and screen.contains("stress -2 ")
 }
+
+test "the screen says which names a table's heading needs, until it has had one" {
+  var waiting = samples.duct_with_log(samples.duct_rows(1, 20))
+  expect screen_of(waiting).contains("duct too early 1 - - -")
+  expect screen_of(waiting).contains("Waiting for a heading in duct.log with iter and any of:")
+  expect screen_of(waiting).contains("continuity, x-velocity, Drag (N)")
+  waiting.take_in(samples.news("{samples.duct_heading}\n"))
+  expect screen_of(waiting).contains("Waiting for a row in duct.log")
+}
+
+test "the screen gives both counts of cells while the latest row doesn't fit" {
+  var run = samples.duct_with_log(samples.duct_log(140) + "141 1.0E+03-2.0E+04 1.8231e+02\n")
+  run.take_in(samples.news(each("", "iter continuity\n")))
+  expect screen_of(run).contains("duct incomplete 1 141 - -")
+  expect screen_of(run).contains("row has 3 cells and the heading 5, so it has no readings.")
+  run.take_in(samples.news("{samples.duct_heading}\n{samples.duct_rows(142, 142)}"))
+  expect not screen_of(run).contains("cells")
+}
+
+test "a column that has no limit keeps a run from settling, and is named" {
+  duct = samples.duct()
+  var run =
+    Run.new("duct", "duct.log", criteria.Criteria { ..duct, measures: copy duct.measures[..1] })
+  run.take_in(samples.news(samples.duct_log(140)))
+  expect screen_of(run).contains("duct incomplete 1 140")
+  expect screen_of(run).contains("x-velocity has no limit")
+}

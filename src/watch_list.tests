@@ -54,3 +54,33 @@ test "an entry can say that its errors are logarithms" {
   made = read(bracket.replace(`"within"`, `"log10": true, "within"`))[0].new_run()
   expect made.criteria == Criteria { ..samples.bracket(), is_log10: true }
 }
+
+const duct =
+  `[{"log": "duct.log", "pass_column": "iter", "limits": {"continuity": 1e-6, "x-velocity": 1e-6},`
+    + ` "answer": "Drag (N)", "within": 0.01, "ignore": ["time/iter"]}]`
+
+test "an entry with a pass column may have brackets and inner spaces in any of its names" {
+  expect read(duct)[0].new_run().criteria == samples.duct()
+  name = each(`"iter"`, `"continuity"`, `"time/iter"`)
+  expect read(duct.replace(name, `"a [b] (c)"`))[0].new_run().criteria.names().has("a [b] (c)")
+}
+
+test "a mistake in a table's entry is refused, with its reason" {
+  (right, wrong, reason) = each(
+    (`"iter"`, `""`, "can't be empty"),
+    (`"iter"`, `"continuity"`, "pass_column that's also in"),
+    (`"iter"`, `"Drag (N)"`, "pass_column that's also in"),
+    (`"iter"`, `"time/iter"`, "pass_column that's also in"),
+    (`"iter"`, `" iter"`, "a space at either end"),
+    ("(N)", "", "a space at either end"),
+    ("(N)", "(N, kN)", "any of = , ; : |"),
+    ("continuity", "|r|", "any of = , ; : |"),
+    (`"pass_column": "iter",`, "", "has no pass_column"),
+  )
+  expect refusal(duct.replace(right, wrong)).contains(reason)
+}
+
+test "without a pass column, no name may have a bracket or a space" {
+  mistake = bracket.replace(each("force", "stress", "cpu"), each("a b", "a[0]", "(a)"))
+  expect refusal(mistake).contains("has no pass_column")
+}
