@@ -310,3 +310,80 @@ test "a retry is noticed on a half-written row, and its rows need no new heading
   run = duct_with_log(duct_log(40) + "    41  1.33Restarting\n" + duct_rows(50, 52))
   expect standing(run) == (:too_early, 2, 52, none) and run.history.passes.size == 3
 }
+
+// How a solver lays out its table. `order` picks one of the 24 orders of its four columns.
+type Parted = by_blanks | by_commas | by_bars
+type Order = Int where 0 <= it < 24
+type Layout { parted: Parted, order: Order }
+
+fn Layout.line(self, cells: [Str]) -> Text {
+  var left = cells.map(cell => "{cell}"), placed = List<Text>(), choice = Int(@order)
+  while not left.is_empty() {
+    count = left.size
+    placed.push(left.remove(choice % count))
+    choice /= count
+  }
+
+  match @parted {
+    :by_blanks => "  {placed.join("  ")}\n"
+    :by_commas => placed.map(cell => "\"{cell}\"").join(", ") + "\n"
+    :by_bars => "| {placed.join("| ")}|\n"
+  }
+}
+
+type Force = falling | level | any_value(F64) | missing | overflowed
+
+type Output =
+  | passes(count: PassCount, force: Force, is_starred: Bool)
+  | heading(Layout)
+  | announcement
+  | counted_again
+  | chatter
+
+type Outputs = List<Output> where it.size <= 12
+
+fn printed(force: Force, number: Int, is_log10: Bool) -> Text {
+  match force {
+    :falling => "{if is_log10 { -0.2 * F64(number) } else { 0.6.pow(F64(number)) }}"
+    :level => "0.5"
+    :any_value(value) => "{value}"
+    :missing => "N/A"
+    :overflowed => "******"
+  }
+}
+
+test "the same passes are judged the same, as a table of any layout or as name=value" (
+  first: Layout,
+  outputs: Outputs,
+  is_log10: Bool,
+) {
+  criteria = Criteria { ..samples.bracket(), is_log10 }
+  var named = Run.new("a", "a.log", criteria)
+  var tabled = Run.new("a", "a.log", Criteria { ..criteria, pass_column: "step" })
+  var layout = first, number = 0
+  for output in [Output.heading(first)] + outputs {
+    var lines = "", rows = ""
+    match output {
+      :passes(count, force, is_starred) => for _ in 0..count {
+        number += 1
+        counter = if is_starred { "***" } else { "{number}" }
+        value = printed(force, number, is_log10)
+        moment = if is_log10 { "-5" } else { "1e-5" }
+        stress = "{200.0 + 9.0 * 0.7.pow(F64(number))}"
+        lines.add("pass {counter} force={value} moment={moment} stress={stress}\n")
+        rows.add(layout.line([counter, value, moment, stress]))
+      }
+      :heading(next) => (layout, rows) = (next, next.line(["step", "force", "moment", "stress"]))
+      :announcement => (lines, rows) = ("Restarting\n", "Restarting\n")
+      :counted_again => number = 0
+      :chatter => (lines, rows) = ("Restart file written\n", "Restart file written\n")
+    }
+
+    named.take_in(news(lines))
+    tabled.take_in(news(rows))
+
+    // They're compared as text, since a NaN isn't equal to itself.
+    expect "{tabled.history.passes}" == "{named.history.passes}"
+    expect standing(tabled) == standing(named)
+  }
+}
