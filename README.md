@@ -197,6 +197,13 @@ guarantees: no limit is proved for an error that dips now and then.
   alone. A starred pass is kept and counted as above, unless its count would pass 2^63 - 1 and so
   starts again. A printed number after one always begins a retry. Telling what a line says, a pass
   with its number or stars and its readings, or a retry, is only tested.
+- **Tables.** With a pass column, a pass comes only from a row beneath the latest heading, which
+  outlasts a retry but not a log that was found to be rewritten. A heading is never a retry. In a row
+  that fits, each error and the answer is read from the column that has its name, and has no value
+  unless just one does. A row that doesn't fit gives no readings, and its run is incomplete while it's
+  the latest. Cutting a line into cells, telling a heading or a row from other output, noticing an
+  unlisted column and reading a cell's number or logarithm are only tested. So is that a table gets
+  the same outlook and estimate as `name=value`.
 - **Reading.** Only finished lines are handed on, and a read that fails loses nothing. If the log
   holds still during a look, no byte is skipped or repeated, and the log is only taken to go on if it
   still has the last 64 KB that were read. Noticing that it's another file is only tested.

@@ -52,8 +52,43 @@ fn is_number(cell: Str) -> Bool {
     and reading.parse(cell) is not none
 }
 
+// The value is that of the cell below `name`, and is none unless just one column has that name.
+spec fn is_read_from(value: F64?, name: Str, names: [Text], row: [Str], is_power: Bool) -> Bool {
+  if names.size > row.size { return false }
+  if every heading in names { heading != name } { return value is none }
+  every at, heading in names {
+    if heading == name {
+      if any other in 0..names.size { other != at and names[other] == name } {
+        value is none
+      } else {
+        identical(value, reading.parse(row[at], is_power))
+      }
+    }
+  }
+}
+
 // Returns none unless the line is a row.
 pub fn Heading.parse_row(self, line: Str, criteria: Criteria) -> Pass? {
+  spec printed = cells.cut(line, @parting)
+  spec is_fitting = printed.size == @names.size
+    or (printed.size > @names.size > 0 and criteria.ignored.has(@names[@names.size - 1]))
+  claim if result is some(pass) {
+    pass.errors.size == criteria.measures.size and (pass.misfit is none) == is_fitting
+  }
+
+  // Each reading comes from the column that has its name. Only errors can be powers of ten.
+  claim if result is some(pass) and is_fitting {
+    is_read_from(pass.answer, criteria.answer, @names, printed, is_power: false)
+      and every at, measure in criteria.measures {
+        is_read_from(pass.errors[at], measure.name, @names, printed, criteria.is_log10)
+      }
+  }
+
+  // A row that doesn't fit gives no readings.
+  claim if result is some(pass) and not is_fitting {
+    pass.answer is none and every error in pass.errors { error is none }
+  }
+
   row = cells.cut(line, @parting)
   counter = try row.get(@pass_at)
   number = whole_number(counter)

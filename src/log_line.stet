@@ -67,7 +67,12 @@ pub fn parse_all(bytes: [u8], criteria: Criteria, earlier: Heading?) -> (List<Li
   texts =
     bytes.split_where(byte => follower.is_line_break(byte)).filter(text => not text.is_empty())
   var lines = List<Line>(), heading = earlier
-  for text in texts {
+  for index, text in texts {
+    invariant lines.size == index and identical(heading, latest_heading(earlier, lines))
+    invariant every at in 0..index {
+      identical(lines[at], parse(texts[at], criteria, latest_heading(earlier, lines[..at])))
+    }
+
     line = parse(text, criteria, heading)
     if line is :heading(found) { heading = found }
     lines.push(line)
@@ -76,8 +81,21 @@ pub fn parse_all(bytes: [u8], criteria: Criteria, earlier: Heading?) -> (List<Li
   (lines, heading)
 }
 
+spec fn text_of(bytes: [u8]) -> Text { bytes.utf8_lossy().trim_prefix("\u{feff}") }
+
 // `heading` is the latest that the log has had, if it's a table.
 pub fn parse(bytes: [u8], criteria: Criteria, heading: Heading? = none) -> Line {
+  // A heading is never a retry, and only a table has one.
+  claim (result is :heading(_)) == (columns.parse_heading(text_of(bytes), criteria) is not none)
+  claim if criteria.pass_column is none { result is not :heading(_) }
+
+  // A table's passes come only from rows beneath that heading.
+  claim if criteria.pass_column is not none and result is :pass(pass) {
+    heading is some(latest)
+      and latest.parse_row(text_of(bytes), criteria) is some(row)
+      and identical(pass, row)
+  }
+
   text = bytes.utf8_lossy()
   line = text.trim_prefix("\u{feff}")
   if columns.parse_heading(line, criteria) is some(found) { return :heading(found) }

@@ -72,6 +72,11 @@ pub fn assess(criteria: Criteria, passes: [Pass]) -> Verdict {
   // A run that has blown up is never passed off as anything better.
   claim if has_blown_up(criteria, passes) { result.outlook is :diverging }
 
+  // A pass with no readings, such as a row that doesn't fit, never leaves the outlook as it was.
+  claim if passes.last() is some(latest) and has_no_readings(latest) {
+    result.outlook is :incomplete
+  }
+
   // Whatever the curve fitting makes of it, an error that's plainly stuck rules out an estimate.
   claim if result.passes_left is not none {
     every measure in 0..criteria.measures.size { not has_not_fallen(criteria, passes, measure) }
@@ -141,6 +146,10 @@ fn wait_for(part: Gauge) -> Int? {
     :falling(passes) => passes
     :slipping | :flat | :rising | :blown_up | :too_few | :missing => none
   }
+}
+
+spec fn has_no_readings(pass: Pass) -> Bool {
+  pass.answer is none and every error in pass.errors { error is none }
 }
 
 // The answer or an error is NaN or infinite on the latest pass.

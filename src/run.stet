@@ -71,17 +71,12 @@ pub fn Run.take_in(edit self, news: News) {
   has_verdict = @verdict.outlook is not (:reading | :no_log)
   @last_write = news.last_write
   @problem = none
-  if has_verdict and news.lines.is_empty() and not news.is_rewritten and not news.has_more {
-    return
-  }
+  (added, heading) =
+    log_line.parse_all(news.lines, @criteria, if news.is_rewritten { none } else { @heading })
+  if has_verdict and added.is_empty() and not news.is_rewritten and not news.has_more { return }
 
   attempt = @history.attempt
-  if news.is_rewritten {
-    @history.abandon_attempt()
-    @heading = none
-  }
-
-  (added, heading) = log_line.parse_all(news.lines, @criteria, @heading)
+  if news.is_rewritten { @history.abandon_attempt() }
   @history.add_all(added)
   @heading = heading
   @verdict = if news.has_more {
