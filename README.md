@@ -120,8 +120,10 @@ give both counts of cells.
 
 These need a filter:
 - **A second table in one log.** If its heading lacks the listed names, its rows are taken for the first
-  table's, and may look like passes or retries. If it has them, it replaces the first, and so does a
-  sentence that has those names and no number.
+  table's, and may look like passes or retries. So may other output, such as `*** WARNING ***` where
+  the second column is ignored. If its heading has those names, it replaces the first.
+- **A sentence that has a heading's names and no number.** It's taken for a heading even if it announces
+  a retry, as is an announcement that lands on most of a heading.
 - **A missing cell hidden by extra ones.** If two numbers run together in the first table above, the
   `59` makes up the count, and the cells after them are read as the wrong columns.
 - **Passes spread over several lines.** Only the line that has the pass's number is read as that pass.
@@ -235,4 +237,4 @@ you stop it.
 The runtime also denies any write except to continue.csv and the file given by `--out`.
 
 With six error measures, 50,000 passes load in 0.2 s and take 18 MB. A million take 2.5 s and 260 MB,
-and a key then takes 0.3 s while that run is plotted.
+and a key then takes 0.3 s while that run is plotted. A table takes no more.

@@ -253,6 +253,19 @@ test "a heading is never a retry, whatever its columns are called" {
   expect standing(duct_with_log(duct_log(40) + "{heading}\n")) == (:converging, 1, 40, 92)
 }
 
+// README.md gives these as limits.
+test "other output that has the form of a heading or a row is taken for one" {
+  sentence = each("Restarting since continuity rose on this iter", "iter continuity x-vRestarting")
+  expect standing(duct_with_log(duct_log(40) + "{sentence}\n")) == (:converging, 1, 40, 92)
+  expect standing(duct_with_log("iter time/iter continuity\n*** WARNING ***\n"))
+    == (:diverging, 1, 1, none)
+}
+
+test "a missing cell can be hidden by extra ones, and the cells after it are then misread" {
+  run = duct_with_log(duct_log(40) + "41 1.0E+03-2.0E+04 182.31 0:00:12 59\n")
+  expect run.history.passes[40].errors == [none, some(182.31)]
+}
+
 test "a heading outlasts a retry, and a log that was lost for a while" {
   var run = duct_with_log(duct_log(40) + "*** Restarting ***\n")
   run.lose_log("access is denied")
