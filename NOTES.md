@@ -1,18 +1,17 @@
 # Notes
 
 ## Open questions
-- **Should a row in which every cell has overflowed to stars be read?** The ticket says that a line of
-  only stars and blanks is other output, so it isn't, though `999 **** ****` is. That's an exception
-  to rule 8. A run that goes from finite values straight to such rows keeps its last outlook.
-- **Is `Restarting since continuity rose on this iter` a heading or a retry?** It has a heading's names
-  and no number, and a heading is never a retry, so we take it for a heading. The same goes for an
-  announcement that lands on most of a heading. Such a retry shows only if the pass number goes back.
-- **Does a column with no name keep a run from settling?** We pass it over, as we do `=5` in a pass,
-  since a comma at the end of a heading makes one and the watch list has no way to ignore it.
+- **May a run be called settled on a kept value?** The ticket says that the outlook goes by kept values,
+  but it doesn't name rule 1, and an old value can't show that the limits are met together now. So we
+  keep rule 1: a run is settled only on a pass that prints every error and the answer. Between those
+  it goes by its trends, so it's usually converging with 1 to go, and is saved. It stays so if the
+  solver stops there, or never prints them all on one pass.
+- **Is `k=N/A` or `k=` left out?** By the ticket's words it isn't, since its name is on the line, so it's
+  missing and leaves nothing to keep. For rule 11, an empty or N/A cell is the same as an absent name.
 
 ## Rules that must always hold
 1. A run is called settled only when every error measure and its watched answer meet their limits
-   together, on its latest pass.
+   together, on its latest pass. A kept value doesn't count for that.
 2. Passes from an abandoned attempt never enter the retry's trend. Among starred passes, that takes an
    announcement, a printed number or a log that's written afresh.
 3. Stalled or worsening runs get no finishing estimate, once the trend can tell. README.md gives the
@@ -30,9 +29,16 @@
     `name=value`.
 12. The rules for tables and logarithms change no answer for an entry that has neither `pass_column`
     nor `log10`.
+13. A kept value never counts as a new one in a trend, a swing or a plot.
+14. The rules for kept values change no answer for a log that leaves nothing out.
 
 ## Other rules
 - An error counts by its size, whatever its sign. One that equals its limit meets it.
+- The 50 passes for which a value is kept are those in the log, whatever their numbers. An estimate goes
+  by their numbers.
+- Trends and `steady_passes` skip every pass that left the reading out, even one that had no value to
+  keep. The values from before a long gap count again once the reading is back.
+- A value that has blown up is kept like any other, so its run stays diverging.
 - A run isn't settled while its answer repeats a swing that's larger than its tolerance, even if the
   answer looks still at the turn. A swing has to repeat three times to be noticed.
 - A run isn't settled while its latest pass has a reading that the watch list doesn't mention, since
@@ -62,6 +68,8 @@
 - The numbers that a heading can't have are those written in digits, so a column may be named `Inf`.
   If the pass column's name comes twice, the first counts. Between blanks, names are matched from the
   left, and the longest that starts at each place wins.
+- A heading's first word, such as `retry`, begins a listed name only if the line has that whole name
+  there, exactly as it's listed.
 - A row's number may have commas, as in `1,200`, but not a total. A letter is one of any alphabet. NaN
   and Inf may have a unit or a remark in their cell, as in `nan(ind)`.
 - An announcement is noticed on any start of a row, except one that has a word and stops short of the

@@ -124,6 +124,10 @@ These need a filter:
   the second column is ignored. If its heading has those names, it replaces the first.
 - **A sentence that has a heading's names and no number.** It's taken for a heading even if it announces
   a retry, as is an announcement that lands on most of a heading.
+- **A row of only stars.** It's other output, though `999 **** ****` is read. A run that goes from
+  finite values straight to such rows keeps its last outlook.
+- **An error in a column with no name.** Such a column, as from a comma at the end of a heading, is
+  passed over, and doesn't keep the run from settling.
 - **A missing cell hidden by extra ones.** If two numbers run together in the first table above, the
   `59` makes up the count, and the cells after them are read as the wrong columns.
 - **Passes spread over several lines.** Only the line that has the pass's number is read as that pass.
