@@ -103,9 +103,10 @@ reads any of these:
 exactly as they're listed, and no number. A leading `#` is dropped. It and its rows are parted by bars
 if it has one, else by commas if it has one, else by blanks. One bar at each end is dropped, as are
 blanks and double quotes around a cell. Between blanks, a listed name is one cell even if it has
-spaces, the longest name first. Each heading replaces the last, and is never a retry. It outlasts a
-retry, but not a log that's written afresh. Until there's one, rows are passed over, and the run's
-details say which names it awaits.
+spaces, the longest name first. Each heading replaces the last. It outlasts a retry, but not a log
+that's written afresh. Until there's one, rows are passed over, and the run's details say which names
+it awaits. A line whose first word is `retry`, `retrying` or `restarting`, in any case, is a retry and
+not a heading, unless that word begins a listed name. So list or ignore a first column of such a name.
 
 **A row** has a whole number or stars in the pass column, counting from the left, and at least one
 other cell. A line of only stars and blanks is other output. So is one with a cell that begins with a
@@ -122,8 +123,9 @@ These need a filter:
 - **A second table in one log.** If its heading lacks the listed names, its rows are taken for the first
   table's, and may look like passes or retries. So may other output, such as `*** WARNING ***` where
   the second column is ignored. If its heading has those names, it replaces the first.
-- **A sentence that has a heading's names and no number.** It's taken for a heading even if it announces
-  a retry, as is an announcement that lands on most of a heading.
+- **A sentence that has a heading's names and no number.** Unless its first word announces a retry,
+  it's taken for a heading, as is an announcement that lands on most of a heading. Such a retry shows
+  only if the pass number goes back, or a printed one follows stars.
 - **A row of only stars.** It's other output, though `999 **** ****` is read. A run that goes from
   finite values straight to such rows keeps its last outlook.
 - **An error in a column with no name.** Such a column, as from a comma at the end of a heading, is
@@ -204,7 +206,7 @@ guarantees: no limit is proved for an error that dips now and then.
   starts again. A printed number after one always begins a retry. Telling what a line says, a pass
   with its number or stars and its readings, or a retry, is only tested.
 - **Tables.** With a pass column, a pass comes only from a row beneath the latest heading, which
-  outlasts a retry but not a log that was found to be rewritten. A heading is never a retry. In a row
+  outlasts a retry but not a log that was found to be rewritten. In a row
   that fits, each error and the answer is read from the column that has its name, and has no value
   unless just one does. A row that doesn't fit gives no readings, and its run is incomplete while it's
   the latest. Cutting a line into cells, telling a heading or a row from other output, noticing an

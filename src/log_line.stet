@@ -85,8 +85,13 @@ spec fn text_of(bytes: [u8]) -> Text { bytes.utf8_lossy().trim_prefix("\u{feff}"
 
 // `heading` is the latest that the log has had, if it's a table.
 pub fn parse(bytes: [u8], criteria: Criteria, heading: Heading? = none) -> Line {
-  // A heading is never a retry, and only a table has one.
-  claim (result is :heading(_)) == (columns.parse_heading(text_of(bytes), criteria) is not none)
+  // A line with a heading's names is a heading, unless it opens with an announcement.
+  spec has_names = columns.parse_heading(text_of(bytes), criteria) is not none
+  spec is_announced = opens_with_announcement(text_of(bytes), criteria)
+  claim (result is :heading(_)) == (has_names and not is_announced)
+  claim if has_names and is_announced { result is :retry }
+
+  // Only a table has a heading.
   claim if criteria.pass_column is none { result is not :heading(_) }
 
   // A table's passes come only from rows beneath that heading.
@@ -98,7 +103,9 @@ pub fn parse(bytes: [u8], criteria: Criteria, heading: Heading? = none) -> Line 
 
   text = bytes.utf8_lossy()
   line = text.trim_prefix("\u{feff}")
-  if columns.parse_heading(line, criteria) is some(found) { return :heading(found) }
+  if columns.parse_heading(line, criteria) is some(found) {
+    return if opens_with_announcement(line, criteria) { :retry } else { :heading(found) }
+  }
 
   if announces_retry(line.trim_start_chars(filler))
       or is_cut_off_by_retry(line, criteria, heading) {
@@ -113,6 +120,15 @@ pub fn parse(bytes: [u8], criteria: Criteria, heading: Heading? = none) -> Line 
   }
 
   :other
+}
+
+// A heading's first column may have a name such as "retry" or "Retry count".
+fn opens_with_announcement(line: Str, criteria: Criteria) -> Bool {
+  start = line.trim_start_chars(filler)
+  announces_retry(start) and not criteria.names().any(listed => {
+    name = listed.trim_start_chars(filler)
+    start.starts_with(name) and cut_word(name).0 == cut_word(start).0
+  })
 }
 
 fn announces_retry(text: Str) -> Bool {

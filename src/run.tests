@@ -1,7 +1,7 @@
 import ./numbers
 import ./samples {
   converging_log, diverging_log, duct_heading, duct_log, duct_row, duct_rows, duct_with_log, news,
-  run_with_log, settled_log, stalled_log,
+  power, pump_table, pump_with_log, run_with_log, settled_log, stalled_log,
 }
 import ./shortlist
 
@@ -248,14 +248,48 @@ test "a new heading may put the columns in another order" {
   expect standing(run) == (:incomplete, 2, 21, none)
 }
 
-test "a heading is never a retry, whatever its columns are called" {
-  heading = each("Retry iter continuity", "# restarting, iter, continuity", "iter continuity Retry")
+test "a heading isn't a retry, whatever its later columns are called" {
+  heading = each("iter continuity Retry", "# iter, restarting, continuity")
   expect standing(duct_with_log(duct_log(40) + "{heading}\n")) == (:converging, 1, 40, 92)
+}
+
+fn pump_rows(first: Int, last: Int, start: Str = "") -> Text {
+  samples.pass_lines(first, last, n => "{start}{n} {power(0.8, n)} {power(0.9, n)} 100")
+}
+
+test "a line that opens with an announcement is a retry, even if it has a heading's names" {
+  line = each(
+    "Restarting since k rose on this iter",
+    "restarting since k rose on this iter",
+    "*** RETRYING this iter for k ***",
+    "retrying this iter for k",
+    "Retry iter k",
+    "# restarting, iter, k",
+  )
+
+  // None of these names is at the start of any of those lines.
+  ignored: List<Text> = each<List<Text>>([], ["retry", "Restarting count"])
+  log = "iter r k s\n{pump_rows(1, 40)}{line}\n{pump_rows(50, 52)}"
+  run = pump_with_log(log, Criteria { ..pump_table(), ignored })
+  expect standing(run) == (:too_early, 2, 52, none) and run.history.passes.size == 3
+}
+
+test "a heading may open with such a word, if it begins a listed name" {
+  name = each("retry", "Retry count", "restarting(n)", "[retry]")
+  heading = "{each("", "# ")}{name} iter r k s\n"
+  log = heading + pump_rows(1, 20, start: "0 ") + heading + pump_rows(21, 40, start: "0 ")
+  var run = pump_with_log(log, Criteria { ..pump_table(), ignored: [name] })
+  expect standing(run) == (:converging, 1, 40, 92)
+
+  // Without a heading's names, it's an announcement as ever.
+  run.take_in(news("{name}\n"))
+  expect standing(run) == (:too_early, 2, none, none)
 }
 
 // README.md gives these as limits.
 test "other output that has the form of a heading or a row is taken for one" {
-  sentence = each("Restarting since continuity rose on this iter", "iter continuity x-vRestarting")
+  sentence =
+    each("Now restarting since continuity rose on this iter", "iter continuity x-vRestarting")
   expect standing(duct_with_log(duct_log(40) + "{sentence}\n")) == (:converging, 1, 40, 92)
   expect standing(duct_with_log("iter time/iter continuity\n*** WARNING ***\n"))
     == (:diverging, 1, 1, none)

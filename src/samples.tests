@@ -100,3 +100,29 @@ pub fn duct_with_log(lines: Str) -> Run {
   made.take_in(news(lines))
   made
 }
+
+// A calculation with the errors r and k, and the answer s.
+pub fn pump() -> Criteria {
+  Criteria {
+    measures: ["r", "k"].map(name => Measure { name, limit: 1e-6 }),
+    answer: "s",
+    tolerance: :absolute(0.01),
+    steady_passes: 10,
+  }
+}
+
+pub fn pump_table() -> Criteria { Criteria { ..pump(), pass_column: "iter" } }
+
+pub fn pump_with_log(text: Str, take criteria: Criteria = pump()) -> Run {
+  var made = Run.new("pump", "pump.log", criteria)
+  made.take_in(news(text))
+  made
+}
+
+// Returns a line for each pass from `first` to `last`.
+pub fn pass_lines(first: Int, last: Int, line: fn(Int) -> Text) -> Text {
+  List.filled_by(last - first + 1, at => line(first + at) + "\n").join("")
+}
+
+// Returns an error that falls at this rate, as it's printed on that pass.
+pub fn power(rate: F64, pass: Int) -> Text { numbers.scientific(rate.pow(F64(pass)), 3) }
