@@ -3,7 +3,7 @@ import unicode
 import ./cells { Parting }
 import ./criteria { Criteria }
 import ./log_line { Misfit, Pass, PassNumber, filler }
-import ./reading
+import ./reading { Reading }
 
 pub type Heading {
   parting: Parting,
@@ -52,16 +52,20 @@ fn is_number(cell: Str) -> Bool {
     and reading.parse(cell) is not none
 }
 
-// The value is that of the cell below `name`, and is none unless just one column has that name.
-spec fn is_read_from(value: F64?, name: Str, names: [Text], row: [Str], is_power: Bool) -> Bool {
+// The value is that of the cell below `name`, and is missing unless just one column has that name.
+spec fn is_read_from(value: Reading, name: Str, names: [Text], row: [Str], is_power: Bool) -> Bool {
   if names.size > row.size { return false }
-  if every heading in names { heading != name } { return value is none }
+  if every heading in names { heading != name } { return value is :missing }
   every at, heading in names {
     if heading == name {
       if any other in 0..names.size { other != at and names[other] == name } {
-        value is none
+        value is :missing
+      } else if row[at].is_empty() or row[at].equals_no_case_ascii("n/a") {
+        value is :left_out
+      } else if reading.parse(row[at], is_power) is some(number) {
+        value is :printed(found) and identical(found, number)
       } else {
-        identical(value, reading.parse(row[at], is_power))
+        value is :missing
       }
     }
   }
@@ -84,9 +88,9 @@ pub fn Heading.parse_row(self, line: Str, criteria: Criteria) -> Pass? {
       }
   }
 
-  // A row that doesn't fit gives no readings.
+  // A row that doesn't fit gives no readings, and leaves none out.
   claim if result is some(pass) and not is_fitting {
-    pass.answer is none and every error in pass.errors { error is none }
+    pass.answer is :missing and every error in pass.errors { error is :missing }
   }
 
   row = cells.cut(line, @parting)
@@ -103,9 +107,9 @@ pub fn Heading.parse_row(self, line: Str, criteria: Criteria) -> Pass? {
     number: number else 1,
     is_starred: number is none,
     errors: criteria.measures.map(measure => {
-      if fits { @value_of(measure.name, row, criteria.is_log10) } else { none }
+      if fits { @value_of(measure.name, row, criteria.is_log10) } else { :missing }
     }),
-    answer: if fits { @value_of(criteria.answer, row, is_power: false) } else { none },
+    answer: if fits { @value_of(criteria.answer, row, is_power: false) } else { :missing },
     unlisted: if fits { @unlisted } else { none },
     misfit: if fits { none } else { Misfit { cells: row.size, columns: @names.size } },
   }
@@ -139,8 +143,10 @@ fn is_word(cell: Str) -> Bool {
   cell.bytes.decode_char(0) is some((first, _))
     and unicode.is_letter(first)
     and reading.parse(cell) is none
-    and not cell.equals_no_case_ascii("n/a")
+    and not is_left_out(cell)
 }
+
+fn is_left_out(cell: Str) -> Bool { cell.is_empty() or cell.equals_no_case_ascii("n/a") }
 
 // A last column that's ignored may hold several words, such as a time and a count.
 fn Heading.fits(self, cell_count: Size, criteria: Criteria) -> Bool {
@@ -148,12 +154,12 @@ fn Heading.fits(self, cell_count: Size, criteria: Criteria) -> Bool {
     or (cell_count > @names.size and @names.last() is some(last) and criteria.ignored.has(last))
 }
 
-fn Heading.value_of(self, name: Str, row: [Str], is_power: Bool) -> F64? {
+fn Heading.value_of(self, name: Str, row: [Str], is_power: Bool) -> Reading {
   require row.size >= @names.size
 
-  at = try @names.find_where(heading => heading == name)
-  if @names[at + 1..].any(heading => heading == name) { return none }
-  reading.parse(row[at], is_power)
+  at = @names.find_where(heading => heading == name) else return :missing
+  if @names[at + 1..].any(heading => heading == name) { return :missing }
+  if is_left_out(row[at]) { :left_out } else { Reading.of(reading.parse(row[at], is_power)) }
 }
 
 // Returns whether a row could begin with this text. An announcement's decoration may follow it.

@@ -62,29 +62,36 @@ test "a row's readings come from the columns that have their names" {
     ("iter,continuity,x-velocity,Drag (N),", `"12","0.01","-2e-4","182.5",`),
     ("iter continuity x-velocity Drag (N) iter", "12 0.01 -2e-4 182.5 3"),
   )
-  expect row_below(heading, line) == Pass { number: 12, errors: [0.01, -2e-4], answer: 182.5 }
+  expect row_below(heading, line)
+    == Pass { number: 12, errors: [:printed(0.01), :printed(-2e-4)], answer: :printed(182.5) }
 }
 
 test "a row's number may be stars, or have commas" {
-  readings = Pass { number: 1, errors: [1.0, 2.0], answer: 3.0 }
+  readings = Pass { number: 1, errors: [:printed(1.0), :printed(2.0)], answer: :printed(3.0) }
   expect row("{each("*", "*****")} 1 2 3 0:00") == Pass { ..readings, is_starred: true }
   expect row("1,200 1 2 3 0:00") == Pass { ..readings, number: 1200 }
 }
 
-test "a cell that's empty, N/A, garbled or more than one number has no value" {
-  cell = each("", " ", `""`, "N/A", "n/a", "1e-", "1.0E+03-2.0E+04", "0,5", "(0, 5, 3)", "-")
+test "a reading is left out if its cell is empty or N/A, but not if it has no column" {
+  cell = each("", " ", `""`, "N/A", "n/a")
   expect row_below("iter|continuity|x-velocity", "1|{cell}|2")
-    == Pass { number: 1, errors: [none, 2.0], answer: none }
+    == Pass { number: 1, errors: [:left_out, :printed(2.0)], answer: :missing }
+}
+
+test "a cell that's garbled or more than one number has no value" {
+  cell = each("1e-", "1.0E+03-2.0E+04", "0,5", "(0, 5, 3)", "-")
+  expect row_below("iter|continuity|x-velocity", "1|{cell}|2")
+    == Pass { number: 1, errors: [:missing, :printed(2.0)], answer: :missing }
 }
 
 test "a name that heads two columns has no value" {
   expect row_below("iter continuity x-velocity continuity", "1 0 2 0")
-    == Pass { number: 1, errors: [none, 2.0], answer: none }
+    == Pass { number: 1, errors: [:missing, :printed(2.0)], answer: :missing }
 }
 
 test "a cell that blew up is kept, and isn't finite" {
   cell = each("NaN", "nan", "INF", "Infinity", "-inf", "nan(ind)", "-nan(ind)", "****", "1e999")
-  expect row("1 {cell} 2 3 0:00")?.errors[0] is some(error) and not error.is_finite()
+  expect row("1 {cell} 2 3 0:00")?.errors[0] is some(:printed(error)) and not error.is_finite()
 }
 
 test "a column that the criteria don't mention is reported, even where it's empty" {
@@ -102,7 +109,8 @@ test "a row that doesn't fit is a pass with no readings" {
     ("iter,continuity", "12,0,", 3, 2),
   )
   misfit = Misfit { cells: cell_count, columns }
-  expect row_below(heading, line) == Pass { number: 12, errors: [none, none], answer: none, misfit }
+  expect row_below(heading, line)
+    == Pass { number: 12, errors: [:missing, :missing], answer: :missing, misfit }
 }
 
 test "the solver's other output isn't a row" {
@@ -132,5 +140,5 @@ test "the errors in a row may be logarithms, but not the answer" {
   criteria = Criteria { ..duct(), is_log10: true }
   heading = parse_heading(duct_heading, criteria) else panic("it's a heading")
   expect heading.parse_row("1 -6 -Inf -6 0:00", criteria)
-    == Pass { number: 1, errors: [1e-6, 0.0], answer: -6.0 }
+    == Pass { number: 1, errors: [:printed(1e-6), :printed(0.0)], answer: :printed(-6.0) }
 }

@@ -74,7 +74,7 @@ fn draw(edit frame: tui.Frame, shown: Run, state: App) {
 
 // The guides are the band that the answer has to stay in.
 fn answer_curve(shown: Run, passes: [Pass]) -> Curve {
-  points = series.of(passes, pass => pass.answer)
+  points = series.of(passes, pass => pass.answer.value())
   latest = points.last() else return Curve { points, guides: [], color: :usual }
   allowed = settling.allowed_movement(shown.criteria.tolerance, latest.value)
   guides = [latest.value - allowed, latest.value + allowed].filter(edge => edge.is_finite())
@@ -127,7 +127,8 @@ table urgency(progress: gauge.Progress) -> Int {
 
 fn answer_row(shown: Run, latest: Pass) -> LegendRow {
   criteria = shown.criteria
-  recent = series.of(shown.history.passes.last_items(criteria.steady_passes), pass => pass.answer)
+  recent =
+    series.of(shown.history.passes.last_items(criteria.steady_passes), pass => pass.answer.value())
   goal = if recent.last() is some(present) {
     allowed = settling.allowed_movement(criteria.tolerance, present.value)
     "moved {numbers.rounded(gauge.movement(recent), 2)}, may {numbers.rounded(allowed, 2)}"
@@ -138,7 +139,7 @@ fn answer_row(shown: Run, latest: Pass) -> LegendRow {
   LegendRow {
     color: :usual,
     name: criteria.answer,
-    value: latest.answer.map(answer => numbers.rounded(answer, 6)) else "-",
+    value: latest.answer.value().map(answer => numbers.rounded(answer, 6)) else "-",
     goal,
     gauge: shown.verdict.answer,
   }

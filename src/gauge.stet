@@ -54,12 +54,12 @@ pub fn of_error(passes: [Pass], measure: Size, limit: Limit) -> Gauge {
 // The swing finder sees the answer repeat a swing that's larger than its tolerance.
 pub spec fn answer_swings(passes: [Pass], criteria: Criteria) -> Bool {
   passes.last() is some(last)
-    and last.answer is some(latest)
+    and last.answer is :printed(latest)
     and swing.find(answers_of(passes), settling.allowed_movement(criteria.tolerance, latest))
       is not none
 }
 
-fn answers_of(passes: [Pass]) -> List<Point> { series.of(passes, pass => pass.answer) }
+fn answers_of(passes: [Pass]) -> List<Point> { series.of(passes, pass => pass.answer.value()) }
 
 // The answer is judged like an error, whose size is how far the answer moves.
 pub fn of_answer(passes: [Pass], criteria: Criteria) -> Gauge {
@@ -73,9 +73,9 @@ pub fn of_answer(passes: [Pass], criteria: Criteria) -> Gauge {
   }
 
   last = passes.last() else return Gauge { progress: :too_few }
-  latest = last.answer else return Gauge { progress: :missing }
+  latest = last.answer.value() else return Gauge { progress: :missing }
   if not latest.is_finite() { return Gauge { progress: :blown_up } }
-  if passes.last_items(criteria.steady_passes).any(pass => pass.answer is none) {
+  if passes.last_items(criteria.steady_passes).any(pass => pass.answer.value() is none) {
     return Gauge { progress: :missing }
   }
 

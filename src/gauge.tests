@@ -54,8 +54,8 @@ test "a swing that grows is rising" {
 
 test "a reading that's absent or not a number has no trend" {
   var passes = samples.passes(30, n => (1.0 / n, 0.0, 1.0 / n))
-  passes[29].errors[0] = none
-  passes[28].answer = none
+  passes[29].errors[0] = :missing
+  passes[28].answer = :missing
   expect of_error(passes, 0, 1e-6).progress == :missing
   expect of_answer(passes, bracket()).progress == :missing
   expect force(30, n => if n < 30.0 { -n } else { F64.nan() }).progress == :blown_up

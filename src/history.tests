@@ -1,7 +1,9 @@
-fn pass(number: log_line.PassNumber) -> Line { :pass(Pass { number, errors: [], answer: none }) }
+fn pass(number: log_line.PassNumber) -> Line {
+  :pass(Pass { number, errors: [], answer: :missing })
+}
 
 fn starred() -> Line {
-  :pass(Pass { number: 1, is_starred: true, errors: [], answer: none })
+  :pass(Pass { number: 1, is_starred: true, errors: [], answer: :missing })
 }
 
 // Returns the attempt's number, and those of its passes.

@@ -2,20 +2,19 @@
 import ./columns { Heading }
 import ./criteria { Criteria }
 import ./follower
-import ./reading
+import ./reading { Reading }
 
 pub type PassNumber = Int where it >= 0
 
-// What the solver printed after one pass. A reading is none if it was left out or garbled, and is
-// NaN or infinite if the solver blew up.
+// What the solver printed after one pass.
 pub data Pass {
   number: PassNumber,
   // The solver printed stars for a number that didn't fit, so `number` is our own count. It's 1
   // until a History has counted the pass.
   is_starred: Bool = false,
   // One for each of the criteria's measures, in their order.
-  errors: List<F64?>,
-  answer: F64?,
+  errors: List<Reading>,
+  answer: Reading,
   // A reading that the criteria don't mention. It may be an error measure that was forgotten.
   unlisted: Text? = none,
   // The pass is a row that doesn't fit its heading, so it has no readings.
@@ -24,7 +23,7 @@ pub data Pass {
 
 pub data Misfit { cells: Size, columns: Size }
 
-pub fn Pass.error(self, measure: Size) -> F64? { try @errors.get(measure) }
+pub fn Pass.error(self, measure: Size) -> F64? { (try @errors.get(measure)).value() }
 
 pub type Line = pass(Pass) | heading(Heading) | retry | other
 
@@ -207,8 +206,8 @@ fn parse_pass(text: Str, criteria: Criteria) -> Pass? {
   Pass {
     number: number else 1,
     is_starred: number is none,
-    errors: criteria.measures.map(measure => readings.get(measure.name) else none),
-    answer: readings.get(criteria.answer) else none,
+    errors: criteria.measures.map(measure => readings.get(measure.name) else :left_out),
+    answer: readings.get(criteria.answer) else :left_out,
     unlisted: readings.keys().first_where(name => not criteria.is_watched(name)),
   }
 }
@@ -242,8 +241,8 @@ fn cut_number(text: Str) -> (PassNumber, Str)? {
 }
 
 // A name that comes twice has no value, since two lines have probably run together.
-fn parse_readings(text: Str, criteria: Criteria) -> Map<Text, F64?> {
-  var readings = Map<Text, F64?>()
+fn parse_readings(text: Str, criteria: Criteria) -> Map<Text, Reading> {
+  var readings = Map<Text, Reading>()
 
   // Between one equals sign and the next are a value and then a name.
   pieces = text.split('=').list()
@@ -252,9 +251,9 @@ fn parse_readings(text: Str, criteria: Criteria) -> Map<Text, F64?> {
     if name.is_empty() { continue }
     value = if at + 1 < pieces.size { cut_name(pieces[at]).0 } else { pieces[at] }
     readings[name] = if readings.has(name) {
-      none
+      :missing
     } else {
-      reading.parse(value, criteria.is_power(name))
+      Reading.of(reading.parse(value, criteria.is_power(name)))
     }
   }
 

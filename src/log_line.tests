@@ -9,29 +9,39 @@ test "a pass can be written in several ways" {
     "\u{feff}ITER=12 | force=2e-3 | moment=-3e-5 | stress=+182.5",
     "*** Pass 12/500\tforce=2e-3; moment=-3e-5; stress=182.5",
   )
-  expect read(line) == :pass(Pass { number: 12, errors: [0.002, -3e-5], answer: 182.5 })
+  expect read(line) == :pass(Pass {
+    number: 12,
+    errors: [:printed(0.002), :printed(-3e-5)],
+    answer: :printed(182.5),
+  })
 }
 
-test "a reading that's left out, garbled or repeated has no value" {
+test "a reading is left out if its name isn't on the line" {
+  expect read("pass 1 moment=1")
+    == :pass(Pass { number: 1, errors: [:left_out, :printed(1.0)], answer: :left_out })
+}
+
+test "a reading that's blank, garbled or repeated is missing" {
   line = each(
-    "pass 1 moment=1",
+    "pass 1 moment=1 force=N/A",
     "pass 1 moment=1 force=",
     "pass 1 force= moment=1",
     "pass 1 force=1e- moment=1",
     "pass 1 force=1 moment=1 force=0",
   )
-  expect read(line) == :pass(Pass { number: 1, errors: [none, 1.0], answer: none })
+  expect read(line)
+    == :pass(Pass { number: 1, errors: [:missing, :printed(1.0)], answer: :left_out })
 }
 
 test "a number with a comma in it has no value, and isn't read as its first digits" {
   expect read("pass 1 force=0,5 moment=0,2e-1 stress=1,234.5")
-    == :pass(Pass { number: 1, errors: [none, none], answer: none })
+    == :pass(Pass { number: 1, errors: [:missing, :missing], answer: :missing })
 }
 
 test "a reading isn't taken from a number that's only part of it, or isn't its own" {
   value = each("(0, 5, 3)", "0 5 3", "0,-5", "1 234.5", "1.5 E+03", "1.5 x 10^3", ", 0 warnings")
   expect read("pass 1 force={value} moment=1")
-    == :pass(Pass { number: 1, errors: [none, 1.0], answer: none })
+    == :pass(Pass { number: 1, errors: [:missing, :printed(1.0)], answer: :left_out })
 }
 
 // Returns the force in a line that gives it as this text, at the line's end or before more.
@@ -74,7 +84,9 @@ test "a comma can still come right after a value" {
     "pass 1, force=1, moment=2, stress=3, 40 s so far",
     "pass 1 force=1,2nd=0 moment=2 stress=3,ok",
   )
-  expect read(line) is :pass(pass) and pass.errors == [some(1.0), some(2.0)] and pass.answer == 3.0
+  expect read(line) is :pass(pass)
+    and pass.errors == [:printed(1.0), :printed(2.0)]
+    and pass.answer == :printed(3.0)
 }
 
 test "a value that blew up is kept, and isn't finite" {
@@ -155,7 +167,7 @@ test "any bytes can be read" (bytes: List<u8>) {
 test "a pass's number is read whole, however it's padded or grouped" (number: PassNumber) {
   digits = each("{number}", number.with_commas()).pad_start(each(0, 4, 8))
   line = "{each("pass", "Iter.", "** ITERATION")}{digits}{each(" ", ",", ": ", "/5000 ")}force=1"
-  expect read(line) == :pass(Pass { number, errors: [1.0, none], answer: none })
+  expect read(line) == :pass(Pass { number, errors: [:printed(1.0), :left_out], answer: :left_out })
 }
 
 // All that a line says, apart from a pass's number.
@@ -197,12 +209,13 @@ test "a retry that's noticed on a cut-off pass is noticed when that pass is star
 
 test "stars around a pass's word don't hide the number that follows" {
   line = each("**Iteration** 12", "***Pass***12", "*** Pass 12 ***", "Iter*: 12/500") + " force=1"
-  expect read(line) == :pass(Pass { number: 12, errors: [1.0, none], answer: none })
+  expect read(line)
+    == :pass(Pass { number: 12, errors: [:printed(1.0), :left_out], answer: :left_out })
 }
 
 test "a number reads back exactly" (number: PassNumber, value: F64) {
   if value.is_finite() {
-    expected = Pass { number, errors: [value, none], answer: value }
+    expected = Pass { number, errors: [:printed(value), :left_out], answer: :printed(value) }
     expect read("pass {number} force={value} stress={value}") == :pass(expected)
   }
 }
@@ -210,7 +223,7 @@ test "a number reads back exactly" (number: PassNumber, value: F64) {
 test "logarithms are taken of the errors, and not of the answer" {
   criteria = Criteria { ..samples.bracket(), is_log10: true }
   expect parse("pass 1 force=-6 moment=2 stress=-6", criteria)
-    == :pass(Pass { number: 1, errors: [1e-6, 100.0], answer: -6.0 })
+    == :pass(Pass { number: 1, errors: [:printed(1e-6), :printed(100.0)], answer: :printed(-6.0) })
 }
 
 fn read_below(heading: Str, line: Str) -> Line {

@@ -149,13 +149,13 @@ fn wait_for(part: Gauge) -> Int? {
 }
 
 spec fn has_no_readings(pass: Pass) -> Bool {
-  pass.answer is none and every error in pass.errors { error is none }
+  pass.answer is :missing and every error in pass.errors { error is :missing }
 }
 
 // The answer or an error is NaN or infinite on the latest pass.
 spec fn has_blown_up(criteria: Criteria, passes: [Pass]) -> Bool {
   latest = passes.last() else return false
-  (latest.answer is some(answer) and not answer.is_finite())
+  (latest.answer is :printed(answer) and not answer.is_finite())
     or any measure in 0..criteria.measures.size {
       latest.error(measure) is some(error) and not error.is_finite()
     }

@@ -144,7 +144,11 @@ test "whatever an error was doing, a jump to ten times its recent values is dive
   var passes = turn.passes(count, edit rng)
   recent = passes.last_items(max(3 * period, 16) + 4).filter_map(pass => pass.error(0))
   peak = recent.max() else panic("every pass has a force")
-  passes.push(Pass { number: count + 1, errors: [each(15.0, 100.0) * peak, 0.0], answer: 5.0 })
+  passes.push(Pass {
+    number: count + 1,
+    errors: [:printed(each(15.0, 100.0) * peak), :printed(0.0)],
+    answer: :printed(5.0),
+  })
 
   verdict = assess(bracket(), passes)
   expect verdict.outlook == :diverging and verdict.passes_left is none
@@ -215,8 +219,8 @@ test "an answer that stops calming down loses its estimate as soon as an error w
 test "a run is incomplete if a reading is absent or has no limit" {
   var passes = samples.passes(30, _ => (0.0, 0.0, 5.0))
   match each(0..3) {
-    0 => passes[29].errors[1] = none
-    1 => passes[29].answer = none
+    0 => passes[29].errors[1] = :missing
+    1 => passes[29].answer = :missing
     else => passes[29].unlisted = "heat"
   }
 

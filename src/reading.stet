@@ -1,5 +1,22 @@
 // Reads the value of one reading, which is what follows its equals sign.
 
+// What a pass says of one error, or of the answer.
+pub type Reading =
+  // It's NaN or infinite if the solver blew up.
+  | printed(F64)
+  // Its name isn't on the line, or its cell is empty or N/A.
+  | left_out
+  // It has no value for another reason, such as being garbled.
+  | missing
+
+pub fn Reading.of(value: F64?) -> Reading {
+  if value is some(number) { :printed(number) } else { :missing }
+}
+
+pub fn Reading.value(self) -> F64? {
+  if self is :printed(number) { number } else { none }
+}
+
 const blanks = ascii_set(" \t")
 const gaps = ascii_set(" \t,;")
 const brackets = ascii_set("()[]")

@@ -243,7 +243,7 @@ test "a new heading may put the columns in another order" {
   var run = duct_with_log(duct_log(40) + "iter  Drag (N)  x-velocity  continuity\n")
   expect standing(run) == (:converging, 1, 40, 92)
   run.take_in(news(rows))
-  expect standing(run) == (:stalled, 2, 20, none) and run.history.passes[19].errors[0] == 0.5
+  expect standing(run) == (:stalled, 2, 20, none) and run.history.passes[19].error(0) == 0.5
   run.take_in(news("21 1e-9 1e-9 1e-9 1e-9\n"))
   expect standing(run) == (:incomplete, 2, 21, none)
 }
@@ -297,7 +297,7 @@ test "other output that has the form of a heading or a row is taken for one" {
 
 test "a missing cell can be hidden by extra ones, and the cells after it are then misread" {
   run = duct_with_log(duct_log(40) + "41 1.0E+03-2.0E+04 182.31 0:00:12 59\n")
-  expect run.history.passes[40].errors == [none, some(182.31)]
+  expect run.history.passes[40].errors == [:missing, :printed(182.31)]
 }
 
 test "a heading outlasts a retry, and a log that was lost for a while" {
@@ -378,7 +378,7 @@ fn Layout.line(self, cells: [Str]) -> Text {
   }
 }
 
-type Force = falling | level | any_value(F64) | missing | overflowed
+type Force = falling | level | any_value(F64) | left_out | garbled | overflowed
 
 type Output =
   | passes(count: PassCount, force: Force, is_starred: Bool)
@@ -394,7 +394,8 @@ fn printed(force: Force, number: Int, is_log10: Bool) -> Text {
     :falling => "{if is_log10 { -0.2 * F64(number) } else { 0.6.pow(F64(number)) }}"
     :level => "0.5"
     :any_value(value) => "{value}"
-    :missing => "N/A"
+    :left_out => "N/A"
+    :garbled => "1e-"
     :overflowed => "******"
   }
 }
@@ -417,7 +418,8 @@ test "the same passes are judged the same, as a table of any layout or as name=v
         value = printed(force, number, is_log10)
         moment = if is_log10 { "-5" } else { "1e-5" }
         stress = "{200.0 + 9.0 * 0.7.pow(F64(number))}"
-        lines.add("pass {counter} force={value} moment={moment} stress={stress}\n")
+        named_force = if force is :left_out { "" } else { "force={value}" }
+        lines.add("pass {counter} {named_force} moment={moment} stress={stress}\n")
         rows.add(layout.line([counter, value, moment, stress]))
       }
       :heading(next) => (layout, rows) = (next, next.line(["step", "force", "moment", "stress"]))

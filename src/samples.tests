@@ -22,7 +22,11 @@ pub fn bracket() -> Criteria {
 pub fn passes(count: Size, readings: fn(F64) -> (F64, F64, F64)) -> List<Pass> {
   List.filled_by(count, index => {
     (force, moment, stress) = readings(F64(index + 1))
-    Pass { number: index + 1, errors: [force, moment], answer: stress }
+    Pass {
+      number: index + 1,
+      errors: [:printed(force), :printed(moment)],
+      answer: :printed(stress),
+    }
   })
 }
 

@@ -1,3 +1,4 @@
+import ./reading { Reading }
 import ./samples
 
 fn points(values: [F64]) -> List<Point> { samples.points(values.size, n => values[n - 1]) }
@@ -11,7 +12,7 @@ test "a line is fitted as in the textbook" {
 test "values that can't be plotted are left out" {
   forces = [100.0, F64.nan(), 0.0, -0.01]
   var passes = samples.passes(5, _ => (1.0, 1.0, 1.0))
-  for at in 0..5 { passes[at].errors[0] = forces.get(at) }
+  for at in 0..5 { passes[at].errors[0] = Reading.of(forces.get(at)) }
   expect in_decades(of(passes, pass => pass.error(0)))
     == [Point { pass: 1.0, value: 2.0 }, Point { pass: 4.0, value: -2.0 }]
 }

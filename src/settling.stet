@@ -6,7 +6,7 @@ import ./log_line { Pass }
 pub spec fn meets_every_limit(criteria: Criteria, passes: [Pass]) -> Bool {
   if passes.size < criteria.steady_passes { return false }
   latest = passes[passes.size - 1]
-  present = latest.answer else return false
+  present = latest.answer.value() else return false
   allowed = match criteria.tolerance {
     :absolute(amount) => amount
     :percent(percent) => percent / 100.0 * present.abs()
@@ -14,12 +14,14 @@ pub spec fn meets_every_limit(criteria: Criteria, passes: [Pass]) -> Bool {
 
   errors_are_small = every i in 0..criteria.measures.size {
     i < latest.errors.size
-      and latest.errors[i] is some(error)
+      and latest.errors[i] is :printed(error)
       and error.abs() <= criteria.measures[i].limit
   }
 
   answer_is_still = every i in passes.size - criteria.steady_passes..passes.size {
-    passes[i].answer is some(answer) and answer.is_finite() and (answer - present).abs() <= allowed
+    passes[i].answer is :printed(answer)
+      and answer.is_finite()
+      and (answer - present).abs() <= allowed
   }
 
   errors_are_small and answer_is_still and latest.unlisted is none
@@ -45,10 +47,10 @@ pub fn is_within_limit(error: F64?, limit: Limit) -> Bool {
 // slow creep nor the turn of a swing looks like rest.
 pub fn is_answer_steady(criteria: Criteria, passes: [Pass]) -> Bool {
   if passes.size < criteria.steady_passes { return false }
-  present = passes[passes.size - 1].answer else return false
+  present = passes[passes.size - 1].answer.value() else return false
   allowed = allowed_movement(criteria.tolerance, present)
   for at in passes.size - criteria.steady_passes..passes.size {
-    answer = passes[at].answer else return false
+    answer = passes[at].answer.value() else return false
     if not (answer.is_finite() and (answer - present).abs() <= allowed) { return false }
   }
 

@@ -4,7 +4,7 @@ fn at_rest() -> List<Pass> { samples.passes(5, _ => (1e-6, -1e-4, 200.0)) }
 
 fn with_answers(answers: [F64]) -> List<Pass> {
   var passes = samples.passes(answers.size, _ => (0.0, 0.0, 0.0))
-  for at, answer in answers { passes[at].answer = answer }
+  for at, answer in answers { passes[at].answer = :printed(answer) }
   passes
 }
 
@@ -15,7 +15,8 @@ test "a run that's exactly at its limits is settled" {
 
 test "any one error that's too large, missing or blown up holds a run back" {
   var passes = at_rest()
-  passes[4].errors[each(0..2)] = each(some(2e-4), some(-2e-4), some(F64.nan()), none)
+  passes[4].errors[each(0..2)] =
+    each(:printed(2e-4), :printed(-2e-4), :printed(F64.nan()), :missing, :left_out)
   expect not is_settled(bracket(), passes)
 }
 
@@ -32,7 +33,7 @@ test "small errors aren't enough while the answer moves" {
 test "an answer needs its full number of passes, and a value on each" {
   expect not is_settled(bracket(), at_rest()[..each(0..3)])
   var passes = at_rest()
-  passes[each(2..5)].answer = each(none, some(F64.nan()), some(F64.infinity()))
+  passes[each(2..5)].answer = each(:missing, :printed(F64.nan()), :printed(F64.infinity()))
   expect not is_settled(bracket(), passes)
 }
 
