@@ -1,5 +1,6 @@
 // How one error measure, or the watched answer, is getting on.
 import ./criteria { Criteria, Limit }
+import ./kept
 import ./log_line { Pass }
 import ./series { Point }
 import ./settling
@@ -18,6 +19,12 @@ pub type Progress =
   | too_few
   | missing
 
+// A trend counts from the last value that was printed, and an estimate from the latest pass.
+fn Progress.after(self, passes: Int) -> Progress {
+  :falling(some(needed)) = self else return self
+  :falling(max(needed - passes, 1))
+}
+
 // `period` is that of a repeating swing, in passes.
 pub data Gauge { progress: Progress, period: F64? = none }
 
@@ -28,15 +35,15 @@ const least_error_swing = 0.025
 const least_drift = 0.03
 
 pub fn of_error(passes: [Pass], measure: Size, limit: Limit) -> Gauge {
-  last = passes.last() else return Gauge { progress: :too_few }
-  latest = last.error(measure) else return Gauge { progress: :missing }
-  if not latest.is_finite() { return Gauge { progress: :blown_up } }
+  if passes.is_empty() { return Gauge { progress: :too_few } }
+  latest = kept.current(passes, :error(measure)) else return Gauge { progress: :missing }
+  if not latest.value.is_finite() { return Gauge { progress: :blown_up } }
 
   goal = limit.log10()
-  is_within_limit = settling.is_within_limit(latest, limit)
+  is_within_limit = settling.is_within_limit(latest.value, limit)
   points = series.in_decades(series.of(passes, pass => pass.error(measure)))
   found = swing.find(points, least_error_swing) else return Gauge {
-    progress: progress_of(trend.of_passes(points, goal), goal, is_within_limit),
+    progress: progress_of(trend.of_passes(points, goal), goal, is_within_limit).after(latest.age),
   }
 
   // A swing that only dips below the limit hasn't met it.
@@ -48,7 +55,7 @@ pub fn of_error(passes: [Pass], measure: Size, limit: Limit) -> Gauge {
     trend.of_crests(crests, goal)
   }
 
-  Gauge { progress: progress_of(course, goal, is_met), period: found.period }
+  Gauge { progress: progress_of(course, goal, is_met).after(latest.age), period: found.period }
 }
 
 // The swing finder sees the answer repeat a swing that's larger than its tolerance.

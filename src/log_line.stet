@@ -23,7 +23,18 @@ pub data Pass {
 
 pub data Misfit { cells: Size, columns: Size }
 
-pub fn Pass.error(self, measure: Size) -> F64? { (try @errors.get(measure)).value() }
+// One of the criteria's measures, by its position, or the answer.
+pub type Quantity = error(Size) | answer
+
+pub fn Pass.reading(self, quantity: Quantity) -> Reading {
+  match quantity {
+    :error(measure) => @errors.get(measure) else :missing
+    :answer => @answer
+  }
+}
+
+// Returns none unless this pass itself printed the error.
+pub fn Pass.error(self, measure: Size) -> F64? { @reading(:error(measure)).value() }
 
 pub type Line = pass(Pass) | heading(Heading) | retry | other
 

@@ -1,7 +1,9 @@
 // Combines a run's gauges into one outlook, with an estimate of the passes that it still needs.
 import ./criteria { Criteria }
 import ./gauge { Gauge }
+import ./kept
 import ./log_line { Pass }
+import ./reading { Reading }
 import ./settling
 
 // From best to worst, which is how the screen sorts them.
@@ -152,50 +154,49 @@ spec fn has_no_readings(pass: Pass) -> Bool {
   pass.answer is :missing and every error in pass.errors { error is :missing }
 }
 
-// The answer or an error is NaN or infinite on the latest pass.
+// The answer or an error is NaN or infinite, as the latest pass printed or kept it.
 spec fn has_blown_up(criteria: Criteria, passes: [Pass]) -> Bool {
   latest = passes.last() else return false
   (latest.answer is :printed(answer) and not answer.is_finite())
     or any measure in 0..criteria.measures.size {
-      latest.error(measure) is some(error) and not error.is_finite()
+      kept.current(passes, :error(measure)) is some(error) and not error.value.is_finite()
     }
 }
 
-// The error is above its limit, and hasn't come down once in the last eight passes.
+// The error is above its limit, and hasn't come down once in its last eight values.
 spec fn has_not_fallen(criteria: Criteria, passes: [Pass], measure: Size) -> Bool {
+  errors = kept.readings(passes, :error(measure)).last_items(8)
   measure < criteria.measures.size
-    and passes.size >= 8
-    and passes[passes.size - 1].error(measure) is some(latest)
-    and latest.abs() > criteria.measures[measure].limit
-    and every at in passes.size - 7..passes.size {
-      passes[at - 1].error(measure) is some(before)
-        and passes[at].error(measure) is some(after)
+    and errors.size == 8
+    and kept.current(passes, :error(measure)) is some(latest)
+    and latest.value.abs() > criteria.measures[measure].limit
+    and every at in 1..8 {
+      errors[at - 1] is :printed(before)
+        and errors[at] is :printed(after)
         and after.abs() >= before.abs()
     }
 }
 
-const stuck_passes = 8
+const stuck_readings = 8
 
 // A trend takes some passes to notice a change, and an estimate mustn't outlast the progress.
 fn has_stuck_error(criteria: Criteria, passes: [Pass]) -> Bool {
   claim result
     or every measure in 0..criteria.measures.size { not has_not_fallen(criteria, passes, measure) }
 
-  if passes.size < stuck_passes { return false }
   for index, measure in criteria.measures {
-    is_met = settling.is_within_limit(passes[passes.size - 1].error(index), measure.limit)
-    if not is_met and not has_fallen_lately(passes, index) { return true }
+    is_met = settling.is_within_limit(kept.current(passes, :error(index))?.value, measure.limit)
+    recent = kept.last_readings(passes, :error(index), stuck_readings)
+    if not is_met and recent.size == stuck_readings and not has_fallen(recent) { return true }
   }
 
   false
 }
 
-fn has_fallen_lately(passes: [Pass], measure: Size) -> Bool {
-  require passes.size >= stuck_passes
-
-  for at in passes.size - stuck_passes + 1..passes.size {
-    if passes[at - 1].error(measure) is some(before)
-        and passes[at].error(measure) is some(after)
+fn has_fallen(errors: [Reading]) -> Bool {
+  for at in 1..errors.size {
+    if errors[at - 1] is :printed(before)
+        and errors[at] is :printed(after)
         and after.abs() < before.abs() {
       return true
     }

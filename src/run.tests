@@ -1,7 +1,7 @@
 import ./numbers
 import ./samples {
   converging_log, diverging_log, duct_heading, duct_log, duct_row, duct_rows, duct_with_log, news,
-  power, pump_table, pump_with_log, run_with_log, settled_log, stalled_log,
+  every_fifth, power, pump_line, pump_table, pump_with_log, run_with_log, settled_log, stalled_log,
 }
 import ./shortlist
 
@@ -230,12 +230,22 @@ test "a table is followed until it settles, and other output changes nothing" {
 test "a settled table is judged again by a row that doesn't fit, lacks a value or has blown up" {
   (row, expected, saved) = each<(Str, outlook.Outlook, Bool)>(
     ("141 1.0E+03-2.0E+04 1.8231e+02", :incomplete, true),
-    ("141 N/A 1e-9 182.31 0:00:12", :incomplete, true),
+    ("141 1e- 1e-9 182.31 0:00:12", :incomplete, true),
     ("141 NaN 1e-9 182.31 0:00:12", :diverging, false),
   )
   run = duct_with_log(duct_log(140) + "{row}\n")
   expect standing(run) == (expected, 1, 141, none)
   expect saved_rows(run) == if saved { "duct,duct.log,incomplete,141,\n" } else { "" }
+}
+
+test "a settled table is converging after a row that leaves a value out" {
+  run = duct_with_log(duct_log(140) + "141 N/A 2.2e-14 182.31 0:00:12\n")
+  expect standing(run) == (:converging, 1, 141, 1)
+  expect saved_rows(run) == "duct,duct.log,converging,141,1\n"
+
+  // Here the x-velocity climbs, which rules out an estimate.
+  climbing = duct_with_log(duct_log(140) + "141 N/A 1e-9 182.31 0:00:12\n")
+  expect standing(climbing) == (:converging, 1, 141, none)
 }
 
 test "a new heading may put the columns in another order" {
@@ -345,12 +355,16 @@ test "a table of logarithms between bars converges as they fall, and settles at 
   expect standing(run) == (:settled, 1, 86, none)
 }
 
-test "a logarithm between commas may be -Inf, missing or too large" {
-  (last, expected) =
-    each<(Str, outlook.Outlook)>(("-Inf", :settled), ("", :incomplete), ("400", :diverging))
+test "a logarithm between commas may be -Inf, left out, garbled or too large" {
+  (last, expected, left) = each<(Str, outlook.Outlook, Int?)>(
+    ("-Inf", :settled, none),
+    ("", :converging, 1),
+    ("-", :incomplete, none),
+    ("400", :diverging, none),
+  )
   heading = each("", "\u{feff}") + `"Time_Iter", "Inner_Iter", "rms[Rho]", "CD"`
   rows = powers(85, (number, power) => "0, {number}, {power}, 0.25")
-  expect standing(wing_run("{heading}\n{rows}0, 86, {last}, 0.25\n")) == (expected, 1, 86, none)
+  expect standing(wing_run("{heading}\n{rows}0, 86, {last}, 0.25\n")) == (expected, 1, 86, left)
 }
 
 test "a retry is noticed on a half-written row, and its rows need no new heading" {
@@ -435,4 +449,107 @@ test "the same passes are judged the same, as a table of any layout or as name=v
     expect "{tabled.history.passes}" == "{named.history.passes}"
     expect standing(tabled) == standing(named)
   }
+}
+
+test "an error that's printed on every fifth pass is kept, and the estimate counts down between" {
+  last = each(60..=65)
+  run = pump_with_log(every_fifth("k", 1, last))
+  expect standing(run) == (:converging, 1, last, 132 - last)
+  expect saved_rows(run) == "pump,pump.log,converging,{last},{132 - last}\n"
+}
+
+test "an error is kept while its cell is empty or N/A" {
+  blank = each("", "N/A")
+  rows = samples.pass_lines(1, 63, n => {
+    k: Text = if n % 5 == 0 { power(0.9, n) } else { blank }
+    "{n}, {power(0.8, n)}, {k}, 100"
+  })
+
+  run = pump_with_log("iter, r, k, s\n{rows}", pump_table())
+  expect standing(run) == (:converging, 1, 63, 69)
+  expect saved_rows(run) == "pump,pump.log,converging,63,69\n"
+}
+
+fn level_every_fifth(first: Int, last: Int) -> Text {
+  samples.pass_lines(first, last, n => {
+    pump_line(n, left_out: "k") + if n % 5 == 0 { " k=0.01" } else { "" }
+  })
+}
+
+test "a trend takes eight printed values" {
+  (last, expected) = each<(Int, outlook.Outlook)>(
+    (4, :incomplete),
+    (33, :too_early),
+    (39, :too_early),
+    (40, :stalled),
+  )
+  expect standing(pump_with_log(level_every_fifth(1, last))) == (expected, 1, last, none)
+}
+
+test "a run stays stalled, and acknowledged, between the passes that print its error" {
+  var run = pump_with_log(level_every_fifth(1, 63))
+  expect standing(run) == (:stalled, 1, 63, none) and saved_rows(run) == ""
+  expect run.toggle_acknowledged()
+  for n in 64..=70 {
+    run.take_in(news(level_every_fifth(n, n)))
+    expect standing(run) == (:stalled, 1, n, none) and run.is_acknowledged
+  }
+}
+
+// Passes up to `last_printed` have k, and the rest don't.
+fn without_k_after(last_printed: Int, last: Int) -> Run {
+  pump_with_log(
+    samples.pass_lines(
+      1,
+      last,
+      n => pump_line(n, left_out: if n > last_printed { "k" } else { "" }),
+    )
+  )
+}
+
+test "an error is missing once more than 50 passes have left it out" {
+  expect standing(without_k_after(60, 110)) == (:converging, 1, 110, 22)
+  expect standing(without_k_after(60, 111)) == (:incomplete, 1, 111, none)
+}
+
+test "an estimate that has run out is 1" {
+  last = each(131, 132, 170)
+  expect standing(without_k_after(120, last)) == (:converging, 1, last, 1)
+}
+
+test "a garbled error leaves nothing to keep, until it's printed again" {
+  var run = pump_with_log(every_fifth("k", 1, 60) + "pass 61 r=1.2e-6 k=0,5 s=100\n")
+  for n in 61..=64 {
+    expect standing(run) == (:incomplete, 1, n, none)
+    run.take_in(news(every_fifth("k", n + 1, n + 1)))
+  }
+
+  run.take_in(news(every_fifth("k", 66, 66)))
+  expect standing(run) == (:converging, 1, 66, 66)
+}
+
+test "nor does a row that doesn't fit, or one that has no column for the error, or two" {
+  row = each("41 1e-4 100", "iter r s\n41 1e-4 100", "iter r k k s\n41 1e-4 N/A N/A 100")
+  log = "iter r k s\n{pump_rows(1, 40)}{row}\niter r k s\n42 8e-5 N/A 100\n"
+  expect standing(pump_with_log(log, pump_table())) == (:incomplete, 1, 42, none)
+}
+
+test "a run stays diverging while the error that blew up is left out" {
+  log = every_fifth("k", 1, 59) + "pass 60 r=1.5e-6 k=NaN s=100\n" + every_fifth("k", 61, 63)
+  expect standing(pump_with_log(log)) == (:diverging, 1, 63, none)
+}
+
+test "no value is kept from an abandoned attempt" {
+  var run = pump_with_log(every_fifth("k", 1, 60))
+  run.take_in(each(news("Restarting\n"), News { ..news(""), is_rewritten: true }))
+  run.take_in(news(every_fifth("k", 61, 63)))
+  expect standing(run) == (:incomplete, 2, 63, none)
+}
+
+test "a run isn't settled by an error that met its limit before the others did" {
+  log = samples.pass_lines(1, 63, n => {
+    pump_line(n, left_out: "k") + if n <= 20 { " k=1e-9" } else { "" }
+  })
+
+  expect standing(pump_with_log(log)) == (:converging, 1, 63, 1)
 }

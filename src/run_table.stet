@@ -2,6 +2,7 @@
 import extra/term_ui as ui
 import extra/tui { Color, Style }
 import ./app { App }
+import ./kept
 import ./numbers
 import ./outlook { Outlook }
 import ./run { Run }
@@ -65,10 +66,9 @@ fn mark(shown: Run) -> Str {
 
 // Names the error that's the most times its limit.
 fn worst_error(shown: Run) -> Text? {
-  latest = try shown.history.passes.last()
   var worst: Text? = none, worst_ratio = -1.0
   for index, measure in shown.criteria.measures {
-    error = latest.error(index) else continue
+    error = kept.current(shown.history.passes, :error(index))?.value else continue
     ratio = if error.is_nan() { F64.infinity() } else { error.abs() / measure.limit }
     if ratio > worst_ratio {
       (worst, worst_ratio) = ("{measure.name} {numbers.scientific(error.abs())}", ratio)

@@ -130,3 +130,14 @@ pub fn pass_lines(first: Int, last: Int, line: fn(Int) -> Text) -> Text {
 
 // Returns an error that falls at this rate, as it's printed on that pass.
 pub fn power(rate: F64, pass: Int) -> Text { numbers.scientific(rate.pow(F64(pass)), 3) }
+
+// Returns the line that `pump` prints for this pass, without the readings that are named.
+pub fn pump_line(pass: Int, left_out: Str = "") -> Text {
+  readings: List<Text> = ["r={power(0.8, pass)}", "k={power(0.9, pass)}", "s=100"]
+  "pass {pass} {readings.filter(text => not left_out.has(text[0])).join(" ")}"
+}
+
+// Only every fifth pass prints the readings that are named.
+pub fn every_fifth(names: Str, first: Int, last: Int) -> Text {
+  pass_lines(first, last, n => pump_line(n, left_out: if n % 5 == 0 { "" } else { names }))
+}

@@ -179,3 +179,8 @@ test "a column that has no limit keeps a run from settling, and is named" {
   expect screen_of(run).contains("duct incomplete 1 140")
   expect screen_of(run).contains("x-velocity has no limit")
 }
+
+test "the worst error may be a kept one" {
+  log = samples.every_fifth("k", 1, 63)
+  expect screen_of(samples.pump_with_log(log)).contains("pump converging 1 63 ~69 k 1.8e-3")
+}
