@@ -60,9 +60,8 @@ pub fn of_error(passes: [Pass], measure: Size, limit: Limit) -> Gauge {
 
 // The swing finder sees the answer repeat a swing that's larger than its tolerance.
 pub spec fn answer_swings(passes: [Pass], criteria: Criteria) -> Bool {
-  passes.last() is some(last)
-    and last.answer is :printed(latest)
-    and swing.find(answers_of(passes), settling.allowed_movement(criteria.tolerance, latest))
+  kept.current(passes, :answer) is some(latest)
+    and swing.find(answers_of(passes), settling.allowed_movement(criteria.tolerance, latest.value))
       is not none
 }
 
@@ -79,26 +78,27 @@ pub fn of_answer(passes: [Pass], criteria: Criteria) -> Gauge {
     result.progress is not (:missing | :blown_up)
   }
 
-  last = passes.last() else return Gauge { progress: :too_few }
-  latest = last.answer.value() else return Gauge { progress: :missing }
-  if not latest.is_finite() { return Gauge { progress: :blown_up } }
-  if passes.last_items(criteria.steady_passes).any(pass => pass.answer.value() is none) {
+  if passes.is_empty() { return Gauge { progress: :too_few } }
+  latest = kept.current(passes, :answer) else return Gauge { progress: :missing }
+  if not latest.value.is_finite() { return Gauge { progress: :blown_up } }
+  if kept.last_readings(passes, :answer, criteria.steady_passes).any(answer => answer is :missing) {
     return Gauge { progress: :missing }
   }
 
-  allowed = settling.allowed_movement(criteria.tolerance, latest)
+  allowed = settling.allowed_movement(criteria.tolerance, latest.value)
   goal = allowed.log10()
   points = answers_of(passes)
 
   // This comes first, since the answer can look steady at the turn of a slow swing.
   if swing.find(points, allowed) is some(found) {
     progress = progress_of_swing(found, points, criteria.steady_passes, allowed)
-    return Gauge { progress, period: found.period }
+    return Gauge { progress: progress.after(latest.age), period: found.period }
   }
 
   if settling.is_answer_steady(criteria, passes) { return Gauge { progress: :met } }
   movements = series.in_decades(movements_of(points, criteria.steady_passes))
-  Gauge { progress: progress_of(trend.of_passes(movements, goal), goal, is_met: false) }
+  progress = progress_of(trend.of_passes(movements, goal), goal, is_met: false)
+  Gauge { progress: progress.after(latest.age) }
 }
 
 // The swing has to die away, and so does any drift beneath it.

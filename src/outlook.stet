@@ -156,8 +156,7 @@ spec fn has_no_readings(pass: Pass) -> Bool {
 
 // The answer or an error is NaN or infinite, as the latest pass printed or kept it.
 spec fn has_blown_up(criteria: Criteria, passes: [Pass]) -> Bool {
-  latest = passes.last() else return false
-  (latest.answer is :printed(answer) and not answer.is_finite())
+  (kept.current(passes, :answer) is some(answer) and not answer.value.is_finite())
     or any measure in 0..criteria.measures.size {
       kept.current(passes, :error(measure)) is some(error) and not error.value.is_finite()
     }

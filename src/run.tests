@@ -553,3 +553,27 @@ test "a run isn't settled by an error that met its limit before the others did" 
 
   expect standing(pump_with_log(log)) == (:converging, 1, 63, 1)
 }
+
+test "an answer that's printed on every fifth pass is kept, and is steady from its tenth value" {
+  expect standing(pump_with_log(every_fifth("s", 1, 4))) == (:incomplete, 1, 4, none)
+  expect standing(pump_with_log(every_fifth("s", 1, 49))) == (:converging, 1, 49, none)
+  expect standing(pump_with_log(every_fifth("s", 1, 50))) == (:converging, 1, 50, 82)
+  expect standing(pump_with_log(every_fifth("s", 1, 63))) == (:converging, 1, 63, 69)
+}
+
+test "a run that prints every fifth pass in full is settled on those passes, and on no others" {
+  names = each("ks", "k", "s")
+  expect standing(pump_with_log(every_fifth(names, 1, 140))) == (:settled, 1, 140, none)
+  last = each(141..=144)
+  expect standing(pump_with_log(every_fifth(names, 1, last))) == (:converging, 1, last, 1)
+}
+
+test "an answer is missing once more than 50 passes have left it out" {
+  var run = pump_with_log(every_fifth("", 1, 60))
+  run.take_in(news(samples.pass_lines(61, 110, n => pump_line(n, left_out: "s"))))
+  expect standing(run) == (:converging, 1, 110, 22)
+  run.take_in(news(every_fifth("s", 111, 111)))
+  expect standing(run) == (:incomplete, 1, 111, none)
+  run.take_in(news(every_fifth("s", 112, 116)))
+  expect standing(run) == (:converging, 1, 116, 16)
+}

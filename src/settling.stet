@@ -1,12 +1,14 @@
 // Decides whether a run has settled. This compares readings with limits, and involves no trends.
 import ./criteria { Criteria, Limit, Tolerance }
+import ./kept
 import ./log_line { Pass }
 
 // Rule 1 of NOTES.md, written out apart from the code that applies it.
 pub spec fn meets_every_limit(criteria: Criteria, passes: [Pass]) -> Bool {
-  if passes.size < criteria.steady_passes { return false }
-  latest = passes[passes.size - 1]
-  present = latest.answer.value() else return false
+  answers = kept.readings(passes, :answer)
+  if answers.size < criteria.steady_passes { return false }
+  latest = passes.last() else return false
+  :printed(present) = latest.answer else return false
   allowed = match criteria.tolerance {
     :absolute(amount) => amount
     :percent(percent) => percent / 100.0 * present.abs()
@@ -18,10 +20,8 @@ pub spec fn meets_every_limit(criteria: Criteria, passes: [Pass]) -> Bool {
       and error.abs() <= criteria.measures[i].limit
   }
 
-  answer_is_still = every i in passes.size - criteria.steady_passes..passes.size {
-    passes[i].answer is :printed(answer)
-      and answer.is_finite()
-      and (answer - present).abs() <= allowed
+  answer_is_still = every i in answers.size - criteria.steady_passes..answers.size {
+    answers[i] is :printed(answer) and answer.is_finite() and (answer - present).abs() <= allowed
   }
 
   errors_are_small and answer_is_still and latest.unlisted is none
@@ -30,12 +30,13 @@ pub spec fn meets_every_limit(criteria: Criteria, passes: [Pass]) -> Bool {
 pub fn is_settled(criteria: Criteria, passes: [Pass]) -> Bool {
   claim result == meets_every_limit(criteria, passes)
 
+  // A kept value can't show that the limits are met together, so this pass has to print them all.
   latest = passes.last() else return false
   for index, measure in criteria.measures {
     if not is_within_limit(latest.error(index), measure.limit) { return false }
   }
 
-  latest.unlisted is none and is_answer_steady(criteria, passes)
+  latest.unlisted is none and latest.answer is :printed(_) and is_answer_steady(criteria, passes)
 }
 
 // Some solvers print an imbalance with its sign, so it's the size that counts.
@@ -46,11 +47,12 @@ pub fn is_within_limit(error: F64?, limit: Limit) -> Bool {
 // Each recent answer is compared with the present one, and not with its neighbor, so that neither a
 // slow creep nor the turn of a swing looks like rest.
 pub fn is_answer_steady(criteria: Criteria, passes: [Pass]) -> Bool {
-  if passes.size < criteria.steady_passes { return false }
-  present = passes[passes.size - 1].answer.value() else return false
+  recent = kept.last_readings(passes, :answer, criteria.steady_passes)
+  if recent.size < criteria.steady_passes { return false }
+  present = recent[recent.size - 1].value() else return false
   allowed = allowed_movement(criteria.tolerance, present)
-  for at in passes.size - criteria.steady_passes..passes.size {
-    answer = passes[at].answer.value() else return false
+  for reading in recent {
+    answer = reading.value() else return false
     if not (answer.is_finite() and (answer - present).abs() <= allowed) { return false }
   }
 

@@ -37,6 +37,15 @@ test "an answer needs its full number of passes, and a value on each" {
   expect not is_settled(bracket(), passes)
 }
 
+test "a pass that left the answer out doesn't count toward its steady passes" {
+  var passes = with_answers([each(90.0, 200.0), 200.0, 200.0, 200.0, 200.0])
+  passes[2].answer = :left_out
+  expect is_settled(bracket(), passes)
+  passes[3].answer = :left_out
+  expect is_settled(bracket(), passes) == (passes[0].answer == :printed(200.0))
+  expect not is_settled(bracket(), passes[1..])
+}
+
 test "a percentage is of the answer's size" {
   criteria = Criteria { ..bracket(), tolerance: :percent(1.0) }
   expect is_settled(criteria, with_answers([-198.1, -201.9, -200.0]))
