@@ -3,6 +3,7 @@ import extra/term_ui as ui
 import extra/tui { Color, Style }
 import ./app { App }
 import ./gauge { Gauge }
+import ./kept { Current }
 import ./log_line { Pass }
 import ./numbers
 import ./plot { Curve }
@@ -81,18 +82,19 @@ fn answer_curve(shown: Run, passes: [Pass]) -> Curve {
   Curve { points, guides, color: :usual }
 }
 
-type LegendRow { color: Color, name: Text, value: Text, goal: Text, gauge: Gauge }
+type LegendRow { color: Color, name: Text, value: Text, origin: Text, goal: Text, gauge: Gauge }
 
 fn legend(shown: Run, most_rows: Size) {
   require most_rows >= 2
 
-  latest = shown.history.passes.last() else return
-  var rows: List<LegendRow> = [answer_row(shown, latest)]
+  var rows: List<LegendRow> = [answer_row(shown)]
   for index, measure in shown.criteria.measures {
+    latest = kept.current(shown.history.passes, :error(index))
     rows.push(LegendRow {
       color: color_of(index),
       name: measure.name,
-      value: latest.error(index).map(error => numbers.scientific(error.abs(), 2)) else "-",
+      value: latest.map(error => numbers.scientific(error.value.abs(), 2)) else "-",
+      origin: origin_of(latest),
       goal: "limit {numbers.rounded(measure.limit, 3)}",
       gauge: shown.verdict.errors[index],
     })
@@ -107,6 +109,10 @@ fn legend(shown: Run, most_rows: Size) {
   ui.row(gap: 2, () => {
     ui.column(() => for row in rows { ui.label(row.name, style: Style { color: row.color }) })
     ui.column(() => for row in rows { ui.label(row.value, align: :right) })
+    if rows.any(row => not row.origin.is_empty()) {
+      ui.column(() => for row in rows { ui.label(row.origin) })
+    }
+
     ui.column(() => for row in rows { ui.label(row.goal, style: Style { dim: true }) })
     ui.column(width: :fill, () => for row in rows { ui.label(describe(row.gauge)) })
   })
@@ -125,13 +131,20 @@ table urgency(progress: gauge.Progress) -> Int {
   :met                    => 4
 }
 
-fn answer_row(shown: Run, latest: Pass) -> LegendRow {
+fn origin_of(latest: Current?) -> Text {
+  if latest is some(found) and found.age > 0 { "from pass {found.pass}" } else { "" }
+}
+
+fn answer_row(shown: Run) -> LegendRow {
   criteria = shown.criteria
-  recent =
-    series.of(shown.history.passes.last_items(criteria.steady_passes), pass => pass.answer.value())
-  goal = if recent.last() is some(present) {
-    allowed = settling.allowed_movement(criteria.tolerance, present.value)
-    "moved {numbers.rounded(gauge.movement(recent), 2)}, may {numbers.rounded(allowed, 2)}"
+  latest = kept.current(shown.history.passes, :answer)
+  recent = kept.last_readings(shown.history.passes, :answer, criteria.steady_passes)
+    .filter_map(answer => answer.value())
+    .filter(answer => answer.is_finite())
+  goal = if recent.last() is some(present)
+      and recent.map(answer => (answer - present).abs()).max() is some(moved) {
+    allowed = settling.allowed_movement(criteria.tolerance, present)
+    "moved {numbers.rounded(moved, 2)}, may {numbers.rounded(allowed, 2)}"
   } else {
     ""
   }
@@ -139,7 +152,8 @@ fn answer_row(shown: Run, latest: Pass) -> LegendRow {
   LegendRow {
     color: :usual,
     name: criteria.answer,
-    value: latest.answer.value().map(answer => numbers.rounded(answer, 6)) else "-",
+    value: latest.map(answer => numbers.rounded(answer.value, 6)) else "-",
+    origin: origin_of(latest),
     goal,
     gauge: shown.verdict.answer,
   }

@@ -158,7 +158,7 @@ fn movements_of(answers: [Point], window: criteria.SteadyPasses) -> List<Point> 
 }
 
 // Returns how far the last of these answers is from the one that's least like it.
-pub fn movement(answers: [Point]) -> F64 {
+fn movement(answers: [Point]) -> F64 {
   require not answers.is_empty()
 
   (low, high) = series.extent(answers)

@@ -459,13 +459,7 @@ test "an error that's printed on every fifth pass is kept, and the estimate coun
 }
 
 test "an error is kept while its cell is empty or N/A" {
-  blank = each("", "N/A")
-  rows = samples.pass_lines(1, 63, n => {
-    k: Text = if n % 5 == 0 { power(0.9, n) } else { blank }
-    "{n}, {power(0.8, n)}, {k}, 100"
-  })
-
-  run = pump_with_log("iter, r, k, s\n{rows}", pump_table())
+  run = pump_with_log(samples.every_fifth_row(63, blank: each("", "N/A")), pump_table())
   expect standing(run) == (:converging, 1, 63, 69)
   expect saved_rows(run) == "pump,pump.log,converging,63,69\n"
 }

@@ -141,3 +141,11 @@ pub fn pump_line(pass: Int, left_out: Str = "") -> Text {
 pub fn every_fifth(names: Str, first: Int, last: Int) -> Text {
   pass_lines(first, last, n => pump_line(n, left_out: if n % 5 == 0 { "" } else { names }))
 }
+
+// A table in which only every fifth row has k, and the others have `blank` in its place.
+pub fn every_fifth_row(last: Int, blank: Str) -> Text {
+  "iter, r, k, s\n" + pass_lines(1, last, n => {
+    k: Text = if n % 5 == 0 { power(0.9, n) } else { blank }
+    "{n}, {power(0.8, n)}, {k}, 100"
+  })
+}

@@ -181,6 +181,45 @@ test "a column that has no limit keeps a run from settling, and is named" {
 }
 
 test "the worst error may be a kept one" {
-  log = samples.every_fifth("k", 1, 63)
-  expect screen_of(samples.pump_with_log(log)).contains("pump converging 1 63 ~69 k 1.8e-3")
+  run = each(
+    samples.pump_with_log(samples.every_fifth("k", 1, 63)),
+    samples.pump_with_log(
+      samples.every_fifth_row(63, blank: each("", "N/A")),
+      samples.pump_table(),
+    ),
+  )
+  expect screen_of(run).contains("pump converging 1 63 ~69 k 1.8e-3")
+}
+
+test "the details say which pass a kept value is from" {
+  screen = screen_of(samples.pump_with_log(samples.every_fifth("s", 1, 63)))
+  expect screen.contains("s 100 from pass 60 moved 0, may 0.01 met")
+  expect screen.contains("k 1.31e-3 limit 1.00e-6 improving")
+
+  var run = samples.pump_with_log(samples.every_fifth("k", 1, 63))
+  expect screen_of(run).contains("k 1.80e-3 from pass 60 limit 1.00e-6 improving")
+  run.take_in(samples.news(samples.every_fifth("k", 64, 65)))
+  expect not screen_of(run).contains("from pass")
+}
+
+test "a value that's no longer kept isn't shown" {
+  later = samples.pass_lines(61, 111, n => samples.pump_line(n, left_out: "k"))
+  screen = screen_of(samples.pump_with_log(samples.every_fifth("", 1, 60) + later))
+  expect screen.contains("pump incomplete 1 111 - r 1.8e-11")
+  expect screen.contains("k - limit 1.00e-6 missing from a pass")
+}
+
+test "how far the answer moved is over its last printed values" {
+  log = samples.pass_lines(1, 63, n => {
+    samples.pump_line(n, left_out: "s") + if n % 5 == 0 { " s={n}" } else { "" }
+  })
+
+  expect screen_of(samples.pump_with_log(log)).contains("s 60 from pass 60 moved 45, may 0.01")
+}
+
+test "a kept value isn't plotted" {
+  run = samples.pump_with_log(samples.every_fifth("s", 1, 163))
+  expect screen_of(run, "v").contains("pass 5 160")
+  expect screen_of(run, "vz").contains("pass 65 160")
+  expect screen_of(samples.pump_with_log(samples.every_fifth("rk", 1, 63))).contains("pass 5 60")
 }
