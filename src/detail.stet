@@ -65,7 +65,7 @@ fn draw(edit frame: tui.Frame, shown: Run, state: App) {
   }
 
   curves = List.filled_by(shown.criteria.measures.size, measure => Curve {
-    points: series.in_decades(series.of(passes, pass => pass.error(measure))),
+    points: series.in_decades(series.of(passes, :error(measure))),
     guides: [shown.criteria.measures[measure].limit.log10()],
     color: color_of(measure),
   })
@@ -75,7 +75,7 @@ fn draw(edit frame: tui.Frame, shown: Run, state: App) {
 
 // The guides are the band that the answer has to stay in.
 fn answer_curve(shown: Run, passes: [Pass]) -> Curve {
-  points = series.of(passes, pass => pass.answer.value())
+  points = series.of(passes, :answer)
   latest = points.last() else return Curve { points, guides: [], color: :usual }
   allowed = settling.allowed_movement(shown.criteria.tolerance, latest.value)
   guides = [latest.value - allowed, latest.value + allowed].filter(edge => edge.is_finite())

@@ -41,7 +41,7 @@ pub fn of_error(passes: [Pass], measure: Size, limit: Limit) -> Gauge {
 
   goal = limit.log10()
   is_within_limit = settling.is_within_limit(latest.value, limit)
-  points = series.in_decades(series.of(passes, pass => pass.error(measure)))
+  points = series.in_decades(series.of(passes, :error(measure)))
   found = swing.find(points, least_error_swing) else return Gauge {
     progress: progress_of(trend.of_passes(points, goal), goal, is_within_limit).after(latest.age),
   }
@@ -65,7 +65,7 @@ pub spec fn answer_swings(passes: [Pass], criteria: Criteria) -> Bool {
       is not none
 }
 
-fn answers_of(passes: [Pass]) -> List<Point> { series.of(passes, pass => pass.answer.value()) }
+fn answers_of(passes: [Pass]) -> List<Point> { series.of(passes, :answer) }
 
 // The answer is judged like an error, whose size is how far the answer moves.
 pub fn of_answer(passes: [Pass], criteria: Criteria) -> Gauge {

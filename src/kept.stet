@@ -15,8 +15,30 @@ pub spec fn readings(passes: [Pass], quantity: Quantity) -> [Reading] {
   passes.map(pass => pass.reading(quantity)).filter(found => found is not :left_out)
 }
 
+// Every pass after the one at this position left the reading out, and there are at most 50 of them.
+spec fn is_left_out_since(passes: [Pass], quantity: Quantity, at: Int) -> Bool {
+  0 <= at
+    and passes.size - 1 - at <= 50
+    and every later in at + 1..passes.size { passes[later].reading(quantity) is :left_out }
+}
+
 // Returns the value to go by, which the latest pass either printed or kept.
 pub fn current(passes: [Pass], quantity: Quantity) -> Current? {
+  // A value that was printed, and only left out since, is the one to go by.
+  claim every at, pass in passes {
+    if pass.reading(quantity) is :printed(value) and is_left_out_since(passes, quantity, at) {
+      result is some(found)
+        and identical(found.value, value)
+        and found.pass == pass.number
+        and found.age == passes[passes.size - 1].number - pass.number
+    }
+  }
+
+  // Otherwise there's none.
+  claim result is none or any at in 0..passes.size {
+    passes[at].reading(quantity) is :printed(_) and is_left_out_since(passes, quantity, at)
+  }
+
   for at in reverse max(passes.size - 1 - most_passes, 0)..passes.size {
     pass = passes[at].number
     match passes[at].reading(quantity) {
@@ -31,8 +53,17 @@ pub fn current(passes: [Pass], quantity: Quantity) -> Current? {
 
 // Returns the last `count` readings that weren't left out, or all of them if there are fewer.
 pub fn last_readings(passes: [Pass], quantity: Quantity, count: Int) -> List<Reading> {
+  require count >= 0
+  claim identical(result, readings(passes, quantity).last_items(count))
+
   var found = List<Reading>()
-  for pass in reverse passes {
+  for at, pass in reverse passes {
+    invariant found.size <= count
+    invariant identical(
+      readings(passes, quantity),
+      readings(passes[..at], quantity) + found.reversed(),
+    )
+
     if found.size >= count { break }
     if pass.reading(quantity) is not :left_out { found.push(pass.reading(quantity)) }
   }

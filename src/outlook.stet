@@ -74,9 +74,19 @@ pub fn assess(criteria: Criteria, passes: [Pass]) -> Verdict {
   // A run that has blown up is never passed off as anything better.
   claim if has_blown_up(criteria, passes) { result.outlook is :diverging }
 
-  // A pass with no readings, such as a row that doesn't fit, never leaves the outlook as it was.
+  // When every reading is missing, as in a row that doesn't fit, the outlook never stays as it was.
   claim if passes.last() is some(latest) and has_no_readings(latest) {
     result.outlook is :incomplete
+  }
+
+  // A run never seems to converge on a reading that has no value, printed or kept.
+  claim if result.outlook is :converging { has_every_value(criteria, passes) }
+
+  // Nor is it ever incomplete just because some values are kept ones.
+  claim if result.outlook is :incomplete and has_every_value(criteria, passes) {
+    passes.last()?.unlisted is not none
+      or kept.last_readings(passes, :answer, criteria.steady_passes)
+        .any(answer => answer is :missing)
   }
 
   // Whatever the curve fitting makes of it, an error that's plainly stuck rules out an estimate.
@@ -152,6 +162,12 @@ fn wait_for(part: Gauge) -> Int? {
 
 spec fn has_no_readings(pass: Pass) -> Bool {
   pass.answer is :missing and every error in pass.errors { error is :missing }
+}
+
+spec fn has_every_value(criteria: Criteria, passes: [Pass]) -> Bool {
+  kept.current(passes, :answer) is not none and every measure in 0..criteria.measures.size {
+    kept.current(passes, :error(measure)) is not none
+  }
 }
 
 // The answer or an error is NaN or infinite, as the latest pass printed or kept it.

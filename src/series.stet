@@ -1,13 +1,21 @@
 // A reading's values over the passes, and the straight line that fits them best.
 import math
-import ./log_line { Pass }
+import ./log_line { Pass, Quantity }
 
 pub data Point { pass: F64, value: F64 }
 
-// Leaves out the passes on which the reading is missing or isn't finite.
-pub fn of(passes: [Pass], reading: fn(Pass) -> F64?) -> List<Point> {
+// Skips the passes on which the reading is left out, is missing or isn't finite.
+pub fn of(passes: [Pass], quantity: Quantity) -> List<Point> {
+  // A kept value never counts as a new one: each point is at a pass that printed its value.
+  claim every point in result {
+    any pass in passes {
+      pass.reading(quantity) is :printed(value)
+        and identical(point, Point { pass: F64(pass.number), value })
+    }
+  }
+
   passes.filter_map(pass => {
-    value = try reading(pass)
+    value = try pass.reading(quantity).value()
     if value.is_finite() { Point { pass: F64(pass.number), value } } else { none }
   })
 }

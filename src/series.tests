@@ -13,7 +13,7 @@ test "values that can't be plotted are left out" {
   forces = [100.0, F64.nan(), 0.0, -0.01]
   var passes = samples.passes(5, _ => (1.0, 1.0, 1.0))
   for at in 0..5 { passes[at].errors[0] = Reading.of(forces.get(at)) }
-  expect in_decades(of(passes, pass => pass.error(0)))
+  expect in_decades(of(passes, :error(0)))
     == [Point { pass: 1.0, value: 2.0 }, Point { pass: 4.0, value: -2.0 }]
 }
 

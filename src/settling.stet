@@ -2,29 +2,35 @@
 import ./criteria { Criteria, Limit, Tolerance }
 import ./kept
 import ./log_line { Pass }
+import ./reading { Reading }
 
 // Rule 1 of NOTES.md, written out apart from the code that applies it.
 pub spec fn meets_every_limit(criteria: Criteria, passes: [Pass]) -> Bool {
-  answers = kept.readings(passes, :answer)
-  if answers.size < criteria.steady_passes { return false }
   latest = passes.last() else return false
-  :printed(present) = latest.answer else return false
-  allowed = match criteria.tolerance {
-    :absolute(amount) => amount
-    :percent(percent) => percent / 100.0 * present.abs()
-  }
-
   errors_are_small = every i in 0..criteria.measures.size {
     i < latest.errors.size
       and latest.errors[i] is :printed(error)
       and error.abs() <= criteria.measures[i].limit
   }
 
-  answer_is_still = every i in answers.size - criteria.steady_passes..answers.size {
-    answers[i] is :printed(answer) and answer.is_finite() and (answer - present).abs() <= allowed
+  errors_are_small
+    and latest.answer is :printed(_)
+    and has_stopped_moving(criteria, kept.readings(passes, :answer))
+    and latest.unlisted is none
+}
+
+spec fn has_stopped_moving(criteria: Criteria, answers: [Reading]) -> Bool {
+  recent = answers.last_items(criteria.steady_passes)
+  if recent.size < criteria.steady_passes { return false }
+  :printed(present) = recent[recent.size - 1] else return false
+  allowed = match criteria.tolerance {
+    :absolute(amount) => amount
+    :percent(percent) => percent / 100.0 * present.abs()
   }
 
-  errors_are_small and answer_is_still and latest.unlisted is none
+  every found in recent {
+    found is :printed(answer) and answer.is_finite() and (answer - present).abs() <= allowed
+  }
 }
 
 pub fn is_settled(criteria: Criteria, passes: [Pass]) -> Bool {
@@ -47,12 +53,14 @@ pub fn is_within_limit(error: F64?, limit: Limit) -> Bool {
 // Each recent answer is compared with the present one, and not with its neighbor, so that neither a
 // slow creep nor the turn of a swing looks like rest.
 pub fn is_answer_steady(criteria: Criteria, passes: [Pass]) -> Bool {
+  claim result == has_stopped_moving(criteria, kept.readings(passes, :answer))
+
   recent = kept.last_readings(passes, :answer, criteria.steady_passes)
   if recent.size < criteria.steady_passes { return false }
   present = recent[recent.size - 1].value() else return false
   allowed = allowed_movement(criteria.tolerance, present)
-  for reading in recent {
-    answer = reading.value() else return false
+  for found in recent {
+    answer = found.value() else return false
     if not (answer.is_finite() and (answer - present).abs() <= allowed) { return false }
   }
 
