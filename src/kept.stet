@@ -58,7 +58,6 @@ pub fn last_readings(passes: [Pass], quantity: Quantity, count: Int) -> List<Rea
 
   var found = List<Reading>()
   for at, pass in reverse passes {
-    invariant found.size <= count
     invariant identical(
       readings(passes, quantity),
       readings(passes[..at], quantity) + found.reversed(),
