@@ -8,6 +8,8 @@
   solver stops there, or never prints them all on one pass.
 - **Is `k=N/A` or `k=` left out?** By the ticket's words it isn't, since its name is on the line, so it's
   missing and leaves nothing to keep. For rule 11, an empty or N/A cell is the same as an absent name.
+- **Is `pass 63`, with every reading left out, a pass?** It stays other output, since it looks like
+  `Iteration 63 begins`. A row such as `63, , ,` is a pass as before, and now keeps every value.
 
 ## Rules that must always hold
 1. A run is called settled only when every error measure and its watched answer meet their limits

@@ -78,6 +78,32 @@ retries show only if the pass number goes back, or a printed one follows stars.
 **A pass with a remark such as `(restarting GMRES)` counts as a retry.** A solver that prints one often
 is never judged, so filter the remark out.
 
+### Readings that aren't on every pass
+
+    pass 60 r=1.532e-06 k=1.797e-03 s=100
+    pass 61 r=1.226e-06
+    pass 62 r=9.808e-07
+
+    iter, r, k, s
+    60, 1.532e-06, 1.797e-03, 100
+    61, 1.226e-06, ,
+    62, 9.808e-07, N/A, N/A
+
+An error or the answer is left out when its name isn't on the line, or its cell is empty or N/A. The
+value last printed for it in that attempt is then kept, for up to 50 of the log's passes in a row.
+After that, or if there's none, it's missing. A reading that has no value for another reason is missing
+at once, and leaves nothing to keep. That goes for `k=0,5`, `k=N/A`, a row that doesn't fit and a
+heading that lacks the column. A `name=value` line still needs a reading that isn't ignored to be a
+pass.
+
+The outlook, the worst error and the details go by the kept value, and the details say which pass it's
+from. Trends, swings, plots and `steady_passes` skip the passes that left it out, so a trend takes
+eight printed values. An estimate counts from the latest pass, and is at least 1.
+
+**A run is settled only on a pass that prints every error and the answer,** since a kept value can't
+show that they meet their limits together. Between such passes a finished run is usually converging
+with 1 to go, and is saved. So have the solver print them all on its last pass.
+
 ### Tables
 
 ```json
@@ -114,10 +140,10 @@ letter where an error or the answer belongs, except NaN, Inf, Infinity or N/A. R
 and half-written lines work as above.
 
 A row fits if it has as many cells as its heading, or more when the last column is ignored. Its cells
-are then readings. An empty cell or N/A has no value, nor has a name that heads two columns, and an
+are then readings. An empty cell or N/A is left out, a name that heads two columns has no value, and an
 unlisted column keeps the run from settling. A row that doesn't fit, as when swelling numbers run
-together, is a pass with no readings. While it's the latest, the run is incomplete, and its details
-give both counts of cells.
+together or a cell between blanks is empty, is a pass with no readings. While it's the latest, the run
+is incomplete, and its details give both counts of cells.
 
 These need a filter:
 - **A second table in one log.** If its heading lacks the listed names, its rows are taken for the first
@@ -153,7 +179,7 @@ printed.
 |-|-|-|
 | settled | Every error and the answer meet their limits together | no |
 | converging | The errors that are too large are falling, or the answer is calming down | yes |
-| too early | There are too few passes for a trend, which takes eight | yes |
+| too early | There are too few printed values for a trend, which takes eight | yes |
 | incomplete | A reading is missing or isn't in the watch list, or the latest row doesn't fit | yes |
 | no log | The log doesn't exist yet, or can't be read | yes |
 | oscillating | Hopeless: an error or the answer repeats a swing without getting anywhere | no |
@@ -187,6 +213,8 @@ So expect a noisy stall to show after about a fifth as long as the error fell, o
 swing. An answer that stops calming down lags in the same way. Noise can also bring an estimate back
 for a moment later on, on up to about 2 passes in 100 under a slow swing and far fewer otherwise.
 
+For a reading that isn't on every pass, count only the passes that print it.
+
 An error that eases onto a floor lags even without noise. One that falls 1% a pass toward 1e-4 is
 within a fifth of that by pass 1,055, and keeps a growing estimate until about pass 1,420.
 
@@ -196,29 +224,35 @@ guarantees: no limit is proved for an error that dips now and then.
 ## What's proved
 
 - **Settled.** As soon as a log has been read to its end, its run is judged. It's called settled
-  exactly when, on its latest pass, every error is within its limit, the answer has stopped moving,
-  no reading is unlisted, and no swing was found in the answer. Finding swings is only tested. One
-  has to repeat three times, and until then a run can be called settled as its answer turns. A run
-  whose error swings is called settled whenever that dips within its limit and the rest holds.
+  exactly when, its latest pass prints every error and the answer, every error is within its limit, the
+  answer has stopped moving, no reading is unlisted, and no swing was found in the answer. Finding
+  swings is only tested. One has to repeat three times, and until then a run can be called settled as
+  its answer turns. A run whose error swings is called settled whenever that dips within its limit and
+  the rest holds.
+- **Kept values.** A value is kept exactly when every pass since has left it out, and there are at most
+  50 of those. A run isn't converging while an error or its answer has no value, printed or kept, and
+  isn't incomplete just because a value is kept. Each point that's gathered for a trend, a swing or a
+  plot is at a pass that printed its value. What's done with those points is only tested, as are
+  counting an estimate down and noticing that a name isn't on a line.
 - **Retries.** A run takes in each line once and in order. It keeps just the passes since the last
   retry, and nothing from a log that was found to be rewritten. Its outlook comes from those passes
   alone. A starred pass is kept and counted as above, unless its count would pass 2^63 - 1 and so
   starts again. A printed number after one always begins a retry. Telling what a line says, a pass
   with its number or stars and its readings, or a retry, is only tested.
 - **Tables.** With a pass column, a pass comes only from a row beneath the latest heading, which
-  outlasts a retry but not a log that was found to be rewritten. In a row
-  that fits, each error and the answer is read from the column that has its name, and has no value
-  unless just one does. A row that doesn't fit gives no readings, and its run is incomplete while it's
-  the latest. Cutting a line into cells, telling a heading or a row from other output, noticing an
-  unlisted column and reading a cell's number or logarithm are only tested. So is that a table gets
-  the same outlook and estimate as `name=value`.
+  outlasts a retry but not a log that was found to be rewritten. In a row that fits, each error and the
+  answer is read from the column that has its name, and is missing unless just one does. It's left out
+  exactly when that cell is empty or N/A. A row that doesn't fit gives no readings, and its run is
+  incomplete while it's the latest. Cutting a line into cells, telling a heading or a row from an
+  announcement or other output, noticing an unlisted column and reading a cell's number or logarithm
+  are only tested. So is that a table gets the same outlook and estimate as `name=value`.
 - **Reading.** Only finished lines are handed on, and a read that fails loses nothing. If the log
   holds still during a look, no byte is skipped or repeated, and the log is only taken to go on if it
   still has the last 64 KB that were read. Noticing that it's another file is only tested.
 - **Estimates.** Only a converging run has one. It has none if any of its errors or its answer was
-  judged to be flat or rising, or if an error above its limit hasn't come down once in the last eight
-  passes. A run is diverging if an error or its answer is NaN or infinite on its latest pass. Judging
-  trends and the size of an estimate are only tested.
+  judged to be flat or rising, or if an error above its limit hasn't come down once in its last eight
+  printed values. A run is diverging if an error or its answer is NaN or infinite, as its latest pass
+  printed or kept it. Judging trends and the size of an estimate are only tested.
 - **Hopeless.** A run that isn't settled is hopeless if one of its errors was judged to be flat or
   rising. No run is hopeless unless an error or its answer was judged to be flat,
   rising or blown up. Which of the three hopeless outlooks it gets is otherwise only tested.
