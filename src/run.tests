@@ -571,3 +571,9 @@ test "an answer is missing once more than 50 passes have left it out" {
   run.take_in(news(every_fifth("s", 112, 116)))
   expect standing(run) == (:converging, 1, 116, 16)
 }
+
+test "a row may leave every reading out, but a line with no readings isn't a pass" {
+  rows = samples.every_fifth_row(62, blank: "") + each("63, , ,\n", "63, N/A, N/A, N/A\n")
+  expect standing(pump_with_log(rows, pump_table())) == (:converging, 1, 63, 69)
+  expect standing(pump_with_log(every_fifth("k", 1, 62) + "pass 63\n")) == (:converging, 1, 62, 70)
+}
