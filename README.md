@@ -219,43 +219,43 @@ An error that eases onto a floor lags even without noise. One that falls 1% a pa
 within a fifth of that by pass 1,055, and keeps a growing estimate until about pass 1,420.
 
 Only the row without noise is proved. The others are tested on 20 made-up curves each, and aren't
-guarantees: no limit is proved for an error that dips now and then.
+guarantees: no limit is proved for the answer, or for an error that dips now and then.
 
 ## What's proved
 
-- **Settled.** As soon as a log has been read to its end, its run is judged. It's called settled
-  exactly when, its latest pass prints every error and the answer, every error is within its limit, the
-  answer has stopped moving, no reading is unlisted, and no swing was found in the answer. Finding
-  swings is only tested. One has to repeat three times, and until then a run can be called settled as
-  its answer turns. A run whose error swings is called settled whenever that dips within its limit and
-  the rest holds.
+- **Settled.** A run is judged as soon as its log has been read to the end. It's called settled exactly
+  when all of these hold:
+  - Its latest pass prints every error and the answer, and nothing unlisted. An unlisted reading on an
+    earlier pass doesn't count.
+  - Every error is within its limit on that pass, even if that's only the dip of a swing.
+  - The answer has stopped moving. That's worked out in binary, so a move of exactly the tolerance may
+    count as too large.
+  - No swing was found in the answer. One has to repeat three times, and until then a run can be called
+    settled as its answer turns.
 - **Kept values.** A value is kept exactly when every pass since has left it out, and there are at most
   50 of those. A run isn't converging while an error or its answer has no value, printed or kept, and
   isn't incomplete just because a value is kept. Each point that's gathered for a trend, a swing or a
-  plot is at a pass that printed its value. What's done with those points is only tested, as are
-  counting an estimate down and noticing that a name isn't on a line.
-- **Retries.** A run takes in each line once and in order. It keeps just the passes since the last
-  retry, and nothing from a log that was found to be rewritten. Its outlook comes from those passes
-  alone. A starred pass is kept and counted as above, unless its count would pass 2^63 - 1 and so
-  starts again. A printed number after one always begins a retry. Telling what a line says, a pass
-  with its number or stars and its readings, or a retry, is only tested.
+  plot is at a pass that printed its value. That each printed value is used just once is only tested.
+- **Retries.** A run takes in each line once and in order. Its outlook comes only from the passes since
+  the last retry, or since its log was found to be rewritten. A starred pass is counted as above,
+  unless its count would pass 2^63 - 1 and so starts again. A printed number after one always begins
+  a retry.
 - **Tables.** With a pass column, a pass comes only from a row beneath the latest heading, which
   outlasts a retry but not a log that was found to be rewritten. In a row that fits, each error and the
   answer is read from the column that has its name, and is missing unless just one does. It's left out
   exactly when that cell is empty or N/A. A row that doesn't fit gives no readings, and its run is
-  incomplete while it's the latest. Cutting a line into cells, telling a heading or a row from an
-  announcement or other output, noticing an unlisted column and reading a cell's number or logarithm
-  are only tested. So is that a table gets the same outlook and estimate as `name=value`.
-- **Reading.** Only finished lines are handed on, and a read that fails loses nothing. If the log
-  holds still during a look, no byte is skipped or repeated, and the log is only taken to go on if it
-  still has the last 64 KB that were read. Noticing that it's another file is only tested.
-- **Estimates.** Only a converging run has one. It has none if any of its errors or its answer was
-  judged to be flat or rising, or if an error above its limit hasn't come down once in its last eight
-  printed values. A run is diverging if an error or its answer is NaN or infinite, as its latest pass
-  printed or kept it. Judging trends and the size of an estimate are only tested.
+  incomplete while it's the latest. That a table gets the same outlook and estimate as `name=value` is
+  only tested.
+- **Reading.** Only finished lines are read as passes, and a read that fails loses nothing. If a log
+  holds still during a look, no byte is skipped, and one that no longer has the last 64 KB that were
+  read is taken to be rewritten. Only a log that's taken to be rewritten is read again. Noticing that
+  a log is another file is only tested, and so is that one which has just grown isn't read again.
+- **Estimates.** Only a converging run has one. It has none if an error or its answer was judged to be
+  flat or rising. Nor has it if an error above its limit hasn't come down once in its last eight printed
+  values, where none of those is garbled.
 - **Hopeless.** A run that isn't settled is hopeless if one of its errors was judged to be flat or
-  rising. No run is hopeless unless an error or its answer was judged to be flat,
-  rising or blown up. Which of the three hopeless outlooks it gets is otherwise only tested.
+  rising. A run is diverging if an error or its answer is NaN or infinite, printed or kept. No run is
+  hopeless unless an error or its answer was judged to be flat, rising or blown up.
 - **Acknowledging.** Only a hopeless run can be acknowledged, and every retry that's found clears
   that.
 - **The list.** What's saved is CSV with one row for each run that's neither settled nor hopeless, in
@@ -268,11 +268,19 @@ guarantees: no limit is proved for an error that dips now and then.
   the first save goes ahead if a log is a link to a list that doesn't exist yet, or the list is a link
   to a log that doesn't.
 
-The proofs are about calls that return, so they don't rule out a crash. They stop short of the loop
-that hands each log's lines to its run once a second, the watch list, the keys and the screen, which
-are only tested. Trends, swings and estimates are tested on made-up curves, and not on real solvers'
-logs. They're statistical, so a very noisy run can be misjudged for a while: look at its plot before
-you stop it.
+Those rules rest on work that's only tested:
+- **Telling what a line says:** whether it's a pass, a heading, a retry or other output, where its cells
+  are, what its numbers and logarithms are, and which names it lacks or has unlisted.
+- **Judging a curve:** whether it's falling, flat, rising or swinging, which hopeless outlook that
+  gives, and the size of an estimate and its counting down. An error that stays within its limit isn't
+  judged flat or rising. All this is tested on made-up curves, and not on real solvers' logs, so a run
+  that's called hopeless may not be, and one with an estimate may not finish. A run can be misjudged for
+  a while if it's very noisy, if its values are rounded to a few digits, or if its answer comes to be
+  printed more or less often. Look at its plot before you stop it.
+- **The rest of the program:** the watch list, the keys, the screen, and the loop that hands each log's
+  lines to its run once a second.
+
+The proofs don't rule out a crash.
 
 The runtime also denies any write except to continue.csv and the file given by `--out`.
 
