@@ -1,5 +1,92 @@
 # Reviews
 
+## 2027-01-07, second review, at 4ad736b
+
+The code is as it was at 26546f0, so the four bugs of the review below still stand. I ran the built
+program on a terminal, with what that review doesn't list:
+- errors that reach exactly 0, `within_percent`, damped and drifting swings, wide `steady_passes`, and
+  logarithms that equal their limits
+- about 100 logs with units, odd numbers, inner solvers' lines and words that resemble a retry
+- odd watch lists, names, `--out` paths and file times, a hard link, and a lost terminal
+- sorting, scrolling and acknowledging among 30 runs, and loading several large logs at once
+
+There was no panic. There are seven new bugs. The first two call a good run hopeless, and the next
+three give an estimate to a run that will never settle.
+
+The entry is `{"log": "a.log", "limits": {"r": 1e-6, "k": 1e-6}, "answer": "s", "within": 0.01}`.
+Unless a case says otherwise, pass n is `pass n r=1e-9 k=1e-9 s=100`. Errors are printed with seven
+digits and answers with ten.
+
+### Bugs
+
+**1. An error that swings and then reaches exactly 0 keeps its run hopeless.**
+- Input: r = 0.99^n. Up to pass 40, k is 4 on odd passes and 2 on even ones, as a count of changed
+  contacts might be. From pass 41 on it's 0.
+- Right: converging from pass 41, with 375 to go at pass 1,000. It is with 1e-12 in place of 0.
+- Got: oscillating on every pass from 41 to 1,374, and not saved. It settles at 1,375. At pass 1,000 the
+  details say `k  0  limit 1.00e-6  no progress, swings every 2 passes`.
+- Likewise, if k = 0.001 × 1.1^n up to pass 20 and then 0, the run never gets an estimate again. With
+  1e-12 it does.
+
+**2. An answer that overshoots and dies away smoothly is called stalled.**
+- Input: r = 0.8^n, k = 0.9^n and s = 100 + 50 × 0.98^n × cos(2πn/100). There's no noise.
+- Right: converging, or at least not hopeless. Each swing is under a seventh of the last, and the run
+  is settled for good from pass 386. Without the cosine it's converging at pass 200. README.md warns
+  that a young swing can look settled, but not that it can look hopeless.
+- Got: stalled, and so not worth continuing, on passes 132 to 207, 216 to 258 and 266 to 283. With
+  s = 100 + 50 × 0.99^n × cos(n/30) and the usual errors, it's stalled on all of 216 to 391, and
+  diverging on 202 to 215, though it's settled for good from 720.
+
+**3. An error that keeps swinging between 0 and a large value gets an estimate.**
+- Input: r = 0.99^n, and k as 4 on odd passes and 0 on even ones.
+- Right: oscillating, with no estimate (rule 3). It is with 1e-12 in place of 0.
+- Got: stalled at pass 191, and converging at 192, where it's saved with 1,183 to go. It goes on
+  alternating, so an acknowledgment lapses after one pass. If k is 4 only on every fifth pass, the run
+  has an estimate on four passes in five.
+
+**4. An answer that drifts for ever gets an estimate, if it also has a dying swing.**
+- Input: s = 100 + 0.01n + 5 × 0.999^n × sin(0.6n).
+- Right: no estimate. It drifts by nine times its tolerance in every ten passes, and by NOTES.md a
+  swinging answer is calming down only if the drift beneath it is too. Without the swing it's stalled.
+- Got: converging with 6,121 to go at pass 700, when it has drifted by 7 and swings by 2.5 either way.
+  It had an estimate on each even pass from 398 to 1,064. At pass 7,000 it's stalled.
+
+**5. With `within_percent`, an answer that tends to 0 has the same estimate for ever.**
+- Input: `"within_percent": 0.1` in place of `within`, and s = 50 × 0.98^n, like a symmetric body's lift.
+- Right: no estimate (rule 3). It moves by 20% of its value in every ten passes, so it gets no nearer
+  to 0.1%.
+- Got: converging with 263 to go at pass 100, and still 263 at 1,000, 10,000 and 30,000.
+
+**6. A line such as `p: restarting GMRES` is taken for a retry.**
+- Input: 503 passes with r = 0.1, and that line by itself after every fifth, as from a pressure solver.
+- Right: stalled, on try 1. The line doesn't start with an announcement, and no pass that's cut off
+  leaves `p: `, so by README.md it's passed over. `U: restarting GMRES` is.
+- Got: too early, on try 101, so it's never judged and stays worth continuing.
+
+**7. A wordy log loads 30 times slower if a long run is listed first.**
+- Input: two runs with six errors each. One log has a million passes (108 MB). The other has 50,000,
+  with 100 lines of other output after each (375 MB).
+- Right: about 3 s. They take 1.9 s and 1.6 s alone, and 2.6 s together if the wordy one is first.
+- Got: 76 s if the long run is first, and nothing can be saved meanwhile. Pressing z at the start makes
+  it 3.2 s. If the first run has just 50,000 passes, it's 6.5 s.
+
+### For the owner to decide
+These follow README.md or NOTES.md, but could hurt.
+- **A slow, steady fall is hopeless at first, and again after each retry.** With r = 0.999^n it's
+  stalled on passes 8 to 231. If it resumes at pass 5,001, it's stalled on 5,008 to 5,231.
+- **A last pass that's printed twice unsettles a finished run.** With r = 0.8^n and k = 0.9^n, a second
+  `pass 140 …` as a summary makes it too early, on try 2. One line such as `iter 3 res=1e-3` from an
+  inner solver, or `Iteration 60 took time=3s`, also throws the trend away.
+- **An ignored setting can hide every pass.** If each line ends in `precond=norestart`, and `precond` is
+  ignored, the run is too early with no passes, even when r is NaN. `onFail=autoRetry` does it too, as
+  does `NoRestart` in a table's ignored last column.
+- **A table that blows up to `NaNQ` keeps its estimate.** That's how IBM's compilers print NaN. After 56
+  such rows, the run is still converging at pass 63, with 69 to go.
+- **A comma in a quoted cell can shift the columns with no warning.** Under `iter,note,r,k,s,time`, with
+  `note` and `time` ignored, a note of `"cfl 1,5"` makes r 5, and a converging run stalled.
+- **Raising `steady_passes` delays judging the answer.** At 1,000, s = 1.01^n is still too early at pass
+  1,800, though README.md says that a trend takes eight printed values.
+
 ## 2027-01-07, at 26546f0
 
 I ran the built program on a terminal, with:
