@@ -1,7 +1,8 @@
 import ./numbers
 import ./samples {
   converging_log, diverging_log, duct_heading, duct_log, duct_row, duct_rows, duct_with_log, news,
-  every_fifth, power, pump_line, pump_table, pump_with_log, run_with_log, settled_log, stalled_log,
+  every_fifth, pass_lines, power, pump_line, pump_pass, pump_table, pump_with_log, run_with_log,
+  settled_log, stalled_log,
 }
 import ./shortlist
 
@@ -576,4 +577,72 @@ test "a row may leave every reading out, but a line with no readings isn't a pas
   rows = samples.every_fifth_row(62, blank: "") + each("63, , ,\n", "63, N/A, N/A, N/A\n")
   expect standing(pump_with_log(rows, pump_table())) == (:converging, 1, 63, 69)
   expect standing(pump_with_log(every_fifth("k", 1, 62) + "pass 63\n")) == (:converging, 1, 62, 70)
+}
+
+// Calls `check` as each pass from `first` to `last` arrives.
+fn follow(first: Int, last: Int, line: fn(Int) -> Text, check: fn(Int, Run)) {
+  var run = pump_with_log(pass_lines(1, first - 1, line))
+  for pass in first..=last {
+    run.take_in(news(line(pass) + "\n"))
+    check(pass, run)
+  }
+}
+
+fn is_saved(run: Run) -> Bool { not saved_rows(run).is_empty() }
+
+fn three_digit_fall(pass: Int) -> Text { numbers.scientific(0.999.pow(F64(pass)), 2) }
+
+test "a slow fall that's printed with three digits is converging on every pass" {
+  set_time_limit(120s)
+  (first, last) = each((2000, 2300), (9001, 9300))
+  follow(
+    first,
+    last,
+    n => pump_pass(n, r: three_digit_fall(n)),
+    (pass, run) => {
+      expect run.verdict.outlook == :converging and is_saved(run)
+      if run.verdict.passes_left is some(left) {
+        expect 20 * (pass + left - 13_809).abs() <= 13_809 - pass
+      }
+    },
+  )
+}
+
+test "a rounded fall that stops loses its estimate in eight passes, and is stalled" {
+  set_time_limit(120s)
+  follow(
+    9007,
+    9300,
+    n => pump_pass(n, r: three_digit_fall(min(n, 9000))),
+    (pass, run) => {
+      expect run.verdict.passes_left is none
+      if pass >= 9100 { expect run.verdict.outlook == :stalled }
+    },
+  )
+}
+
+test "a fall that's printed with six decimals is converging down to its last digit" {
+  follow(
+    1130,
+    1330,
+    n => pump_pass(n, r: 0.99.pow(F64(n)).to_fixed(6)),
+    (_, run) => { expect run.verdict.outlook == :converging },
+  )
+}
+
+test "an answer with two decimals isn't hopeless while it calms down" {
+  follow(
+    100,
+    900,
+    n => pump_pass(n, s: (100.0 + 50.0 * 0.99.pow(F64(n))).to_fixed(2)),
+    (_, run) => { expect not run.verdict.outlook.is_hopeless },
+  )
+}
+
+test "an answer with two decimals is stalled if it drifts" {
+  last = each(500, 1000)
+  run = pump_with_log(
+    pass_lines(1, last, n => pump_pass(n, s: (100.0 + 0.003 * F64(n)).to_fixed(2)))
+  )
+  expect standing(run) == (:stalled, 1, last, none)
 }

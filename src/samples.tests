@@ -149,3 +149,8 @@ pub fn every_fifth_row(last: Int, blank: Str) -> Text {
     "{n}, {power(0.8, n)}, {k}, 100"
   })
 }
+
+// Returns a line of `pump`. A reading that isn't given meets its limit.
+pub fn pump_pass(pass: Int, r: Str = "1e-9", k: Str = "1e-9", s: Str = "100") -> Text {
+  "pass {pass} r={r} k={k} s={s}"
+}
