@@ -46,6 +46,8 @@
 - A run isn't settled while its latest pass has a reading that the watch list doesn't mention, since
   that may be a forgotten error measure.
 - An error has stalled if running for as long again wouldn't cut it by a fifth, or reach its limit.
+- An error's repeated values are put down to rounding only after two steps down, since one drop between
+  two floors is no staircase. Its steps aren't reported as a swing.
 - An error that jumps to ten times its recent values is rising at once. If it swings, those include
   its last crest.
 - The answer's trend can make a run hopeless only once all its errors meet their limits.

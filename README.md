@@ -192,6 +192,18 @@ solver may stop there. A list that's saved just then leaves the run out.
 A run is worth continuing when it's neither settled nor hopeless. That includes one that can't be
 judged yet, since stopping a good run costs a night. Acknowledging a run doesn't change the list.
 
+### Rounded values
+
+A slow fall repeats each value until its last printed digit changes, and that isn't a stall. An error
+that's going down such steps is converging until it has rested on one value for more than four times as
+long as it did on the last few. The trend of an answer's movement likewise allows for two steps of its
+last digit. A run still has no estimate while an error above its limit hasn't come down in its last
+eight printed values, so a coarse log's estimate comes and goes.
+
+A real stall shows later for this, and so does a rounded answer that stops calming down. A good run can
+still look hopeless on the first few steps of a very coarse log, such as one with a single digit, or
+once its answer seldom changes at all and its tolerance is less than its last digit.
+
 ## How long an estimate can outlast the progress
 
 A trend takes time to see through noise, and a quicker one would call more slow, noisy runs stalled.
@@ -275,8 +287,8 @@ Those rules rest on work that's only tested:
   gives, and the size of an estimate and its counting down. An error that stays within its limit isn't
   judged flat or rising. All this is tested on made-up curves, and not on real solvers' logs, so a run
   that's called hopeless may not be, and one with an estimate may not finish. A run can be misjudged for
-  a while if it's very noisy, if its values are rounded to a few digits, or if its answer comes to be
-  printed more or less often. Look at its plot before you stop it.
+  a while if it's very noisy, if its values are [very coarse](#rounded-values), or if its answer comes
+  to be printed more or less often. Look at its plot before you stop it.
 - **The rest of the program:** the watch list, the keys, the screen, and the loop that hands each log's
   lines to its run once a second.
 

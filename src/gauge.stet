@@ -2,6 +2,7 @@
 import ./criteria { Criteria, Limit }
 import ./kept
 import ./log_line { Pass }
+import ./rounding
 import ./series { Point }
 import ./settling
 import ./swing { Swing }
@@ -42,8 +43,10 @@ pub fn of_error(passes: [Pass], measure: Size, limit: Limit) -> Gauge {
   goal = limit.log10()
   is_within_limit = settling.is_within_limit(latest.value, limit)
   points = series.in_decades(series.of(passes, :error(measure)))
-  found = swing.find(points, least_error_swing) else return Gauge {
-    progress: progress_of(trend.of_passes(points, goal), goal, is_within_limit).after(latest.age),
+  digit = rounding.of_error(points)
+  found = swing_of_error(points, digit) else return Gauge {
+    progress: progress_of(trend.of_passes(points, goal, digit), goal, is_within_limit)
+      .after(latest.age),
   }
 
   // A swing that only dips below the limit hasn't met it.
@@ -56,6 +59,11 @@ pub fn of_error(passes: [Pass], measure: Size, limit: Limit) -> Gauge {
   }
 
   Gauge { progress: progress_of(course, goal, is_met).after(latest.age), period: found.period }
+}
+
+fn swing_of_error(points: [Point], digit: F64) -> Swing? {
+  found = try swing.find(points, least_error_swing)
+  if digit > 0.0 and found.is_staircase(points) { none } else { found }
 }
 
 // The swing finder sees the answer repeat a swing that's larger than its tolerance.
@@ -86,7 +94,6 @@ pub fn of_answer(passes: [Pass], criteria: Criteria) -> Gauge {
   }
 
   allowed = settling.allowed_movement(criteria.tolerance, latest.value)
-  goal = allowed.log10()
   points = answers_of(passes)
 
   // This comes first, since the answer can look steady at the turn of a slow swing.
@@ -96,9 +103,17 @@ pub fn of_answer(passes: [Pass], criteria: Criteria) -> Gauge {
   }
 
   if settling.is_answer_steady(criteria, passes) { return Gauge { progress: :met } }
-  movements = series.in_decades(movements_of(points, criteria.steady_passes))
-  progress = progress_of(trend.of_passes(movements, goal), goal, is_met: false)
-  Gauge { progress: progress.after(latest.age) }
+  Gauge {
+    progress: progress_of_movement(points, criteria.steady_passes, allowed).after(latest.age),
+  }
+}
+
+fn progress_of_movement(answers: [Point], window: criteria.SteadyPasses, allowed: F64) -> Progress {
+  goal = allowed.log10()
+  movements = series.in_decades(movements_of(answers, window))
+  latest = movements.last() else return :too_few
+  digit = rounding.of_movement(answers, 10.0.pow(latest.value))
+  progress_of(trend.of_passes(movements, goal, digit), goal, is_met: false)
 }
 
 // The swing has to die away, and so does any drift beneath it.
@@ -111,6 +126,14 @@ fn progress_of_swing(
   goal = allowed.log10()
   sizes = found.sizes(answers)
   progress = progress_of(trend.of_crests(series.in_decades(sizes), goal), goal, is_met: false)
+
+  // A rounded answer's steps are all of one size, however it calms down.
+  if progress is :flat | :rising
+      and found.is_staircase(answers)
+      and progress_of_movement(answers, window, allowed) is :falling(_) {
+    return :falling(none)
+  }
+
   :falling(some(for_swing)) = progress else return progress
 
   // Each shift of the middle is over enough whole repeats to cover the window.

@@ -39,10 +39,17 @@ const least_progress = 0.1
 const least_leap = 1.0
 const recent_points = 12
 
-// The trend of an error that doesn't swing. `limit` is the level that it has to reach.
-pub fn of_passes(points: [Point], limit: F64) -> Trend {
+// The trend of an error that doesn't swing. `limit` is the level that it has to reach, and `digit`
+// is one step of its rounding.
+pub fn of_passes(points: [Point], limit: F64, digit: F64 = 0.0) -> Trend {
   if points.size < fewest_passes { return :too_few }
-  judge(points, fewest_passes, limit)
+  as_printed = judge(points, fewest_passes, limit, digit: 0.0)
+  if digit == 0.0 { return as_printed }
+  :falling(descent) = judge(points, fewest_passes, limit, digit) else return as_printed
+
+  // Rounding could just as well hide a floor, so it never earns a run an estimate.
+  is_seen = as_printed is :falling(seen) and seen.is_confirmed
+  :falling(Descent { ..descent, is_confirmed: is_seen })
 }
 
 // Returns whether an error that swings with this period has jumped far above its last crest. The
@@ -56,16 +63,16 @@ pub fn has_jumped(points: [Point], period: F64) -> Bool {
 // The trend of an error that swings, given the top of each swing.
 pub fn of_crests(crests: [Point], limit: F64) -> Trend {
   if crests.size < fewest_crests { return :too_few }
-  judge(crests, fewest_crests, limit)
+  judge(crests, fewest_crests, limit, digit: 0.0)
 }
 
-fn judge(points: [Point], fewest: Size, limit: F64) -> Trend {
+fn judge(points: [Point], fewest: Size, limit: F64, digit: F64) -> Trend {
   require 3 <= fewest <= points.size
 
   sudden_change = if points.size >= fewest_passes { leap(points, recent_points) } else { 0.0 }
   if sudden_change > least_leap { return :rising }
 
-  (stretch, later_half) = telling_stretch(points, fewest)
+  (stretch, later_half) = telling_stretch(points, fewest, digit)
   slope = stretch.line.slope
   if not (stretch.is_clear() or sudden_change < -least_leap) { return :flat }
 
@@ -119,19 +126,28 @@ fn always_falls(values: [F64]) -> Bool {
 }
 
 // Returns whether this stretch plainly doesn't have that slope.
-fn Stretch.contradicts(self, slope: F64, noise: F64) -> Bool {
+fn Stretch.contradicts(self, slope: F64, noise: F64, digit: F64) -> Bool {
   difference = (slope - @line.slope).abs()
-  difference > @slope_doubt() and difference * series.span(@blocks) > 5.0 * noise
+  difference > @slope_doubt()
+    and difference * series.span(@blocks) > 5.0 * noise
+    and not @could_round_to(slope, digit)
+}
+
+// Returns whether a line of that slope could look like this stretch, once it's rounded.
+fn Stretch.could_round_to(self, slope: F64, digit: F64) -> Bool {
+  (slope - @line.slope).abs() * series.span(@blocks) < 2.0 * digit
 }
 
 // A stretch that begins on a slope and ends on a floor still has a clear slope as a whole.
-fn Stretch.has_leveled_off(self, later_half: Stretch) -> Bool {
-  @is_clear() and later_half.line.slope / @line.slope < 0.5
+fn Stretch.has_leveled_off(self, later_half: Stretch, digit: F64) -> Bool {
+  @is_clear()
+    and later_half.line.slope / @line.slope < 0.5
+    and not later_half.could_round_to(@line.slope, digit)
 }
 
 // Returns the stretch to go by, and its later half if that's long enough to fit. The first half of
 // a long attempt is never used, since it's mostly the solver getting started.
-fn telling_stretch(points: [Point], fewest: Size) -> (Stretch, Stretch?) {
+fn telling_stretch(points: [Point], fewest: Size, digit: F64) -> (Stretch, Stretch?) {
   require 3 <= fewest <= points.size
 
   recent = points.last_items(max(points.size / 2, 2 * fewest))
@@ -145,8 +161,8 @@ fn telling_stretch(points: [Point], fewest: Size) -> (Stretch, Stretch?) {
 
   for at, longer in stretches {
     shorter = stretches[at + 1..]
-    is_outdated = shorter.any(stretch => stretch.contradicts(longer.line.slope, noise))
-      or (shorter.first() is some(later_half) and longer.has_leveled_off(later_half))
+    is_outdated = shorter.any(stretch => stretch.contradicts(longer.line.slope, noise, digit))
+      or (shorter.first() is some(later_half) and longer.has_leveled_off(later_half, digit))
     if not is_outdated { return (longer, shorter.first()) }
   }
 
