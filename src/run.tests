@@ -646,3 +646,74 @@ test "an answer with two decimals is stalled if it drifts" {
   )
   expect standing(run) == (:stalled, 1, last, none)
 }
+
+// The error r falls throughout, and would be done on pass 1,375.
+fn contacts_pass(pass: Int, contacts: F64) -> Text {
+  pump_pass(pass, r: numbers.scientific(0.99.pow(F64(pass)), 6), k: numbers.scientific(contacts, 6))
+}
+
+// The count is 4 on odd passes, or on every fifth.
+fn flickering_pass(pass: Int, period: Int) -> Text {
+  is_up = if period == 2 { pass % 2 == 1 } else { pass % period == 0 }
+  contacts_pass(pass, if is_up { 4.0 } else { 0.0 })
+}
+
+test "an error that swings between 0 and a large value is oscillating on every pass" {
+  period = each(2, 5)
+  follow(
+    30,
+    1000,
+    n => flickering_pass(n, period),
+    (pass, run) => {
+      expect standing(run) == (:oscillating, 1, pass, none) and not is_saved(run)
+    },
+  )
+}
+
+test "an acknowledgment outlasts the zeros of a swinging error" {
+  period = each(2, 5)
+  var run = pump_with_log(pass_lines(1, 191, n => flickering_pass(n, period)))
+  expect run.toggle_acknowledged()
+  for pass in 192..=195 {
+    run.take_in(news(flickering_pass(pass, period) + "\n"))
+    expect run.is_acknowledged
+  }
+}
+
+test "a lone 0 doesn't disturb a falling error" {
+  zero_at = each(1, 50)
+  follow(
+    1,
+    140,
+    n => {
+      k = if n == zero_at { 0.0 } else { 0.9.pow(F64(n)) }
+      pump_pass(n, r: numbers.scientific(0.8.pow(F64(n)), 6), k: numbers.scientific(k, 6))
+    },
+    (pass, run) => {
+      expect not run.verdict.outlook.is_hopeless
+      if pass == 63 { expect run.verdict.passes_left == 69 }
+    },
+  )
+}
+
+test "an error that has been 0 from the start is too early for its first seven other values" {
+  follow(
+    100,
+    107,
+    n => pump_pass(n, k: if n < 100 { "0" } else { "1e3" }),
+    (pass, run) => {
+      expect run.verdict.outlook == if pass <= 106 { :too_early } else { :stalled }
+    },
+  )
+}
+
+test "an answer that has been exactly still is too early for seven passes after a step" {
+  follow(
+    100,
+    107,
+    n => pump_pass(n, s: if n < 100 { "100" } else { "100.02" }),
+    (pass, run) => {
+      expect run.verdict.outlook == if pass <= 106 { :too_early } else { :stalled }
+    },
+  )
+}
