@@ -14,6 +14,14 @@ test "a swing's period is found, on a slope and through noise" {
   expect has_period(find(values, 0.1), period)
 }
 
+test "a swing that has been found stays found, however many passes follow" {
+  period = each(26..36)
+  values = points(450, n => wave(F64(n), F64(period)))
+  for count in 4 * period..=values.size {
+    expect has_period(find(values[..count], 0.1), F64(period))
+  }
+}
+
 test "a flip on every pass is found within twelve passes" {
   expect has_period(find(points(12, n => F64(n % 2)), 0.1), 2.0)
 }
