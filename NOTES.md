@@ -49,7 +49,10 @@
 - An error's repeated values are put down to rounding only after two steps down, since one drop between
   two floors is no staircase. Its steps aren't reported as a swing.
 - An error that jumps to ten times its recent values is rising at once. If it swings, those include
-  its last crest.
+  its last crest. Zeros aren't such values, so an error that's 0 on passes 1 to 99 and then 1e3 is too
+  early on passes 100 to 106. An equation may have just been switched on.
+- An answer that's exactly still for 99 passes and then steps by twice its tolerance is too early on
+  passes 100 to 106, since it hasn't moved often enough for a trend.
 - The answer's trend can make a run hopeless only once all its errors meet their limits.
 - A converging run has no estimate while its answer isn't calming down, while an error that meets its
   limit is climbing, or while a fall is too faint to confirm.

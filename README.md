@@ -204,6 +204,19 @@ A real stall shows later for this, and so does a rounded answer that stops calmi
 still look hopeless on the first few steps of a very coarse log, such as one with a single digit, or
 once its answer seldom changes at all and its tolerance is less than its last digit.
 
+### Zeros
+
+An error that keeps going to 0 and back is a swing like any other, and goes by its crests. Otherwise a
+0 meets its limit, and is left out of the trend and the plot. A swing has to keep a rhythm, and lone
+spikes more than about 40 passes apart may not be seen as one. A run with such an error can have an
+estimate on the passes where that's within its limit.
+
+Two things may surprise you:
+- An error that's 0 on passes 1 to 99 and then 1e3 is too early on passes 100 to 106. It isn't rising at
+  once, since an equation may have just been switched on.
+- An answer that's exactly still for 99 passes and then steps by twice its tolerance is too early on
+  those passes too.
+
 ## How long an estimate can outlast the progress
 
 A trend takes time to see through noise, and a quicker one would call more slow, noisy runs stalled.

@@ -32,6 +32,9 @@ pub data Gauge { progress: Progress, period: F64? = none }
 // An error's swing is reported from about 6% either way. Less may just be the log's rounding.
 const least_error_swing = 0.025
 
+// In a swing, 0 is taken to be this many decades below both the limit and the error's other values.
+const depth_of_zero = 6.0
+
 // A swing's middle can seem to shift by up to this share of its size, when it isn't drifting.
 const least_drift = 0.03
 
@@ -40,15 +43,42 @@ pub fn of_error(passes: [Pass], measure: Size, limit: Limit) -> Gauge {
   latest = kept.current(passes, :error(measure)) else return Gauge { progress: :missing }
   if not latest.value.is_finite() { return Gauge { progress: :blown_up } }
 
-  goal = limit.log10()
+  values = series.of(passes, :error(measure))
   is_within_limit = settling.is_within_limit(latest.value, limit)
-  points = series.in_decades(series.of(passes, :error(measure)))
+  Gauge { progress, period } = of_error_values(values, limit.log10(), is_within_limit)
+  Gauge { progress: progress.after(latest.age), period }
+}
+
+// A lone zero says nothing of the trend, so zeros only count as the bottom of a swing.
+fn of_error_values(values: [Point], goal: F64, is_within_limit: Bool) -> Gauge {
+  if of_swing_to_zero(values, goal, is_within_limit) is some(gauge) { return gauge }
+
+  points = series.in_decades(values)
   digit = rounding.of_error(points)
-  found = swing_of_error(points, digit) else return Gauge {
-    progress: progress_of(trend.of_passes(points, goal, digit), goal, is_within_limit)
-      .after(latest.age),
+  if swing.find(points, least_error_swing) is some(found)
+      and not (digit > 0.0 and found.is_staircase(points)) {
+    return of_error_swing(found, points, goal, is_within_limit)
   }
 
+  Gauge { progress: progress_of(trend.of_passes(points, goal, digit), goal, is_within_limit) }
+}
+
+// Returns none unless the error keeps going to 0 and back.
+fn of_swing_to_zero(values: [Point], goal: F64, is_within_limit: Bool) -> Gauge? {
+  last_zero = try values.find_last_where(point => point.value == 0.0)
+  first_other = try values.find_where(point => point.value != 0.0)
+
+  (lowest, _) = series.extent(series.in_decades(values))
+  points = series.in_decades(values, zero: min(lowest, goal) - depth_of_zero)
+  found = try swing.find(points, least_error_swing)
+  if points.size - last_zero > 2 * found.repeat_size { return none }
+
+  // The repeats before an equation was switched on would make its crests seem to rise.
+  start = max(first_other + 1 - found.repeat_size, 0)
+  of_error_swing(found, points[start..], goal, is_within_limit)
+}
+
+fn of_error_swing(found: Swing, points: [Point], goal: F64, is_within_limit: Bool) -> Gauge {
   // A swing that only dips below the limit hasn't met it.
   crests = found.crests(points)
   is_met = is_within_limit and crests.last() is some(crest) and crest.value <= goal
@@ -58,12 +88,7 @@ pub fn of_error(passes: [Pass], measure: Size, limit: Limit) -> Gauge {
     trend.of_crests(crests, goal)
   }
 
-  Gauge { progress: progress_of(course, goal, is_met).after(latest.age), period: found.period }
-}
-
-fn swing_of_error(points: [Point], digit: F64) -> Swing? {
-  found = try swing.find(points, least_error_swing)
-  if digit > 0.0 and found.is_staircase(points) { none } else { found }
+  Gauge { progress: progress_of(course, goal, is_met), period: found.period }
 }
 
 // The swing finder sees the answer repeat a swing that's larger than its tolerance.

@@ -197,3 +197,13 @@ test "a swing that's printed on every fifth pass has its period in passes" {
 
   expect has_period(each(of_error(passes, 0, 1e-6), of_answer(passes, bracket())), 60.0)
 }
+
+test "an error that's switched on late, and sinks between zeros, is falling" {
+  gauge = force(each(230..260), n => if n >= 200.0 and n % 7.0 == 0.0 {
+    4.0 - 0.02 * n
+  } else {
+    -F64.infinity()
+  })
+
+  expect gauge.progress is :falling(_) and has_period(gauge, 7.0)
+}

@@ -20,10 +20,11 @@ pub fn of(passes: [Pass], quantity: Quantity) -> List<Point> {
   })
 }
 
-// Returns the size of each value as a power of ten. Zeros have no place on that scale.
-pub fn in_decades(points: [Point]) -> List<Point> {
+// Returns the size of each value as a power of ten. Zeros have no place on that scale, and are left
+// out unless they're given one.
+pub fn in_decades(points: [Point], zero: F64? = none) -> List<Point> {
   points.filter_map(point => if point.value == 0.0 {
-    none
+    zero.map(value => Point { ..point, value })
   } else {
     Point { ..point, value: point.value.abs().log10() }
   })

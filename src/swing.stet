@@ -24,7 +24,15 @@ pub fn find(points: [Point], least_size: F64) -> Swing? {
   var size = points.size
   while size >= fewest_points {
     if find_in(points.last_items(size), least_size) is some(swing) { return swing }
-    size = size * 2 / 3
+
+    // A cycle can be too short for the last stretch that's averaged, yet too long for the next.
+    shorter = size * 2 / 3
+    if shorter < most_points < size
+        and find_in(points.last_items(most_points), least_size) is some(swing) {
+      return swing
+    }
+
+    size = shorter
   }
 
   none
