@@ -717,3 +717,24 @@ test "an answer that has been exactly still is too early for seven passes after 
     },
   )
 }
+
+test "an error that swung and then stays at 0 no longer holds its run back" {
+  follow(
+    50,
+    1000,
+    n => contacts_pass(n, if n <= 40 { F64(2 + 2 * (n % 2)) } else { 0.0 }),
+    (pass, run) => {
+      expect run.verdict.outlook == :converging
+      if pass == 1000 { expect run.verdict.passes_left == 375 }
+    },
+  )
+}
+
+test "an error that rose and then stays at 0 doesn't keep the estimate away" {
+  log = pass_lines(
+    1,
+    1000,
+    n => contacts_pass(n, if n <= 20 { 0.001 * 1.1.pow(F64(n)) } else { 0.0 }),
+  )
+  expect standing(pump_with_log(log)) == (:converging, 1, 1000, 375)
+}
