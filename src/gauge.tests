@@ -207,3 +207,26 @@ test "an error that's switched on late, and sinks between zeros, is falling" {
 
   expect gauge.progress is :falling(_) and has_period(gauge, 7.0)
 }
+
+type Rest = Int where 0 <= it <= 300
+
+test "whatever an error did before, it has met its limit once it stays at 0" (
+  course: Course,
+  cycle: List<u8>,
+  length: Period,
+  repeats: Multiple,
+  rest: Rest,
+) {
+  set_time_limit(120s)
+  stop = length * repeats
+  beats = cycle.first_items(length)
+
+  // Until a whole cycle has gone by, the zeros could be part of its swing.
+  passes = samples.passes(stop + 70 + rest, n => {
+    at = n.to_int() else panic("a pass's number is whole")
+    beat = if beats.is_empty() { 1.0 } else { F64(beats[at % beats.size]) }
+    (if at <= stop { size_at(course, n) * beat } else { 0.0 }, 0.0, 0.0)
+  })
+
+  expect of_error(passes, 0, 1e-6) == Gauge { progress: :met }
+}
