@@ -206,10 +206,12 @@ once its answer seldom changes at all and its tolerance is less than its last di
 
 ### Zeros
 
-An error that keeps going to 0 and back is a swing like any other, and goes by its crests. Otherwise a
-0 meets its limit, and is left out of the trend and the plot. A swing has to keep a rhythm, and lone
-spikes more than about 40 passes apart may not be seen as one. A run with such an error can have an
-estimate on the passes where that's within its limit.
+An error that keeps going to 0 and back is a swing like any other, and goes by its crests. Otherwise, one
+whose last eight printed values are 0 has met its limit, whatever it did before. Fewer zeros than that
+are left out of its trend, and all are left out of the plot.
+
+A swing has to keep a rhythm, and lone spikes more than about 40 passes apart may not be seen as one. A
+run with such an error can have an estimate on the passes where that's within its limit.
 
 Two things may surprise you:
 - An error that's 0 on passes 1 to 99 and then 1e3 is too early on passes 100 to 106. It isn't rising at

@@ -49,9 +49,13 @@ pub fn of_error(passes: [Pass], measure: Size, limit: Limit) -> Gauge {
   Gauge { progress: progress.after(latest.age), period }
 }
 
-// A lone zero says nothing of the trend, so zeros only count as the bottom of a swing.
+// A lone zero says nothing of the trend, so zeros only count as the bottom of a swing, or when the
+// error has stayed there. What it did before that is over.
 fn of_error_values(values: [Point], goal: F64, is_within_limit: Bool) -> Gauge {
   if of_swing_to_zero(values, goal, is_within_limit) is some(gauge) { return gauge }
+  if values.last_items(trend.fewest_passes).all(point => point.value == 0.0) {
+    return Gauge { progress: :met }
+  }
 
   points = series.in_decades(values)
   digit = rounding.of_error(points)
