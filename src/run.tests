@@ -1,3 +1,4 @@
+import math
 import ./numbers
 import ./samples {
   converging_log, diverging_log, duct_heading, duct_log, duct_row, duct_rows, duct_with_log, news,
@@ -737,4 +738,50 @@ test "an error that rose and then stays at 0 doesn't keep the estimate away" {
     n => contacts_pass(n, if n <= 20 { 0.001 * 1.1.pow(F64(n)) } else { 0.0 }),
   )
   expect standing(pump_with_log(log)) == (:converging, 1, 1000, 375)
+}
+
+// The errors meet their limits from pass 132. The answer swings every 100 passes, by 50 at first.
+fn overshoot_pass(pass: Int, decay: F64, drift: F64 = 0.0) -> Text {
+  n = F64(pass)
+  s = 100.0 + 50.0 * decay.pow(n) * (math.tau * n / 100.0).cos() + drift * n
+  pump_pass(
+    pass,
+    r: numbers.scientific(0.8.pow(n), 6),
+    k: numbers.scientific(0.9.pow(n), 6),
+    s: numbers.scientific(s, 9),
+  )
+}
+
+test "an answer that overshoots and dies away isn't hopeless once its errors are met" {
+  follow(
+    132,
+    400,
+    n => overshoot_pass(n, decay: 0.98),
+    (pass, run) => {
+      expect not run.verdict.outlook.is_hopeless
+      if pass == 400 { expect run.verdict.outlook == :settled }
+    },
+  )
+}
+
+test "an overshoot is hopeless if it never dies away, or leaves a drift" {
+  endless = pump_with_log(pass_lines(1, 500, n => overshoot_pass(n, decay: 1.0)))
+  expect standing(endless) == (:oscillating, 1, 500, none)
+  drifting = pump_with_log(pass_lines(1, 1000, n => overshoot_pass(n, decay: 0.98, drift: 0.01)))
+  expect standing(drifting) == (:stalled, 1, 1000, none)
+}
+
+test "a slower overshoot isn't hopeless once it has turned twice" {
+  follow(
+    216,
+    720,
+    n => pump_pass(
+      n,
+      s: numbers.scientific(100.0 + 50.0 * 0.99.pow(F64(n)) * (F64(n) / 30.0).cos(), 9),
+    ),
+    (pass, run) => {
+      expect not run.verdict.outlook.is_hopeless
+      if pass == 720 { expect run.verdict.outlook == :settled }
+    },
+  )
 }
