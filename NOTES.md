@@ -56,6 +56,8 @@
 - The answer's trend can make a run hopeless only once all its errors meet their limits.
 - A converging run has no estimate while its answer isn't calming down, while an error that meets its
   limit is climbing, or while a fall is too faint to confirm.
+- An attempt may begin partway through an overshoot, so the answer's run-up to its first turn is
+  compared with only about as many passes before its second.
 - An answer that swings is calming down only if any drift beneath the swing is too, and its estimate is
   that of the slower of the two.
 - A run whose solver has stopped keeps its last outlook. Only "Quiet" shows that it has stopped.

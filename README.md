@@ -219,6 +219,20 @@ Two things may surprise you:
 - An answer that's exactly still for 99 passes and then steps by twice its tolerance is too early on
   those passes too.
 
+### An answer that overshoots
+
+A swing here runs from one turn of the answer to the next, and a turn counts once the answer has come
+back by more than its tolerance. From its second turn, an answer doesn't make its run hopeless while
+each swing in the later half of the attempt is at least a tenth smaller than the one before. That
+includes the swing under way, which may take up to twice as long as the last. The run needn't have an
+estimate meanwhile.
+
+A young swing can't always be told from a drift, so this rule has its limits:
+- Before its second turn, an answer that will die away can be called stalled or diverging. So can one
+  whose swings shrink by less than a tenth, until they've repeated a few times.
+- An answer that will go on to drift, or to swing for ever, is converging for as long as its swings fit
+  the rule.
+
 ## How long an estimate can outlast the progress
 
 A trend takes time to see through noise, and a quicker one would call more slow, noisy runs stalled.

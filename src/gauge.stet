@@ -2,6 +2,7 @@
 import ./criteria { Criteria, Limit }
 import ./kept
 import ./log_line { Pass }
+import ./overshoot
 import ./rounding
 import ./series { Point }
 import ./settling
@@ -126,15 +127,22 @@ pub fn of_answer(passes: [Pass], criteria: Criteria) -> Gauge {
   points = answers_of(passes)
 
   // This comes first, since the answer can look steady at the turn of a slow swing.
-  if swing.find(points, allowed) is some(found) {
-    progress = progress_of_swing(found, points, criteria.steady_passes, allowed)
-    return Gauge { progress: progress.after(latest.age), period: found.period }
+  found = swing.find(points, allowed)
+  if found is none and settling.is_answer_steady(criteria, passes) {
+    return Gauge { progress: :met }
   }
 
-  if settling.is_answer_steady(criteria, passes) { return Gauge { progress: :met } }
-  Gauge {
-    progress: progress_of_movement(points, criteria.steady_passes, allowed).after(latest.age),
+  var progress = if found is some(repeating) {
+    progress_of_swing(repeating, points, criteria.steady_passes, allowed)
+  } else {
+    progress_of_movement(points, criteria.steady_passes, allowed)
   }
+
+  if progress is :flat | :rising and overshoot.is_dying_away(points, allowed) {
+    progress = :falling(none)
+  }
+
+  Gauge { progress: progress.after(latest.age), period: found?.period }
 }
 
 fn progress_of_movement(answers: [Point], window: criteria.SteadyPasses, allowed: F64) -> Progress {
