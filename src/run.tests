@@ -785,3 +785,28 @@ test "a slower overshoot isn't hopeless once it has turned twice" {
     },
   )
 }
+
+// The outlook after 200 passes on which the answer takes these values in turn, the last on
+// pass 200.
+fn outlook_of_cycle(values: [Str], tolerance: criteria.Tolerance) -> outlook.Outlook {
+  log = pass_lines(1, 200, n => pump_pass(n, s: values[(n - 201).floor_mod(values.size)]))
+  pump_with_log(log, Criteria { ..samples.pump(), tolerance }).verdict.outlook
+}
+
+test "an answer that moves by exactly its tolerance is settled" {
+  expect outlook_of_cycle(["182.32", "182.31"], :absolute(0.01)) == :settled
+  expect outlook_of_cycle(["182.33", "182.32"], :absolute(0.01)) == :settled
+  expect outlook_of_cycle(["182.30", "182.25"], :absolute(0.05)) == :settled
+  expect outlook_of_cycle(["300.3", "300"], :percent(0.1)) == :settled
+}
+
+test "an answer that moves a little more than its tolerance isn't settled" {
+  expect outlook_of_cycle(["182.330001", "182.32"], :absolute(0.01)) != :settled
+  expect outlook_of_cycle(["300.3001", "300"], :percent(0.1)) != :settled
+}
+
+test "a swing of exactly the tolerance either way doesn't hold a run back" {
+  middle = each(18_200..18_240)
+  values = [1, 0, -1, 0].map(step => (F64(middle + step) / 100.0).to_fixed(2))
+  expect outlook_of_cycle(values.map(value => value[..]), :absolute(0.01)) == :settled
+}
