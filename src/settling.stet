@@ -2,6 +2,7 @@
 import ./criteria { Criteria, Limit, Tolerance }
 import ./kept
 import ./log_line { Pass }
+import ./printed
 import ./reading { Reading }
 
 // Rule 1 of NOTES.md, written out apart from the code that applies it.
@@ -23,13 +24,10 @@ spec fn has_stopped_moving(criteria: Criteria, answers: [Reading]) -> Bool {
   recent = answers.last_items(criteria.steady_passes)
   if recent.size < criteria.steady_passes { return false }
   :printed(present) = recent[recent.size - 1] else return false
-  allowed = match criteria.tolerance {
-    :absolute(amount) => amount
-    :percent(percent) => percent / 100.0 * present.abs()
-  }
-
   every found in recent {
-    found is :printed(answer) and answer.is_finite() and (answer - present).abs() <= allowed
+    found is :printed(answer)
+      and answer.is_finite()
+      and printed.is_within(criteria.tolerance, present, answer)
   }
 }
 
