@@ -13,7 +13,8 @@
 
 ## Rules that must always hold
 1. A run is called settled only when every error measure and its watched answer meet their limits
-   together, on its latest pass. A kept value doesn't count for that.
+   together, on its latest pass. A kept value doesn't count for that, and an answer that moved by more
+   than its tolerance, as printed, hasn't met it.
 2. Passes from an abandoned attempt never enter the retry's trend. Among starred passes, that takes an
    announcement, a printed number or a log that's written afresh.
 3. Stalled or worsening runs get no finishing estimate, once the trend can tell. README.md gives the
@@ -42,7 +43,8 @@
   keep. The values from before a long gap count again once the reading is back.
 - A value that has blown up is kept like any other, so its run stays diverging.
 - A run isn't settled while its answer repeats a swing that's larger than its tolerance, even if the
-  answer looks still at the turn. A swing has to repeat three times to be noticed.
+  answer looks still at the turn. A swing has to repeat three times to be noticed, and one of exactly
+  the tolerance either way doesn't count.
 - A run isn't settled while its latest pass has a reading that the watch list doesn't mention, since
   that may be a forgotten error measure.
 - An error has stalled if running for as long again wouldn't cut it by a fifth, or reach its limit.

@@ -34,10 +34,10 @@ That watches seven made-up solvers, which stop after five minutes.
 ```
 
 `limits` has each error measure. The `answer` has stopped moving when its last `steady_passes` values
-(10 by default) are all `within` that amount of the latest, or `within_percent` of it. `ignore` names
-readings that aren't errors. A relative `log` is found from the folder that you start the monitor in.
-`pass_column` is for a log that's a [table](#tables), and `log10` for one of
-[logarithms](#logarithms).
+(10 by default) are all `within` that amount of the latest, or `within_percent` of it. That goes by the
+numbers as they're printed, so 182.33 is within 0.01 of 182.32. `ignore` names readings that aren't
+errors. A relative `log` is found from the folder that you start the monitor in. `pass_column` is for a
+log that's a [table](#tables), and `log10` for one of [logarithms](#logarithms).
 
 A log and its folder needn't exist yet. If the folder doesn't, and the log has the same name as the
 saved list or one of its folders, you may find `Limits: denied a read of …` on the terminal after
@@ -269,8 +269,9 @@ guarantees: no limit is proved for the answer, or for an error that dips now and
   - Its latest pass prints every error and the answer, and nothing unlisted. An unlisted reading on an
     earlier pass doesn't count.
   - Every error is within its limit on that pass, even if that's only the dip of a swing.
-  - The answer has stopped moving. That's worked out in binary, so a move of exactly the tolerance may
-    count as too large.
+  - The answer has stopped moving. That's worked out in exact decimals, so a move of just the tolerance
+    meets it, and any more doesn't. That those decimals are the printed ones is only tested, for answers
+    of up to 12 digits.
   - No swing was found in the answer. One has to repeat three times, and until then a run can be called
     settled as its answer turns.
 - **Kept values.** A value is kept exactly when every pass since has left it out, and there are at most

@@ -99,11 +99,16 @@ fn of_error_swing(found: Swing, points: [Point], goal: F64, is_within_limit: Boo
 // The swing finder sees the answer repeat a swing that's larger than its tolerance.
 pub spec fn answer_swings(passes: [Pass], criteria: Criteria) -> Bool {
   kept.current(passes, :answer) is some(latest)
-    and swing.find(answers_of(passes), settling.allowed_movement(criteria.tolerance, latest.value))
-      is not none
+    and swing.find(answers_of(passes), least_answer_swing(criteria, latest.value)) is not none
 }
 
 fn answers_of(passes: [Pass]) -> List<Point> { series.of(passes, :answer) }
+
+// A swing is measured in binary, which could make one of exactly the tolerance seem a little more.
+fn least_answer_swing(criteria: Criteria, answer: F64) -> F64 {
+  allowed = settling.allowed_movement(criteria.tolerance, answer)
+  allowed + 4.0 * F64.epsilon() * (answer.abs() + allowed)
+}
 
 // The answer is judged like an error, whose size is how far the answer moves.
 pub fn of_answer(passes: [Pass], criteria: Criteria) -> Gauge {
@@ -124,10 +129,11 @@ pub fn of_answer(passes: [Pass], criteria: Criteria) -> Gauge {
   }
 
   allowed = settling.allowed_movement(criteria.tolerance, latest.value)
+  least_swing = least_answer_swing(criteria, latest.value)
   points = answers_of(passes)
 
   // This comes first, since the answer can look steady at the turn of a slow swing.
-  found = swing.find(points, allowed)
+  found = swing.find(points, least_swing)
   if found is none and settling.is_answer_steady(criteria, passes) {
     return Gauge { progress: :met }
   }
@@ -138,7 +144,7 @@ pub fn of_answer(passes: [Pass], criteria: Criteria) -> Gauge {
     progress_of_movement(points, criteria.steady_passes, allowed)
   }
 
-  if progress is :flat | :rising and overshoot.is_dying_away(points, allowed) {
+  if progress is :flat | :rising and overshoot.is_dying_away(points, least_swing) {
     progress = :falling(none)
   }
 

@@ -56,15 +56,17 @@ pub fn is_answer_steady(criteria: Criteria, passes: [Pass]) -> Bool {
   recent = kept.last_readings(passes, :answer, criteria.steady_passes)
   if recent.size < criteria.steady_passes { return false }
   present = recent[recent.size - 1].value() else return false
-  allowed = allowed_movement(criteria.tolerance, present)
   for found in recent {
     answer = found.value() else return false
-    if not (answer.is_finite() and (answer - present).abs() <= allowed) { return false }
+    if not (answer.is_finite() and printed.allows(criteria.tolerance, present, answer)) {
+      return false
+    }
   }
 
   true
 }
 
+// This is in binary, so it will do for a trend or a plot, but not to decide a tie.
 pub fn allowed_movement(tolerance: Tolerance, answer: F64) -> F64 {
   match tolerance {
     :absolute(amount) => amount
