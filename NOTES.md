@@ -1,15 +1,7 @@
 # Notes
 
 ## Open questions
-- **May a run be called settled on a kept value?** The ticket says that the outlook goes by kept values,
-  but it doesn't name rule 1, and an old value can't show that the limits are met together now. So we
-  keep rule 1: a run is settled only on a pass that prints every error and the answer. Between those
-  it goes by its trends, so it's usually converging with 1 to go, and is saved. It stays so if the
-  solver stops there, or never prints them all on one pass.
-- **Is `k=N/A` or `k=` left out?** By the ticket's words it isn't, since its name is on the line, so it's
-  missing and leaves nothing to keep. For rule 11, an empty or N/A cell is the same as an absent name.
-- **Is `pass 63`, with every reading left out, a pass?** It stays other output, since it looks like
-  `Iteration 63 begins`. A row such as `63, , ,` is a pass as before, and now keeps every value.
+None.
 
 ## Rules that must always hold
 1. A run is called settled only when every error measure and its watched answer meet their limits
@@ -29,7 +21,7 @@
 10. In a table, a reading comes only from the column that has its name in the latest heading, and a
     row that doesn't fit gives none.
 11. The same passes get the same outlook and estimate, whether they're printed as a table or as
-    `name=value`.
+    `name=value`. An empty or N/A cell is the same as a name that's absent.
 12. The rules for tables and logarithms change no answer for an entry that has neither `pass_column`
     nor `log10`.
 13. A kept value never counts as a new one in a trend, a swing or a plot.

@@ -92,17 +92,23 @@ is never judged, so filter the remark out.
 An error or the answer is left out when its name isn't on the line, or its cell is empty or N/A. The
 value last printed for it in that attempt is then kept, for up to 50 of the log's passes in a row.
 After that, or if there's none, it's missing. A reading that has no value for another reason is missing
-at once, and leaves nothing to keep. That goes for `k=0,5`, `k=N/A`, a row that doesn't fit and a
-heading that lacks the column. A `name=value` line still needs a reading that isn't ignored to be a
-pass.
+at once, and leaves nothing to keep. That goes for `k=0,5`, a row that doesn't fit and a heading that
+lacks the column.
 
 The outlook, the worst error and the details go by the kept value, and the details say which pass it's
 from. Trends, swings, plots and `steady_passes` skip the passes that left it out, so a trend takes
 eight printed values. An estimate counts from the latest pass, and is at least 1.
 
-**A run is settled only on a pass that prints every error and the answer,** since a kept value can't
-show that they meet their limits together. Between such passes a finished run is usually converging
-with 1 to go, and is saved. So have the solver print them all on its last pass.
+This has three limits:
+- **A kept value never settles a run,** since it can't show that the limits are met together. A run is
+  settled only on a pass that prints every error and the answer. Between such passes a finished run is
+  usually converging with 1 to go, and is saved. It stays so if the solver stops there, so have the
+  solver print them all on its last pass.
+- **`k=N/A` or `k=` is missing,** and not left out, since its name is on the line. So it leaves nothing
+  to keep, unlike an empty or N/A cell in a table.
+- **`pass 63` with no readings is other output,** since it looks like `Iteration 63 begins`. A
+  `name=value` line needs a reading that isn't ignored to be a pass. A row such as `63, , ,` is a pass,
+  and keeps every value.
 
 ### Tables
 
