@@ -370,3 +370,42 @@ test "an answer is hopeless in the end if its swings don't shrink, or leave a dr
   verdict = assess(pump(), overshoots(count, cycle, phase, share, drift))
   expect verdict.outlook.is_hopeless and verdict.passes_left is none
 }
+
+type Beat = Int where 2 <= it <= 8
+
+test "however it's rounded, an error that swings and sinks steadily isn't hopeless" (
+  form: Form,
+  pace: Pace,
+  depth: Depth,
+  beat: Beat,
+) {
+  (slow, low) = (F64(pace + 100), each(0.3, 0.0))
+  (outlook, _) = judge((pace + 100) * depth / 100, n => {
+    dip = if n % F64(beat) == 0.0 { 1.0 } else { low }
+    (as_read(form, dip * 0.1.pow(n / slow)), 0.0, 5.0)
+  })
+
+  expect not outlook.is_hopeless
+}
+
+test "an answer with two decimals isn't hopeless while its swing dies away" (
+  pace: Pace,
+  beat: Beat,
+  part: Percent,
+) {
+  // After three decades it swings by 0.02 either way.
+  passes = samples.passes(3 * (pace + 100) * part / 100, n => {
+    size = 20.0 * 0.1.pow(n / F64(pace + 100))
+    (0.0, 0.0, (100.0 + size * wave(n / F64(beat) + 0.25, 1.0)).round_to(2))
+  })
+
+  expect not assess(pump(), passes).outlook.is_hopeless
+}
+
+// It moves by almost exactly one in its last digit on each pass, and now and then by two.
+test "a calming answer isn't diverging when its rounded movement goes up by a digit" {
+  rate = 0.1.pow(1.0 / 402.0)
+  size = 10.0 / (rate.pow(-9.0) - 1.0)
+  passes = samples.passes(820, n => (0.0, 0.0, (100.0 + size * rate.pow(n)).round_to(2)))
+  expect assess(pump(), passes).outlook == :converging
+}

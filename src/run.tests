@@ -810,3 +810,12 @@ test "a swing of exactly the tolerance either way doesn't hold a run back" {
   values = [1, 0, -1, 0].map(step => (F64(middle + step) / 100.0).to_fixed(2))
   expect outlook_of_cycle(values.map(value => value[..]), :absolute(0.01)) == :settled
 }
+
+test "a swing that sinks is converging, though its crests are printed with six decimals" {
+  follow(
+    1200,
+    1320,
+    n => pump_pass(n, r: (0.99.pow(F64(n)) * F64(1 + 2 * (n % 2))).to_fixed(6)),
+    (_, run) => { expect run.verdict.outlook == :converging },
+  )
+}
