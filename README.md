@@ -202,13 +202,13 @@ judged yet, since stopping a good run costs a night. Acknowledging a run doesn't
 
 A slow fall repeats each value until its last printed digit changes, and that isn't a stall. An error
 that's going down such steps is converging until it has rested on one value for more than four times as
-long as it did on the last few. The trend of an answer's movement likewise allows for two steps of its
-last digit. A run still has no estimate while an error above its limit hasn't come down in its last
-eight printed values, so a coarse log's estimate comes and goes.
+long as it did on the last few. The crests of a swing are treated alike, and the trend of an answer
+allows for a few steps of its last digit. A run still has no estimate while an error above its limit
+hasn't come down in its last eight printed values, so a coarse log's estimate comes and goes.
 
 A real stall shows later for this, and so does a rounded answer that stops calming down. A good run can
 still look hopeless on the first few steps of a very coarse log, such as one with a single digit, or
-once its answer seldom changes at all and its tolerance is less than its last digit.
+once its answer has moved by just a digit or two for a long time, and that's more than its tolerance.
 
 ### Zeros
 

@@ -90,7 +90,7 @@ fn of_error_swing(found: Swing, points: [Point], goal: F64, is_within_limit: Boo
   course: Trend = if trend.has_jumped(points, found.period) {
     :rising
   } else {
-    trend.of_crests(crests, goal)
+    trend.of_crests(crests, goal, rounding.of_error(crests))
   }
 
   Gauge { progress: progress_of(course, goal, is_met), period: found.period }
@@ -168,11 +168,19 @@ fn progress_of_swing(
 ) -> Progress {
   goal = allowed.log10()
   sizes = found.sizes(answers)
-  progress = progress_of(trend.of_crests(series.in_decades(sizes), goal), goal, is_met: false)
+  is_staircase = found.is_staircase(answers)
+  digit = if is_staircase {
+    0.0
+  } else {
+    rounding.of_movement(answers, sizes[sizes.size - 1].value)
+  }
+
+  progress =
+    progress_of(trend.of_crests(series.in_decades(sizes), goal, digit), goal, is_met: false)
 
   // A rounded answer's steps are all of one size, however it calms down.
   if progress is :flat | :rising
-      and found.is_staircase(answers)
+      and is_staircase
       and progress_of_movement(answers, window, allowed) is :falling(_) {
     return :falling(none)
   }

@@ -25,9 +25,10 @@ pub fn of_error(points: [Point]) -> F64 {
   digit
 }
 
-// The digit of an answer's movement, which is a whole number of steps in the answer's last digit.
+// The digit of an answer's movement. That's two steps in the answer's last digit, since both of its
+// ends are rounded.
 pub fn of_movement(answers: [Point], moved: F64) -> F64 {
   values = answers.chunks_by(point => point.value.bits()).last_items(telling_values)
   place = values.filter_map(same => same[0].value.decimal_digits()?.1).min() else return 0.0
-  (1.0 + F64.from_decimal(1, place) / moved).log10()
+  (1.0 + F64.from_decimal(2, place) / moved).log10()
 }

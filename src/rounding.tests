@@ -18,5 +18,5 @@ test "a smooth fall, a rise and a single step down aren't rounding" {
 
 test "an answer's digit is that of its recent values, even if the latest ends in zeros" {
   answers = points(100, n => if n < 20 { 100.01 } else { 100.0 })
-  expect of_movement(answers, moved: 0.01).is_near(2.0.log10(), 1e-12)
+  expect of_movement(answers, moved: 0.02).is_near(2.0.log10(), 1e-12)
 }

@@ -104,13 +104,11 @@ fn correlation(wobble: [Point], lag: Size) -> F64 {
 
 fn products(a: [Point], b: [Point]) -> F64 { math.sum_of_pairs(a, b, (x, y) => x.value * y.value) }
 
-// Returns whether the swing is just the steps of a rounded curve, which rests on some values but
-// never turns back.
+// Returns whether the swing could be just the steps of a rounded curve, since it never turns back.
 pub fn Swing.is_staircase(self, points: [Point]) -> Bool {
   recent = points.last_items(fewest_repeats * @repeat_size)
   steps = List.filled_by(max(recent.size - 1, 0), at => recent[at + 1].value - recent[at].value)
-  steps.any(step => step == 0.0)
-    and (steps.all(step => step <= 0.0) or steps.all(step => step >= 0.0))
+  steps.all(step => step <= 0.0) or steps.all(step => step >= 0.0)
 }
 
 // Returns the highest value of each repeat. These show whether the swing is sinking, wherever in

@@ -43,13 +43,7 @@ const recent_points = 12
 // is one step of its rounding.
 pub fn of_passes(points: [Point], limit: F64, digit: F64 = 0.0) -> Trend {
   if points.size < fewest_passes { return :too_few }
-  as_printed = judge(points, fewest_passes, limit, digit: 0.0)
-  if digit == 0.0 { return as_printed }
-  :falling(descent) = judge(points, fewest_passes, limit, digit) else return as_printed
-
-  // Rounding could just as well hide a floor, so it never earns a run an estimate.
-  is_seen = as_printed is :falling(seen) and seen.is_confirmed
-  :falling(Descent { ..descent, is_confirmed: is_seen })
+  judge_rounded(points, fewest_passes, limit, digit)
 }
 
 // Returns whether an error that swings with this period has jumped far above its last crest. The
@@ -61,9 +55,19 @@ pub fn has_jumped(points: [Point], period: F64) -> Bool {
 }
 
 // The trend of an error that swings, given the top of each swing.
-pub fn of_crests(crests: [Point], limit: F64) -> Trend {
+pub fn of_crests(crests: [Point], limit: F64, digit: F64 = 0.0) -> Trend {
   if crests.size < fewest_crests { return :too_few }
-  judge(crests, fewest_crests, limit, digit: 0.0)
+  judge_rounded(crests, fewest_crests, limit, digit)
+}
+
+fn judge_rounded(points: [Point], fewest: Size, limit: F64, digit: F64) -> Trend {
+  as_printed = judge(points, fewest, limit, digit: 0.0)
+  if digit == 0.0 { return as_printed }
+  :falling(descent) = judge(points, fewest, limit, digit) else return as_printed
+
+  // Rounding could just as well hide a floor, so it never earns a run an estimate.
+  is_seen = as_printed is :falling(seen) and seen.is_confirmed
+  :falling(Descent { ..descent, is_confirmed: is_seen })
 }
 
 fn judge(points: [Point], fewest: Size, limit: F64, digit: F64) -> Trend {
