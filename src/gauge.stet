@@ -168,6 +168,8 @@ fn progress_of_swing(
 ) -> Progress {
   goal = allowed.log10()
   sizes = found.sizes(answers)
+
+  // A rounded drift's steps differ by a digit now and then, which mustn't pass for dying away.
   is_staircase = found.is_staircase(answers)
   digit = if is_staircase {
     0.0
@@ -178,7 +180,7 @@ fn progress_of_swing(
   progress =
     progress_of(trend.of_crests(series.in_decades(sizes), goal, digit), goal, is_met: false)
 
-  // A rounded answer's steps are all of one size, however it calms down.
+  // Nor need they shrink as a rounded answer calms down, so a staircase also goes by its movement.
   if progress is :flat | :rising
       and is_staircase
       and progress_of_movement(answers, window, allowed) is :falling(_) {

@@ -8,8 +8,8 @@ const longest_rest = 4
 // It takes several values to show their last digit, since zeros at the end don't survive reading.
 const telling_stairs = 12
 
-// The digit of an error, whose points are in decades. A rounded fall is a staircase, in whatever
-// form it's printed. This is 0 unless the error is still going down one.
+// The digit of an error or its crests, in decades. A rounded fall is a staircase, in whatever form
+// it's printed. This is 0 unless the points are still going down one.
 pub fn of_error(points: [Point]) -> F64 {
   stairs = last_stairs(points)
   var digit = 0.0, since = 0
