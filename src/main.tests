@@ -8,6 +8,7 @@ import server/scenarios {
   HostProcess, becomes_true, main_host, read_file, remove_file, run_command, set_disk_fault,
   start_command, write_file,
 }
+import ./numbers
 import ./run
 import ./samples { converging_log, diverging_log, settled_log, stalled_log }
 
@@ -69,6 +70,42 @@ test "s saves the runs that are worth continuing, as they are at that moment" wi
     program.type_text("s")
     expect_shown(program, "Saved 0 runs")
     expect read_file(out) == "run,log,outlook,pass,passes_to_go\n"
+  })
+}
+
+const pump_entry =
+  `[{"log": "a.log", "limits": {"r": 1e-6, "k": 1e-6}, "answer": "s", "within": 0.01}]`
+
+test "a double quote in a run's name is doubled in the saved list" with scenarios {
+  scenarios.run(main, autostart: false, () => {
+    write_file("night.json", pump_entry.replace(`"log"`, `"name": "pipe 2\" bore", "log"`))
+    write_file("a.log", samples.pass_lines(1, 63, n => {
+      (r, k) = (numbers.scientific(0.8.pow(F64(n)), 6), numbers.scientific(0.9.pow(F64(n)), 6))
+      samples.pump_pass(n, r, k)
+    }))
+
+    program = start_command("night.json", has_terminal: true)
+    expect_shown(program, "converging")
+    program.type_text("s")
+    expect_shown(program, "Saved 1 run")
+    expect read_file("continue.csv")?.lines()[1] == `"pipe 2"" bore",a.log,converging,63,69`
+  })
+}
+
+test "a log that's moved away and back goes on with its attempt, but isn't acknowledged"
+    with scenarios {
+  scenarios.run(main, autostart: false, () => {
+    write_file("night.json", pump_entry)
+    write_file("a.log", samples.pass_lines(1, 40, n => samples.pump_pass(n, r: "0.01")))
+    program = start_command("night.json", has_terminal: true)
+    expect_shown(program, "a.log ! stalled 1 40")
+    program.type_text("a")
+    expect_shown(program, "a.log ✓ stalled 1 40")
+
+    main_host().run_function(() => io.rename("a.log", "away.log") catch e { panic("{e}") })
+    expect_shown(program, "a.log no log")
+    main_host().run_function(() => io.rename("away.log", "a.log") catch e { panic("{e}") })
+    expect_shown(program, "a.log ! stalled 1 40")
   })
 }
 

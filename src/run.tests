@@ -819,3 +819,39 @@ test "a swing that sinks is converging, though its crests are printed with six d
     (_, run) => { expect run.verdict.outlook == :converging },
   )
 }
+
+test "an error that's printed on every fifth pass has met its limit at its eighth printed 0" {
+  (last, left) = each<(Int, Int?)>((79, none), (80, 1295))
+  log = pass_lines(1, last, n => {
+    line = contacts_pass(n, if n <= 40 and n % 5 == 0 { 0.001 * 1.1.pow(F64(n)) } else { 0.0 })
+    if n % 5 == 0 { line } else { line.replace(" k=0", "") }
+  })
+
+  expect standing(pump_with_log(log)) == (:converging, 1, last, left)
+}
+
+test "a logarithm that keeps going to -Inf and back is oscillating" {
+  log = pass_lines(1, 100, n => {
+    pump_pass(n, r: (-0.01 * F64(n)).to_fixed(2), k: if n % 2 == 1 { "0.6" } else { "-Inf" })
+  })
+
+  run = pump_with_log(log, Criteria { ..samples.pump(), is_log10: true })
+  expect standing(run) == (:oscillating, 1, 100, none) and not is_saved(run)
+}
+
+test "a negative answer in a Fortran table may move by exactly its tolerance, and no more" {
+  (odd, is_settled) = each(("-1.8233D+02", true), ("-1.823301D+02", false))
+  rows = pass_lines(1, 200, n => "{n} 1e-9 1e-9 {if n % 2 == 1 { odd } else { "-1.8232D+02" }}")
+  run = pump_with_log("iter r k s\n{rows}", pump_table())
+  expect (run.verdict.outlook == :settled) == is_settled
+}
+
+test "an unlisted reading holds a run back only on the pass that has it" {
+  (last, expected) = each<(Int, outlook.Outlook)>((140, :incomplete), (141, :settled))
+  log = pass_lines(1, last, n => {
+    (r, k) = (numbers.scientific(0.8.pow(F64(n)), 6), numbers.scientific(0.9.pow(F64(n)), 6))
+    pump_pass(n, r, k) + if n == 140 { " eps=5" } else { "" }
+  })
+
+  expect standing(pump_with_log(log)) == (expected, 1, last, none)
+}

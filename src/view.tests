@@ -1,5 +1,6 @@
 // A Session runs the view with no terminal.
 import ./criteria
+import ./numbers
 import ./run { Run }
 import ./samples { converging_log, diverging_log, run_with_log, settled_log, stalled_log }
 
@@ -222,4 +223,23 @@ test "a kept value isn't plotted" {
   expect screen_of(run, "v").contains("pass 5 160")
   expect screen_of(run, "vz").contains("pass 65 160")
   expect screen_of(samples.pump_with_log(samples.every_fifth("rk", 1, 63))).contains("pass 5 60")
+}
+
+test "the details say why a small error that climbs leaves its run with no estimate" {
+  log = samples.pass_lines(1, 60, n => {
+    k = numbers.scientific(1e-12 * 1.1.pow(F64(n)), 6)
+    samples.pump_pass(n, numbers.scientific(0.99.pow(F64(n)), 6), k)
+  })
+
+  screen = screen_of(samples.pump_with_log(log))
+  expect screen.contains("pump converging 1 60 - r")
+  expect screen.contains("k 3.04e-10 limit 1.00e-6 met, but climbing")
+}
+
+test "the worst error goes by its size, and NaN is worse than any" {
+  (readings, row) = each(
+    ("r=0.2 k=-0.5", "pump too early 1 1 - k 5.0e-1"),
+    ("r=1e300 k=NaN", "pump ! diverging 1 1 - k NaN"),
+  )
+  expect screen_of(samples.pump_with_log("pass 1 {readings} s=100\n")).contains(row)
 }
