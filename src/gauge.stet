@@ -1,12 +1,5 @@
-// How one error measure, or the watched answer, is getting on.
-import ./criteria { Criteria, Limit }
-import ./kept
-import ./log_line { Pass }
-import ./overshoot
-import ./rounding
-import ./series { Point }
-import ./settling
-import ./swing { Swing }
+// What can be said of one error measure, or of the watched answer. error_gauge.stet and
+// answer_gauge.stet have the rules for each.
 import ./trend { Trend }
 
 pub type Progress =
@@ -21,223 +14,21 @@ pub type Progress =
   | too_few
   | missing
 
+// The progress of a size that still has to come down to `goal`, which is in decades.
+pub fn Progress.toward(goal: F64, course: Trend) -> Progress {
+  match course {
+    :falling(descent) => :falling(descent.passes_to(goal))
+    :flat => :flat
+    :rising => :rising
+    :too_few => :too_few
+  }
+}
+
 // A trend counts from the last value that was printed, and an estimate from the latest pass.
-fn Progress.after(self, passes: Int) -> Progress {
+pub fn Progress.after(self, passes: Int) -> Progress {
   :falling(some(needed)) = self else return self
   :falling(max(needed - passes, 1))
 }
 
 // `period` is that of a repeating swing, in passes.
 pub data Gauge { progress: Progress, period: F64? = none }
-
-// An error's swing is reported from about 6% either way. Less may just be the log's rounding.
-const least_error_swing = 0.025
-
-// In a swing, 0 is taken to be this many decades below both the limit and the error's other values.
-const depth_of_zero = 6.0
-
-// A swing's middle can seem to shift by up to this share of its size, when it isn't drifting.
-const least_drift = 0.03
-
-pub fn of_error(passes: [Pass], measure: Size, limit: Limit) -> Gauge {
-  if passes.is_empty() { return Gauge { progress: :too_few } }
-  latest = kept.current(passes, :error(measure)) else return Gauge { progress: :missing }
-  if not latest.value.is_finite() { return Gauge { progress: :blown_up } }
-
-  values = series.of(passes, :error(measure))
-  is_within_limit = settling.is_within_limit(latest.value, limit)
-  Gauge { progress, period } = of_error_values(values, limit.log10(), is_within_limit)
-  Gauge { progress: progress.after(latest.age), period }
-}
-
-// A lone zero says nothing of the trend, so zeros only count as the bottom of a swing, or when the
-// error has stayed there. What it did before that is over.
-fn of_error_values(values: [Point], goal: F64, is_within_limit: Bool) -> Gauge {
-  if of_swing_to_zero(values, goal, is_within_limit) is some(gauge) { return gauge }
-  if values.last_items(trend.fewest_passes).all(point => point.value == 0.0) {
-    return Gauge { progress: :met }
-  }
-
-  points = series.in_decades(values)
-  digit = rounding.of_error(points)
-  if swing.find(points, least_error_swing) is some(found)
-      and not (digit > 0.0 and found.is_staircase(points)) {
-    return of_error_swing(found, points, goal, is_within_limit)
-  }
-
-  Gauge { progress: progress_of(trend.of_passes(points, goal, digit), goal, is_within_limit) }
-}
-
-// Returns none unless the error keeps going to 0 and back.
-fn of_swing_to_zero(values: [Point], goal: F64, is_within_limit: Bool) -> Gauge? {
-  last_zero = try values.find_last_where(point => point.value == 0.0)
-  first_other = try values.find_where(point => point.value != 0.0)
-
-  (lowest, _) = series.extent(series.in_decades(values))
-  points = series.in_decades(values, zero: min(lowest, goal) - depth_of_zero)
-  found = try swing.find(points, least_error_swing)
-  if points.size - last_zero > 2 * found.repeat_size { return none }
-
-  // The repeats before an equation was switched on would make its crests seem to rise.
-  start = max(first_other + 1 - found.repeat_size, 0)
-  of_error_swing(found, points[start..], goal, is_within_limit)
-}
-
-fn of_error_swing(found: Swing, points: [Point], goal: F64, is_within_limit: Bool) -> Gauge {
-  // A swing that only dips below the limit hasn't met it.
-  crests = found.crests(points)
-  is_met = is_within_limit and crests.last() is some(crest) and crest.value <= goal
-  course: Trend = if trend.has_jumped(points, found.period) {
-    :rising
-  } else {
-    trend.of_crests(crests, goal, rounding.of_error(crests))
-  }
-
-  Gauge { progress: progress_of(course, goal, is_met), period: found.period }
-}
-
-// The swing finder sees the answer repeat a swing that's larger than its tolerance.
-pub spec fn answer_swings(passes: [Pass], criteria: Criteria) -> Bool {
-  kept.current(passes, :answer) is some(latest)
-    and swing.find(answers_of(passes), least_answer_swing(criteria, latest.value)) is not none
-}
-
-fn answers_of(passes: [Pass]) -> List<Point> { series.of(passes, :answer) }
-
-// A swing is measured in binary, which could make one of exactly the tolerance seem a little more.
-fn least_answer_swing(criteria: Criteria, answer: F64) -> F64 {
-  allowed = settling.allowed_movement(criteria.tolerance, answer)
-  allowed + 4.0 * F64.epsilon() * (answer.abs() + allowed)
-}
-
-// The answer is judged like an error, whose size is how far the answer moves.
-pub fn of_answer(passes: [Pass], criteria: Criteria) -> Gauge {
-  claim if result.progress is :met { settling.is_answer_steady(criteria, passes) }
-  claim if result.progress is not (:missing | :blown_up) {
-    (result.period is not none) == answer_swings(passes, criteria)
-  }
-
-  claim if settling.meets_every_limit(criteria, passes) {
-    result.progress is not (:missing | :blown_up)
-  }
-
-  if passes.is_empty() { return Gauge { progress: :too_few } }
-  latest = kept.current(passes, :answer) else return Gauge { progress: :missing }
-  if not latest.value.is_finite() { return Gauge { progress: :blown_up } }
-  if kept.last_readings(passes, :answer, criteria.steady_passes).any(answer => answer is :missing) {
-    return Gauge { progress: :missing }
-  }
-
-  allowed = settling.allowed_movement(criteria.tolerance, latest.value)
-  least_swing = least_answer_swing(criteria, latest.value)
-  points = answers_of(passes)
-
-  // This comes first, since the answer can look steady at the turn of a slow swing.
-  found = swing.find(points, least_swing)
-  if found is none and settling.is_answer_steady(criteria, passes) {
-    return Gauge { progress: :met }
-  }
-
-  var progress = if found is some(repeating) {
-    progress_of_swing(repeating, points, criteria.steady_passes, allowed)
-  } else {
-    progress_of_movement(points, criteria.steady_passes, allowed)
-  }
-
-  if progress is :flat | :rising and overshoot.is_dying_away(points, least_swing) {
-    progress = :falling(none)
-  }
-
-  Gauge { progress: progress.after(latest.age), period: found?.period }
-}
-
-fn progress_of_movement(answers: [Point], window: criteria.SteadyPasses, allowed: F64) -> Progress {
-  goal = allowed.log10()
-  movements = series.in_decades(movements_of(answers, window))
-  latest = movements.last() else return :too_few
-  digit = rounding.of_movement(answers, 10.0.pow(latest.value))
-  progress_of(trend.of_passes(movements, goal, digit), goal, is_met: false)
-}
-
-// The swing has to die away, and so does any drift beneath it.
-fn progress_of_swing(
-  found: Swing,
-  answers: [Point],
-  window: criteria.SteadyPasses,
-  allowed: F64,
-) -> Progress {
-  goal = allowed.log10()
-  sizes = found.sizes(answers)
-
-  // A rounded drift's steps differ by a digit now and then, which mustn't pass for dying away.
-  is_staircase = found.is_staircase(answers)
-  digit = if is_staircase {
-    0.0
-  } else {
-    rounding.of_movement(answers, sizes[sizes.size - 1].value)
-  }
-
-  progress =
-    progress_of(trend.of_crests(series.in_decades(sizes), goal, digit), goal, is_met: false)
-
-  // Nor need they shrink as a rounded answer calms down, so a staircase also goes by its movement.
-  if progress is :flat | :rising
-      and is_staircase
-      and progress_of_movement(answers, window, allowed) is :falling(_) {
-    return :falling(none)
-  }
-
-  :falling(some(for_swing)) = progress else return progress
-
-  // Each shift of the middle is over enough whole repeats to cover the window.
-  middles = found.middles(answers)
-  repeats = (window - 1).ceil_div(found.repeat_size)
-  if middles.size <= repeats { return :falling(none) }
-  shifts = List.filled_by(middles.size - repeats, at => {
-    Point {
-      ..middles[at + repeats],
-      value: (middles[at + repeats].value - middles[at].value).abs(),
-    }
-  })
-
-  allowed_shift = allowed * F64(repeats * found.repeat_size) / F64(window - 1)
-  hidden_shift = least_drift * sizes[sizes.size - 1].value
-  if shifts[shifts.size - 1].value <= max(allowed_shift, hidden_shift) { return progress }
-
-  drift_goal = allowed_shift.log10()
-  :falling(descent) =
-    trend.of_crests(series.in_decades(shifts), drift_goal) else return :falling(none)
-  :falling(descent.passes_to(drift_goal).map(for_drift => max(for_drift, for_swing)))
-}
-
-fn progress_of(found: Trend, goal: F64, is_met: Bool) -> Progress {
-  match found {
-    :rising => if is_met { :slipping } else { :rising }
-    _ if is_met => :met
-    :falling(descent) => :falling(descent.passes_to(goal))
-    :flat => :flat
-    :too_few => :too_few
-  }
-}
-
-// Returns how far the answer had lately moved, as of each pass. Wide windows overlap so much that
-// most of them are skipped, which keeps the work in proportion to the passes.
-fn movements_of(answers: [Point], window: criteria.SteadyPasses) -> List<Point> {
-  var movements = List<Point>(), end = answers.size
-  while end >= window {
-    movements.push(Point { ..answers[end - 1], value: movement(answers[end - window..end]) })
-    end -= max(window / 8, 1)
-  }
-
-  movements.reverse()
-  movements
-}
-
-// Returns how far the last of these answers is from the one that's least like it.
-fn movement(answers: [Point]) -> F64 {
-  require not answers.is_empty()
-
-  (low, high) = series.extent(answers)
-  present = answers[answers.size - 1].value
-  max(high - present, present - low)
-}

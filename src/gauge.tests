@@ -1,14 +1,17 @@
 import random
 import ./samples { bracket, wave }
+import ./error_gauge
+import ./answer_gauge
+import ./log_line
 
 // The force's limit is 1e-6.
 fn force(count: Size, decades: fn(F64) -> F64) -> Gauge {
-  of_error(samples.passes(count, n => (10.0.pow(decades(n)), 0.0, 0.0)), 0, 1e-6)
+  error_gauge.of(samples.passes(count, n => (10.0.pow(decades(n)), 0.0, 0.0)), 0, 1e-6)
 }
 
 // The stress may move by 0.5 in three passes.
 fn stress(count: Size, value: fn(F64) -> F64) -> Gauge {
-  of_answer(samples.passes(count, n => (0.0, 0.0, value(n))), bracket())
+  answer_gauge.of(samples.passes(count, n => (0.0, 0.0, value(n))), bracket())
 }
 
 fn has_period(gauge: Gauge, period: F64) -> Bool {
@@ -56,8 +59,8 @@ test "a reading that's absent or not a number has no trend" {
   var passes = samples.passes(30, n => (1.0 / n, 0.0, 1.0 / n))
   passes[29].errors[0] = :missing
   passes[28].answer = :missing
-  expect of_error(passes, 0, 1e-6).progress == :missing
-  expect of_answer(passes, bracket()).progress == :missing
+  expect error_gauge.of(passes, 0, 1e-6).progress == :missing
+  expect answer_gauge.of(passes, bracket()).progress == :missing
   expect force(30, n => if n < 30.0 { -n } else { F64.nan() }).progress == :blown_up
   expect stress(30, n => if n < 30.0 { 1.0 } else { F64.infinity() }).progress == :blown_up
 }
@@ -166,7 +169,7 @@ test "passes that leave a reading out change nothing in its gauge, except to cou
   last_printed = each(7, 40) * stride
   var passes =
     samples.passes(last_printed + gap, n => (size_at(course, n), 0.0, size_at(course, n)))
-  var printed = List<Pass>()
+  var printed = List<log_line.Pass>()
   for edit pass in passes {
     is_due = pass.number % stride == 0 and not skipped.any(number => number == pass.number)
     if pass.number == last_printed or (pass.number < last_printed and is_due) {
@@ -178,8 +181,8 @@ test "passes that leave a reading out change nothing in its gauge, except to cou
   }
 
   (found, plain) = each(
-    (of_error(passes, 0, 1e-6), of_error(printed, 0, 1e-6)),
-    (of_answer(passes, bracket()), of_answer(printed, bracket())),
+    (error_gauge.of(passes, 0, 1e-6), error_gauge.of(printed, 0, 1e-6)),
+    (answer_gauge.of(passes, bracket()), answer_gauge.of(printed, bracket())),
   )
   expect found.period == plain.period
   if plain.progress is :falling(some(left)) {
@@ -195,7 +198,7 @@ test "a swing that's printed on every fifth pass has its period in passes" {
     if pass.number % 5 != 0 { (pass.errors[0], pass.answer) = (:left_out, :left_out) }
   }
 
-  expect has_period(each(of_error(passes, 0, 1e-6), of_answer(passes, bracket())), 60.0)
+  expect has_period(each(error_gauge.of(passes, 0, 1e-6), answer_gauge.of(passes, bracket())), 60.0)
 }
 
 test "an error that's switched on late, and sinks between zeros, is falling" {
@@ -228,5 +231,5 @@ test "whatever an error did before, it has met its limit once it stays at 0" (
     (if at <= stop { size_at(course, n) * beat } else { 0.0 }, 0.0, 0.0)
   })
 
-  expect of_error(passes, 0, 1e-6) == Gauge { progress: :met }
+  expect error_gauge.of(passes, 0, 1e-6) == Gauge { progress: :met }
 }

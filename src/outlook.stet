@@ -5,6 +5,8 @@ import ./kept
 import ./log_line { Pass }
 import ./reading { Reading }
 import ./settling
+import ./error_gauge
+import ./answer_gauge
 
 // From best to worst, which is how the screen sorts them.
 pub table Outlook | label: Str    | is_hopeless: Bool {
@@ -58,7 +60,7 @@ pub fn Verdict.reading() -> Verdict { Verdict { outlook: :reading } }
 pub fn Verdict.no_log() -> Verdict { Verdict { outlook: :no_log } }
 
 pub spec fn has_finished(criteria: Criteria, passes: [Pass]) -> Bool {
-  settling.meets_every_limit(criteria, passes) and not gauge.answer_swings(passes, criteria)
+  settling.meets_every_limit(criteria, passes) and not answer_gauge.swings(passes, criteria)
 }
 
 pub fn assess(criteria: Criteria, passes: [Pass]) -> Verdict {
@@ -95,10 +97,10 @@ pub fn assess(criteria: Criteria, passes: [Pass]) -> Verdict {
   }
 
   errors = List.filled_by(criteria.measures.size, measure => {
-    gauge.of_error(passes, measure, criteria.measures[measure].limit)
+    error_gauge.of(passes, measure, criteria.measures[measure].limit)
   })
 
-  answer = gauge.of_answer(passes, criteria)
+  answer = answer_gauge.of(passes, criteria)
   if settling.is_settled(criteria, passes) and answer.period is none {
     return Verdict { outlook: :settled, errors, answer }
   }
