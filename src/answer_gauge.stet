@@ -1,5 +1,14 @@
-// How the watched answer is getting on.
+// How the watched answer is getting on. The first of these rules that applies decides:
+// 1. An answer that lacks a recent value, or whose latest isn't finite, has no trend.
+// 2. One that's steady, and repeats no swing, has met its tolerance.
+// 3. One that has moved on too few passes has no trend yet.
+// 4. One whose swing or movement is falling is calming down. Its estimate also waits for any drift
+//    beneath the swing.
+// 5. So is a staircase whose movement is falling, or an overshoot that's dying away, but these get
+//    no estimate.
+// 6. Any other is flat or rising, as its swing or movement is.
 import ./criteria { Criteria, SteadyPasses }
+import ./drift
 import ./gauge { Gauge, Progress }
 import ./kept
 import ./log_line { Pass }
@@ -8,10 +17,7 @@ import ./rounding
 import ./series { Point }
 import ./settling
 import ./swing { Swing }
-import ./trend
-
-// A swing's middle can seem to shift by up to this share of its size, when it isn't drifting.
-const least_drift = 0.03
+import ./trend { Descent, Trend }
 
 // The swing finder sees the answer repeat a swing that's larger than its tolerance.
 pub spec fn swings(passes: [Pass], criteria: Criteria) -> Bool {
@@ -27,7 +33,6 @@ fn least_answer_swing(criteria: Criteria, answer: F64) -> F64 {
   allowed + 4.0 * F64.epsilon() * (answer.abs() + allowed)
 }
 
-// The answer is judged like an error, whose size is how far the answer moves.
 pub fn of(passes: [Pass], criteria: Criteria) -> Gauge {
   claim if result.progress is :met { settling.is_answer_steady(criteria, passes) }
   claim if result.progress is not (:missing | :blown_up) {
@@ -55,75 +60,72 @@ pub fn of(passes: [Pass], criteria: Criteria) -> Gauge {
     return Gauge { progress: :met }
   }
 
-  var progress = if found is some(repeating) {
-    progress_of_swing(repeating, points, criteria.steady_passes, allowed)
-  } else {
-    progress_of_movement(points, criteria.steady_passes, allowed)
-  }
-
-  if progress is :flat | :rising and overshoot.is_dying_away(points, least_swing) {
-    progress = :falling(none)
-  }
-
+  progress = progress_of(points, found, criteria.steady_passes, allowed, least_swing)
   Gauge { progress: progress.after(latest.age), period: found?.period }
 }
 
-fn progress_of_movement(answers: [Point], window: SteadyPasses, allowed: F64) -> Progress {
+// An answer that's still moving is judged like an error, whose size is how far it swings or moves.
+fn progress_of(
+  answers: [Point],
+  found: Swing?,
+  window: SteadyPasses,
+  allowed: F64,
+  least_swing: F64,
+) -> Progress {
   goal = allowed.log10()
-  movements = series.in_decades(movements_of(answers, window))
-  latest = movements.last() else return :too_few
-  digit = rounding.of_movement(answers, 10.0.pow(latest.value))
-  Progress.toward(goal, trend.of_passes(movements, goal, digit))
+  course = if found is some(repeating) {
+    trend_of_swing(repeating, answers, goal)
+  } else {
+    trend_of_movement(answers, window, goal)
+  }
+
+  match course {
+    :too_few => :too_few
+    :falling(descent) => :falling(passes_needed(descent, found, answers, window, allowed))
+    _ if is_calming_staircase(found, answers, window, goal) => :falling(none)
+    _ if overshoot.is_dying_away(answers, least_swing) => :falling(none)
+    :flat => :flat
+    :rising => :rising
+  }
 }
 
-// The swing has to die away, and so does any drift beneath it.
-fn progress_of_swing(
-  found: Swing,
+// A swing has to die away, and so does any drift beneath it.
+fn passes_needed(
+  descent: Descent,
+  found: Swing?,
   answers: [Point],
   window: SteadyPasses,
   allowed: F64,
-) -> Progress {
-  goal = allowed.log10()
+) -> Int? {
+  needed = try descent.passes_to(allowed.log10())
+  repeating = found else return needed
+  max(needed, try drift.passes_to_rest(repeating, answers, window, allowed))
+}
+
+// The steps of a rounded answer are found as a swing, and needn't shrink as it calms down.
+fn is_calming_staircase(found: Swing?, answers: [Point], window: SteadyPasses, goal: F64) -> Bool {
+  found is some(steps)
+    and steps.is_staircase(answers)
+    and trend_of_movement(answers, window, goal) is :falling(_)
+}
+
+fn trend_of_swing(found: Swing, answers: [Point], goal: F64) -> Trend {
   sizes = found.sizes(answers)
 
   // A rounded drift's steps differ by a digit now and then, which mustn't pass for dying away.
-  is_staircase = found.is_staircase(answers)
-  digit = if is_staircase {
+  digit = if found.is_staircase(answers) {
     0.0
   } else {
     rounding.of_movement(answers, sizes[sizes.size - 1].value)
   }
 
-  progress = Progress.toward(goal, trend.of_crests(series.in_decades(sizes), goal, digit))
+  trend.of_crests(series.in_decades(sizes), goal, digit)
+}
 
-  // Nor need they shrink as a rounded answer calms down, so a staircase also goes by its movement.
-  if progress is :flat | :rising
-      and is_staircase
-      and progress_of_movement(answers, window, allowed) is :falling(_) {
-    return :falling(none)
-  }
-
-  :falling(some(for_swing)) = progress else return progress
-
-  // Each shift of the middle is over enough whole repeats to cover the window.
-  middles = found.middles(answers)
-  repeats = (window - 1).ceil_div(found.repeat_size)
-  if middles.size <= repeats { return :falling(none) }
-  shifts = List.filled_by(middles.size - repeats, at => {
-    Point {
-      ..middles[at + repeats],
-      value: (middles[at + repeats].value - middles[at].value).abs(),
-    }
-  })
-
-  allowed_shift = allowed * F64(repeats * found.repeat_size) / F64(window - 1)
-  hidden_shift = least_drift * sizes[sizes.size - 1].value
-  if shifts[shifts.size - 1].value <= max(allowed_shift, hidden_shift) { return progress }
-
-  drift_goal = allowed_shift.log10()
-  :falling(descent) =
-    trend.of_crests(series.in_decades(shifts), drift_goal) else return :falling(none)
-  :falling(descent.passes_to(drift_goal).map(for_drift => max(for_drift, for_swing)))
+fn trend_of_movement(answers: [Point], window: SteadyPasses, goal: F64) -> Trend {
+  movements = series.in_decades(movements_of(answers, window))
+  latest = movements.last() else return :too_few
+  trend.of_passes(movements, goal, rounding.of_movement(answers, 10.0.pow(latest.value)))
 }
 
 // Returns how far the answer had lately moved, as of each pass. Wide windows overlap so much that

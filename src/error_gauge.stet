@@ -78,6 +78,11 @@ fn of_swing(found: Swing, points: [Point], goal: F64, is_within_limit: Bool) -> 
 }
 
 fn progress_of(course: Trend, goal: F64, is_met: Bool) -> Progress {
-  if not is_met { return Progress.toward(goal, course) }
-  if course is :rising { :slipping } else { :met }
+  match course {
+    :rising => if is_met { :slipping } else { :rising }
+    _ if is_met => :met
+    :falling(descent) => :falling(descent.passes_to(goal))
+    :flat => :flat
+    :too_few => :too_few
+  }
 }

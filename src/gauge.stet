@@ -1,6 +1,5 @@
 // What can be said of one error measure, or of the watched answer. error_gauge.stet and
 // answer_gauge.stet have the rules for each.
-import ./trend { Trend }
 
 pub type Progress =
   | met
@@ -13,16 +12,6 @@ pub type Progress =
   | blown_up
   | too_few
   | missing
-
-// The progress of a size that still has to come down to `goal`, which is in decades.
-pub fn Progress.toward(goal: F64, course: Trend) -> Progress {
-  match course {
-    :falling(descent) => :falling(descent.passes_to(goal))
-    :flat => :flat
-    :rising => :rising
-    :too_few => :too_few
-  }
-}
 
 // A trend counts from the last value that was printed, and an estimate from the latest pass.
 pub fn Progress.after(self, passes: Int) -> Progress {
