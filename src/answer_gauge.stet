@@ -113,13 +113,13 @@ fn trend_of_swing(found: Swing, answers: [Point], goal: F64) -> Trend {
   sizes = found.sizes(answers)
 
   // A rounded drift's steps differ by a digit now and then, which mustn't pass for dying away.
-  digit = if found.is_staircase(answers) {
-    0.0
+  allowance = if found.is_staircase(answers) {
+    none
   } else {
     rounding.of_movement(answers, sizes[sizes.size - 1].value)
   }
 
-  trend.of_crests(series.in_decades(sizes), goal, digit)
+  trend.of_crests(series.in_decades(sizes), goal, allowance)
 }
 
 fn trend_of_movement(answers: [Point], window: SteadyPasses, goal: F64) -> Trend {

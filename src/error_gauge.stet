@@ -40,13 +40,13 @@ fn of_values(values: [Point], goal: F64, is_within_limit: Bool) -> Gauge {
   }
 
   points = series.in_decades(values)
-  digit = rounding.of_error(points)
+  allowance = rounding.of_error(points)
   if swing.find(points, least_swing) is some(found)
-      and not (digit > 0.0 and found.is_staircase(points)) {
+      and not (allowance is not none and found.is_staircase(points)) {
     return of_swing(found, points, goal, is_within_limit)
   }
 
-  Gauge { progress: progress_of(trend.of_passes(points, goal, digit), goal, is_within_limit) }
+  Gauge { progress: progress_of(trend.of_passes(points, goal, allowance), goal, is_within_limit) }
 }
 
 // Returns none unless the error keeps going to 0 and back.

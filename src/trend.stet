@@ -3,6 +3,7 @@
 //
 // A long stretch of passes sees slow progress through noise, and a short one notices a change
 // sooner. So this goes by the longest stretch that no shorter one contradicts.
+import ./rounding { Allowance }
 import ./series { Fit, Point }
 
 pub type Trend = too_few | falling(Descent) | flat | rising
@@ -31,6 +32,10 @@ table confidence(blocks: Size) -> F64 {
 // How many standard errors of falling the latest passes must show by themselves, for an estimate.
 const confirming_errors = 3.0
 
+// Noise that wanders can give a short stretch a clear slope of its own. So to contradict a longer
+// one, it also has to part from it by this many times the noise, which wandering seldom does.
+const least_gap_in_noise = 5.0
+
 // An error counts as flat if running for as long again would change it by less than this many
 // decades, which is about a fifth.
 const least_progress = 0.1
@@ -39,11 +44,14 @@ const least_progress = 0.1
 const least_leap = 1.0
 const recent_points = 12
 
-// The trend of an error that doesn't swing. `limit` is the level that it has to reach, and `digit`
-// is one step of its rounding.
-pub fn of_passes(points: [Point], limit: F64, digit: F64 = 0.0) -> Trend {
+// A sudden change may be spread over a few passes, so this many of the last points are taken as
+// part of it, and not as what came before.
+const leaping_points = 4
+
+// The trend of an error that doesn't swing. `limit` is the level that it has to reach.
+pub fn of_passes(points: [Point], limit: F64, allowance: Allowance? = none) -> Trend {
   if points.size < fewest_passes { return :too_few }
-  judge_rounded(points, fewest_passes, limit, digit)
+  judge(points, fewest_passes, limit, allowance)
 }
 
 // Returns whether an error that swings with this period has jumped far above its last crest. The
@@ -55,30 +63,36 @@ pub fn has_jumped(points: [Point], period: F64) -> Bool {
 }
 
 // The trend of an error that swings, given the top of each swing.
-pub fn of_crests(crests: [Point], limit: F64, digit: F64 = 0.0) -> Trend {
+pub fn of_crests(crests: [Point], limit: F64, allowance: Allowance? = none) -> Trend {
   if crests.size < fewest_crests { return :too_few }
-  judge_rounded(crests, fewest_crests, limit, digit)
+  judge(crests, fewest_crests, limit, allowance)
 }
 
-fn judge_rounded(points: [Point], fewest: Size, limit: F64, digit: F64) -> Trend {
-  as_printed = judge(points, fewest, limit, digit: 0.0)
-  if digit == 0.0 { return as_printed }
-  :falling(descent) = judge(points, fewest, limit, digit) else return as_printed
+fn judge(points: [Point], fewest: Size, limit: F64, allowance: Allowance?) -> Trend {
+  require 3 <= fewest <= points.size
+
+  sudden_change = if points.size >= fewest_passes { leap(points, recent_points) } else { 0.0 }
+  if sudden_change > least_leap { return :rising }
+  has_dropped = sudden_change < -least_leap
+
+  stretches = Stretches(points, fewest)
+  as_printed = trend_along(stretches.up_to_date(allowance: none), points, limit, has_dropped)
+  if allowance is none { return as_printed }
+  with_allowance = trend_along(stretches.up_to_date(allowance), points, limit, has_dropped)
+  :falling(descent) = with_allowance else return as_printed
 
   // Rounding could just as well hide a floor, so it never earns a run an estimate.
   is_seen = as_printed is :falling(seen) and seen.is_confirmed
   :falling(Descent { ..descent, is_confirmed: is_seen })
 }
 
-fn judge(points: [Point], fewest: Size, limit: F64, digit: F64) -> Trend {
-  require 3 <= fewest <= points.size
+// Goes by the first of these stretches. The second is its later half, which has to confirm a fall.
+fn trend_along(stretches: [Stretch], points: [Point], limit: F64, has_dropped: Bool) -> Trend {
+  require not stretches.is_empty()
 
-  sudden_change = if points.size >= fewest_passes { leap(points, recent_points) } else { 0.0 }
-  if sudden_change > least_leap { return :rising }
-
-  (stretch, later_half) = telling_stretch(points, fewest, digit)
+  stretch = stretches[0]
   slope = stretch.line.slope
-  if not (stretch.is_clear() or sudden_change < -least_leap) { return :flat }
+  if not (stretch.is_clear() or has_dropped) { return :flat }
 
   change = slope * series.span(points)
   if change > least_progress { return :rising }
@@ -89,7 +103,7 @@ fn judge(points: [Point], fewest: Size, limit: F64, digit: F64) -> Trend {
   if not is_useful { return :flat }
 
   is_doubtful =
-    later_half is some(half) and half.line.slope > -confirming_errors * half.line.slope_error
+    stretches.get(1) is some(half) and half.line.slope > -confirming_errors * half.line.slope_error
   :falling(Descent { level, rate: -slope, is_confirmed: not is_doubtful })
 }
 
@@ -99,7 +113,7 @@ fn leap(points: [Point], recent: Int) -> F64 {
   require points.size >= fewest_passes and recent >= 1
 
   latest = points[points.size - 1].value
-  (low, high) = series.extent(points[..points.size - 4].last_items(recent))
+  (low, high) = series.extent(points[..points.size - leaping_points].last_items(recent))
   latest - latest.clamp(low, high)
 }
 
@@ -129,45 +143,58 @@ fn always_falls(values: [F64]) -> Bool {
   true
 }
 
-// Returns whether this stretch plainly doesn't have that slope.
-fn Stretch.contradicts(self, slope: F64, noise: F64, digit: F64) -> Bool {
-  difference = (slope - @line.slope).abs()
-  difference > @slope_doubt()
-    and difference * series.span(@blocks) > 5.0 * noise
-    and not @could_round_to(slope, digit)
+// Returns how many decades this stretch parts from the slope of a longer one, over its own length.
+fn Stretch.gap_from(self, longer: Stretch) -> F64 {
+  (longer.line.slope - @line.slope).abs() * series.span(@blocks)
 }
 
-// Returns whether a line of that slope could look like this stretch, once it's rounded.
-fn Stretch.could_round_to(self, slope: F64, digit: F64) -> Bool {
-  (slope - @line.slope).abs() * series.span(@blocks) < 2.0 * digit
+// Returns whether this stretch plainly doesn't have the slope of a longer one.
+fn Stretch.contradicts(self, longer: Stretch, noise: F64) -> Bool {
+  (longer.line.slope - @line.slope).abs() > @slope_doubt()
+    and @gap_from(longer) > least_gap_in_noise * noise
 }
 
 // A stretch that begins on a slope and ends on a floor still has a clear slope as a whole.
-fn Stretch.has_leveled_off(self, later_half: Stretch, digit: F64) -> Bool {
-  @is_clear()
-    and later_half.line.slope / @line.slope < 0.5
-    and not later_half.could_round_to(@line.slope, digit)
+fn Stretch.has_leveled_off(self, later_half: Stretch) -> Bool {
+  // Pass numbers too large for a float can put the blocks out of order, and then they show nothing.
+  is_in_order = series.span(later_half.blocks) >= 0.0
+  is_in_order and @is_clear() and later_half.line.slope / @line.slope < 0.5
 }
 
-// Returns the stretch to go by, and its later half if that's long enough to fit. The first half of
-// a long attempt is never used, since it's mostly the solver getting started.
-fn telling_stretch(points: [Point], fewest: Size, digit: F64) -> (Stretch, Stretch?) {
+// Each stretch is the later half of the one before.
+type Stretches { longest_first: List<Stretch>, noise: F64 }
+
+// The first half of a long attempt is never used, since it's mostly the solver getting started.
+fn Stretches.new(points: [Point], fewest: Size) -> Stretches {
   require 3 <= fewest <= points.size
 
   recent = points.last_items(max(points.size / 2, 2 * fewest))
-  noise = noise_of(recent)
-
-  var stretches = List<Stretch>(), size = recent.size
+  var longest_first = List<Stretch>(), size = recent.size
   while size >= fewest {
-    stretches.push(Stretch(recent.last_items(size)))
+    longest_first.push(Stretch(recent.last_items(size)))
     size /= 2
   }
 
-  for at, longer in stretches {
-    shorter = stretches[at + 1..]
-    is_outdated = shorter.any(stretch => stretch.contradicts(longer.line.slope, noise, digit))
-      or (shorter.first() is some(later_half) and longer.has_leveled_off(later_half, digit))
-    if not is_outdated { return (longer, shorter.first()) }
+  Stretches { longest_first, noise: noise_of(recent) }
+}
+
+// Returns the longest stretch that no shorter one outdates, and those after it. A shorter one
+// doesn't count against it if rounding could explain the gap between them.
+fn Stretches.up_to_date(self, allowance: Allowance?) -> [Stretch] {
+  for at, longer in @longest_first {
+    var is_outdated = false
+    for rank, shorter in @longest_first[at + 1..] {
+      is_later_half = rank == 0
+      disagrees =
+        shorter.contradicts(longer, @noise) or (is_later_half and longer.has_leveled_off(shorter))
+      is_excused = allowance is some(allowed) and allowed.covers(shorter.gap_from(longer))
+      if disagrees and not is_excused {
+        is_outdated = true
+        break
+      }
+    }
+
+    if not is_outdated { return @longest_first[at..] }
   }
 
   panic("nothing can contradict the shortest stretch")

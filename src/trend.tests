@@ -57,6 +57,13 @@ test "a rise is noticed, whether it's slow, sudden or after a long fall" {
   expect of_curve(2012, n => max(-0.002 * n, -4.0 + 0.05 * (n - 2000.0))) == :rising
 }
 
+test "a jump may be spread over four passes, and is still one on the three that follow it" {
+  expect has_jumped(points(40, n => 0.3 * F64(max(n - 36, 0))), period: 2.0)
+  after = each(0..=4)
+  expect has_jumped(points(40 + after, n => if n < 40 { 0.0 } else { 1.1 }), period: 2.0)
+    == (after <= 3)
+}
+
 test "an error that falls again after a jump is falling" {
   expect of_curve(200, n => if n < 180.0 { -0.02 * n } else { 7.0 - 0.05 * n }) is :falling(_)
 }
