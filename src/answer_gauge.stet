@@ -11,8 +11,8 @@ import ./criteria { Criteria, SteadyPasses }
 import ./drift
 import ./gauge { Gauge, Progress }
 import ./kept
-import ./log_line { Pass }
 import ./overshoot
+import ./pass { Pass }
 import ./rounding
 import ./series { Point }
 import ./settling

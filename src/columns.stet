@@ -2,7 +2,8 @@
 import unicode
 import ./cells { Parting }
 import ./criteria { Criteria }
-import ./log_line { Misfit, Pass, PassNumber, filler }
+import ./log_line { filler }
+import ./pass { Misfit, Pass, PassNumber }
 import ./reading { Reading }
 
 pub type Heading {

@@ -4,8 +4,8 @@ import extra/tui { Color, Style }
 import ./app { App }
 import ./gauge { Gauge }
 import ./kept { Current }
-import ./log_line { Pass }
 import ./numbers
+import ./pass { Pass }
 import ./plot { Curve }
 import ./run { Run }
 import ./series

@@ -7,7 +7,7 @@
 import ./criteria { Limit }
 import ./gauge { Gauge, Progress }
 import ./kept
-import ./log_line { Pass }
+import ./pass { Pass }
 import ./rounding
 import ./series { Point }
 import ./settling

@@ -1,8 +1,8 @@
 import random
-import ./samples { bracket, wave }
-import ./error_gauge
 import ./answer_gauge
-import ./log_line
+import ./error_gauge
+import ./pass { Pass }
+import ./samples { bracket, wave }
 
 // The force's limit is 1e-6.
 fn force(count: Size, decades: fn(F64) -> F64) -> Gauge {
@@ -169,7 +169,7 @@ test "passes that leave a reading out change nothing in its gauge, except to cou
   last_printed = each(7, 40) * stride
   var passes =
     samples.passes(last_printed + gap, n => (size_at(course, n), 0.0, size_at(course, n)))
-  var printed = List<log_line.Pass>()
+  var printed = List<Pass>()
   for edit pass in passes {
     is_due = pass.number % stride == 0 and not skipped.any(number => number == pass.number)
     if pass.number == last_printed or (pass.number < last_printed and is_due) {

@@ -1,6 +1,7 @@
 // The passes of a run's current attempt. Those of an abandoned attempt aren't kept at all, so
 // nothing can draw or judge them by mistake.
-import ./log_line { Line, Pass, PassNumber }
+import ./log_line { Line }
+import ./pass { Pass, PassNumber }
 
 pub type History {
   // Counts from 1. An attempt that had no passes isn't counted.

@@ -1,6 +1,4 @@
-fn pass(number: log_line.PassNumber) -> Line {
-  :pass(Pass { number, errors: [], answer: :missing })
-}
+fn pass(number: PassNumber) -> Line { :pass(Pass { number, errors: [], answer: :missing }) }
 
 fn starred() -> Line {
   :pass(Pass { number: 1, is_starred: true, errors: [], answer: :missing })

@@ -1,6 +1,6 @@
 // Looks back past the passes that left a reading out. Nothing is copied into those passes, so a
 // kept value can't be taken for a new one.
-import ./log_line { Pass, PassNumber, Quantity }
+import ./pass { Pass, PassNumber, Quantity }
 import ./reading { Reading }
 
 // A value is kept while at most this many passes in a row leave it out.

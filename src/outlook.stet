@@ -1,12 +1,12 @@
 // Combines a run's gauges into one outlook, with an estimate of the passes that it still needs.
+import ./answer_gauge
 import ./criteria { Criteria }
+import ./error_gauge
 import ./gauge { Gauge }
 import ./kept
-import ./log_line { Pass }
+import ./pass { Pass }
 import ./reading { Reading }
 import ./settling
-import ./error_gauge
-import ./answer_gauge
 
 // From best to worst, which is how the screen sorts them.
 pub table Outlook | label: Str    | is_hopeless: Bool {

@@ -228,7 +228,7 @@ test "a run is incomplete if a reading is absent or has no limit" {
   expect assess(bracket(), passes).outlook == :incomplete
 }
 
-test "any readings can be judged" (readings: List<(F64, F64, F64)>, first: log_line.PassNumber) {
+test "any readings can be judged" (readings: List<(F64, F64, F64)>, first: pass.PassNumber) {
   var passes = samples.passes(5 * readings.size, n => {
     readings[(n.to_int() else panic("a pass's number is whole")) % readings.size]
   })

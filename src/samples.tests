@@ -2,8 +2,8 @@
 import math
 import ./criteria { Criteria, Measure }
 import ./follower { News }
-import ./log_line { Pass }
 import ./numbers
+import ./pass { Pass }
 import ./run { Run }
 import ./series { Point }
 

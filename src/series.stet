@@ -1,6 +1,6 @@
 // A reading's values over the passes, and the straight line that fits them best.
 import math
-import ./log_line { Pass, Quantity }
+import ./pass { Pass, Quantity }
 
 pub data Point { pass: F64, value: F64 }
 

@@ -1,7 +1,7 @@
 // Decides whether a run has settled. This compares readings with limits, and involves no trends.
 import ./criteria { Criteria, Limit, Tolerance }
 import ./kept
-import ./log_line { Pass }
+import ./pass { Pass }
 import ./printed
 import ./reading { Reading }
 
