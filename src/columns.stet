@@ -1,9 +1,10 @@
 // Reads a log that prints a heading, and then a row of numbers for each pass.
 import unicode
 import ./cells { Parting }
+import ./counter
 import ./criteria { Criteria }
 import ./log_line { filler }
-import ./pass { Misfit, Pass, PassNumber }
+import ./pass { Misfit, Pass }
 import ./reading { Reading }
 
 pub type Heading {
@@ -95,9 +96,9 @@ pub fn Heading.parse_row(self, line: Str, criteria: Criteria) -> Pass? {
   }
 
   row = cells.cut(line, @parting)
-  counter = try row.get(@pass_at)
-  number = whole_number(counter)
-  if number is none and not is_stars(counter) { return none }
+  count = try row.get(@pass_at)
+  number = counter.number(count)
+  if number is none and not counter.is_stars(count) { return none }
   if row.size < 2 or line.trim_chars(stars_and_blanks).is_empty() { return none }
 
   // Other output can begin with a number too, as in "12345 hexahedral cells".
@@ -115,15 +116,6 @@ pub fn Heading.parse_row(self, line: Str, criteria: Criteria) -> Pass? {
     misfit: if fits { none } else { Misfit { cells: row.size, columns: @names.size } },
   }
 }
-
-// As in 12 or 1,200.
-fn whole_number(cell: Str) -> PassNumber? {
-  if cell.to_int() is some(number) { return PassNumber.of(number) }
-  number = try cell.replace(",", "").to_int()
-  if number.with_commas() == cell { PassNumber.of(number) } else { none }
-}
-
-fn is_stars(cell: Str) -> Bool { not cell.is_empty() and cell.trim_chars("*").is_empty() }
 
 // Returns whether there's such a cell where an error or the answer belongs.
 fn Heading.has_cell_for_reading(
@@ -186,5 +178,5 @@ fn is_start_of_word(cell: Str) -> Bool {
 
 pub fn Heading.ends_in_starred_number(self, text: Str) -> Bool {
   row = cells.cut(text, @parting)
-  text.ends_with("*") and row.size == @pass_at + 1 and is_stars(row[@pass_at])
+  text.ends_with("*") and row.size == @pass_at + 1 and counter.is_stars(row[@pass_at])
 }

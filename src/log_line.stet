@@ -1,5 +1,6 @@
 // Reads the lines of a solver's log.
 import ./columns { Heading }
+import ./counter
 import ./criteria { Criteria }
 import ./follower
 import ./pass { Pass, PassNumber }
@@ -197,27 +198,24 @@ fn cut_count(text: Str) -> (PassNumber?, Str)? {
   // Stars that touch the word are only decoration if a number follows, as in "**Iteration** 12".
   if cut_number(text.trim_start_chars("*")) is some((number, rest)) { return (number, rest) }
 
-  (counter, rest) = cut_word(text)
-  (stars, _total) = counter.cut('/')
-  if stars.is_empty() or not stars.trim_chars("*").is_empty() { return none }
+  (word, rest) = cut_word(text)
+  (count, _total) = word.cut('/')
+  if not counter.is_stars(count) { return none }
   (none, rest)
 }
 
 // Returns the pass's number, as in 12, 12/500 or 1,200, and what follows it.
 fn cut_number(text: Str) -> (PassNumber, Str)? {
   start = text.trim_start_chars(word_ends)
-  (counter, rest) = cut_word(start)
-  (digits, _total) = counter.cut('/')
-  number = try PassNumber.of(try digits.to_int())
+  (word, rest) = cut_word(start)
+  (count, _total) = word.cut('/')
+  number = try counter.number(count)
   if not rest.starts_with(",") { return (number, rest) }
 
+  // A comma may end the number, or be part of it.
   end = start.bytes.find_where(byte => byte is not ('0'..='9' | ',')) else start.size
-  grouped = start[..end].trim_suffix(",")
-  if grouped.replace(",", "").to_int() is some(whole) and whole.with_commas() == grouped {
-    return (try PassNumber.of(whole), start[end..])
-  }
-
-  (number, rest)
+  whole = counter.grouped_number(start[..end].trim_suffix(",")) else return (number, rest)
+  (whole, start[end..])
 }
 
 // A name that comes twice has no value, since two lines have probably run together.
