@@ -3,9 +3,9 @@ import unicode
 import ./cells { Parting }
 import ./counter
 import ./criteria { Criteria }
-import ./log_line { filler }
 import ./pass { Misfit, Pass }
 import ./reading { Reading }
+import ./words { filler }
 
 pub type Heading {
   parting: Parting,

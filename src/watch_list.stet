@@ -2,7 +2,7 @@
 import json { Json }
 import ./columns
 import ./criteria { Criteria, Limit, Measure, SteadyPasses }
-import ./log_line
+import ./name_value
 import ./run { Run }
 
 pub type WatchList = List<Entry> where not it.is_empty(), "must have at least one run"
@@ -29,7 +29,7 @@ pub data Entry {
     not (pass_column is some(column) and names_of(limits, answer, ignore).has(column)),
     "has a pass_column that's also in limits, answer or ignore",
     pass_column is not none
-      or names_of(limits, answer, ignore).all(listed => log_line.is_name(listed)),
+      or names_of(limits, answer, ignore).all(listed => name_value.is_name(listed)),
     "has no pass_column, so a name can't be empty, or have a space or any of = , ; : | ( ) [ ]"
 
 pub Entry is Json
