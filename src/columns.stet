@@ -5,13 +5,12 @@ import ./counter
 import ./criteria { Criteria }
 import ./pass { Misfit, Pass }
 import ./reading { Reading }
-import ./words { filler }
 
 pub type Heading {
-  parting: Parting,
+  pub readonly parting: Parting,
   // One for each column, from the left.
   names: List<Text>,
-  pass_at: Size,
+  pub readonly pass_at: Size,
   // The first column that the criteria don't mention.
   unlisted: Text?,
 }
@@ -19,8 +18,6 @@ pub type Heading {
 const not_in_names = ascii_set("\t=,;:|")
 const number_openers = ascii_set("+-.([")
 const stars_and_blanks = ascii_set("* \t")
-const counter_marks = ascii_set("0123456789,+*\"")
-const word_gaps = ascii_set(" \t,|\"")
 
 // Returns whether a table could have a column of this name, which may have brackets and spaces.
 pub fn is_name(text: Str) -> Bool {
@@ -118,7 +115,7 @@ pub fn Heading.parse_row(self, line: Str, criteria: Criteria) -> Pass? {
 }
 
 // Returns whether there's such a cell where an error or the answer belongs.
-fn Heading.has_cell_for_reading(
+pub fn Heading.has_cell_for_reading(
   self,
   row: [Str],
   criteria: Criteria,
@@ -132,7 +129,7 @@ fn Heading.has_cell_for_reading(
 }
 
 // The only values that begin with a letter are NaN, Inf and Infinity.
-fn is_word(cell: Str) -> Bool {
+pub fn is_word(cell: Str) -> Bool {
   cell.bytes.decode_char(0) is some((first, _))
     and unicode.is_letter(first)
     and reading.parse(cell) is none
@@ -153,30 +150,4 @@ fn Heading.value_of(self, name: Str, row: [Str], is_power: Bool) -> Reading {
   at = @names.find_where(heading => heading == name) else return :missing
   if @names[at + 1..].any(heading => heading == name) { return :missing }
   if is_left_out(row[at]) { :left_out } else { Reading.of(reading.parse(row[at], is_power)) }
-}
-
-// Returns whether a row could begin with this text. An announcement's decoration may follow it.
-pub fn Heading.is_start_of_row(self, text: Str, criteria: Criteria) -> Bool {
-  row = cells.cut(text, @parting)
-  counter = row.get(@pass_at) else ""
-  digits = counter.trim_end_chars(filler)
-
-  // Short of its number, only a lack of words tells a row from "| Saved a file for restarting |".
-  if digits.is_empty() and not counter.starts_with("*") {
-    return not text.split_in(word_gaps).any(word => is_start_of_word(word.trim_start_chars(filler)))
-  }
-
-  digits.trim_chars(counter_marks).is_empty()
-    and not @has_cell_for_reading(row, criteria, cell => is_start_of_word(cell))
-}
-
-// Leaves out a value that was cut off, such as "Na".
-fn is_start_of_word(cell: Str) -> Bool {
-  start = cell.trim_end_chars(filler).trim_end_chars("\"").lower_ascii()
-  is_word(start) and not ["nan", "infinity", "n/a"].any(value => value.starts_with(start))
-}
-
-pub fn Heading.ends_in_starred_number(self, text: Str) -> Bool {
-  row = cells.cut(text, @parting)
-  text.ends_with("*") and row.size == @pass_at + 1 and counter.is_stars(row[@pass_at])
 }
