@@ -101,7 +101,7 @@ pub fn assess(criteria: Criteria, passes: [Pass]) -> Verdict {
   })
 
   answer = answer_gauge.of(passes, criteria)
-  if settling.is_settled(criteria, passes) and answer.period is none {
+  if settling.are_limits_met(criteria, passes) and answer.period is none {
     return Verdict { outlook: :settled, errors, answer }
   }
 

@@ -1,8 +1,9 @@
-// Decides whether a run has settled. This compares readings with limits, and involves no trends.
+// Compares a run's readings with their limits, and involves no trends. Meeting them all isn't
+// enough to be settled, since outlook.stet also asks that the answer repeats no swing.
 import ./criteria { Criteria, Limit, Tolerance }
+import ./exact_tolerance
 import ./kept
 import ./pass { Pass }
-import ./printed
 import ./reading { Reading }
 
 // Rule 1 of NOTES.md, written out apart from the code that applies it.
@@ -27,11 +28,11 @@ spec fn has_stopped_moving(criteria: Criteria, answers: [Reading]) -> Bool {
   every found in recent {
     found is :printed(answer)
       and answer.is_finite()
-      and printed.is_within(criteria.tolerance, present, answer)
+      and exact_tolerance.is_allowed_move(criteria.tolerance, present, answer)
   }
 }
 
-pub fn is_settled(criteria: Criteria, passes: [Pass]) -> Bool {
+pub fn are_limits_met(criteria: Criteria, passes: [Pass]) -> Bool {
   claim result == meets_every_limit(criteria, passes)
 
   // A kept value can't show that the limits are met together, so this pass has to print them all.
@@ -58,7 +59,7 @@ pub fn is_answer_steady(criteria: Criteria, passes: [Pass]) -> Bool {
   present = recent[recent.size - 1].value() else return false
   for found in recent {
     answer = found.value() else return false
-    if not (answer.is_finite() and printed.allows(criteria.tolerance, present, answer)) {
+    if not (answer.is_finite() and exact_tolerance.allows(criteria.tolerance, present, answer)) {
       return false
     }
   }

@@ -6,7 +6,7 @@ import ./criteria { Tolerance }
 // Digits times a power of ten, in a unit so small that any number here is a whole number of them.
 spec fn exactly(digits: Int, exponent: Int) -> Int { digits * Int(10).power(exponent + 1000) }
 
-pub spec fn is_within(tolerance: Tolerance, present: F64, answer: F64) -> Bool {
+pub spec fn is_allowed_move(tolerance: Tolerance, present: F64, answer: F64) -> Bool {
   (:absolute(amount) | :percent(amount)) = tolerance
   (t, t_exponent) = amount.decimal_digits() else return false
   (p, p_exponent) = present.decimal_digits() else return false
@@ -21,7 +21,7 @@ pub spec fn is_within(tolerance: Tolerance, present: F64, answer: F64) -> Bool {
 
 // Returns whether the answer is no further from the present one than the tolerance allows.
 pub fn allows(tolerance: Tolerance, present: F64, answer: F64) -> Bool {
-  claim result == is_within(tolerance, present, answer)
+  claim result == is_allowed_move(tolerance, present, answer)
 
   (:absolute(amount) | :percent(amount)) = tolerance
   (t, t_exponent) = amount.decimal_digits() else return false
