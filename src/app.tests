@@ -1,16 +1,16 @@
-import ./samples { converging_log, diverging_log, run_with_log, settled_log, stalled_log }
+import ./samples { bracket, converging_log, diverging_log, run_of, settled_log, stalled_log }
 
 fn night() -> App {
   App {
     runs: [
-      run_with_log("stalled", stalled_log()),
-      run_with_log("unsure", samples.log(40, n => (0.8.pow(n), 0.0, n))),
-      run_with_log("far", samples.log(40, n => (0.9.pow(n), 0.0, 5.0))),
-      run_with_log("diverging", diverging_log()),
-      run_with_log("near", converging_log()),
-      run_with_log("stalled2", stalled_log()),
-      run_with_log("settled", settled_log()),
-      run_with_log("new", ""),
+      run_of(bracket(), stalled_log(), name: "stalled"),
+      run_of(bracket(), samples.log(40, n => (0.8.pow(n), 0.0, n)), name: "unsure"),
+      run_of(bracket(), samples.log(40, n => (0.9.pow(n), 0.0, 5.0)), name: "far"),
+      run_of(bracket(), diverging_log(), name: "diverging"),
+      run_of(bracket(), converging_log(), name: "near"),
+      run_of(bracket(), stalled_log(), name: "stalled2"),
+      run_of(bracket(), settled_log(), name: "settled"),
+      run_of(bracket(), "", name: "new"),
     ],
   }
 }

@@ -10,7 +10,7 @@ import server/scenarios {
 }
 import ./numbers
 import ./run
-import ./samples { converging_log, diverging_log, settled_log, stalled_log }
+import ./samples { bracket, converging_log, diverging_log, run_of, settled_log, stalled_log }
 
 fn write_watch_list(names: [Str]) {
   entries = names.map(
@@ -158,7 +158,7 @@ test "a save that fails says so, and leaves the earlier list" with scenarios {
 }
 
 test "nothing is saved while a log is unread" with Fs, Disk = FakeDisk.new() {
-  var state = App { runs: [run.Run.new("duct", "duct.log", samples.bracket())] }
+  var state = App { runs: [run.Run.new("duct", "duct.log", bracket())] }
   save_list(edit state, "continue.csv", ["duct.log"])
   expect Fs.files.is_empty() and state.notice?.is_failure == true
 }
@@ -178,7 +178,7 @@ test "the list is never saved over an input" with scenarios {
 
 test "the list isn't saved over a log that a link has since come to lead to or from"
     with Fs, Disk, FileInfo, FileControl = FakeDisk.new() {
-  var state = App { runs: [samples.run_with_log("duct", converging_log())] }
+  var state = App { runs: [run_of(bracket(), converging_log(), name: "duct")] }
   if each(false, true) {
     file_details.make_symlink("duct.log", "continue.csv")
   } else {
@@ -333,7 +333,7 @@ test "however two solvers write and retry, each run has just its own attempt's f
 ) with Fs, Disk, FileInfo, FileControl = FakeDisk.new() {
   var solvers = Which.all.map(which => Solver { name: which.name, serial: 1000 * Int(which) })
   var followers = Which.all.map(which => Follower.new("./{which.name}.log"))
-  var state = App { runs: Which.all.map(which => run.Run.new(which.name, "", samples.bracket())) }
+  var state = App { runs: Which.all.map(which => run.Run.new(which.name, "", bracket())) }
   for edit solver in solvers { solver.play(:emptied) }
 
   for (which, event) in events + [(:duct, :look)] {

@@ -1,14 +1,14 @@
 import math
 import ./numbers
 import ./samples {
-  converging_log, diverging_log, duct_heading, duct_log, duct_row, duct_rows, duct_with_log, news,
-  every_fifth, pass_lines, power, pump_line, pump_pass, pump_table, pump_with_log, run_with_log,
-  settled_log, stalled_log,
+  bracket, converging_log, diverging_log, duct, duct_heading, duct_log, duct_row, duct_rows,
+  every_fifth, news, pass_lines, power, pump, pump_line, pump_pass, pump_table, run_of, settled_log,
+  stalled_log,
 }
 import ./shortlist
 
 test "a run is judged again as its log grows" {
-  var run = run_with_log("a", converging_log().replace("\n", each("\n", "\r\n", "\r")))
+  var run = run_of(bracket(), converging_log().replace("\n", each("\n", "\r\n", "\r")))
   expect run.verdict.outlook == :converging and run.verdict.passes_left == 22
   run.take_in(news("pass 41 force=NaN moment=0 stress=200\n"))
   expect run.verdict.outlook == :diverging and run.verdict.passes_left is none
@@ -16,19 +16,19 @@ test "a run is judged again as its log grows" {
 
 test "a run is diverging when its error has grown too large to be written in the usual way" {
   force = each("1e999", "0.1234+101", "1.#INF00", "-1.#IND")
-  var run = run_with_log("a", diverging_log())
+  var run = run_of(bracket(), diverging_log())
   run.take_in(news("pass 41 force={force} moment=0 stress=200\n"))
   expect run.verdict.outlook == :diverging
 }
 
 test "a run is still followed when its pass number gains a fourth digit" {
-  var run = run_with_log("a", settled_log())
+  var run = run_of(bracket(), settled_log())
   run.take_in(news("{each("Iteration1000", "Iteration 1,000")} force=NaN moment=0 stress=200\n"))
   expect run.verdict.outlook == :diverging and run.history.attempt == 1
 }
 
 test "a retry is judged as if its first attempt had never been" {
-  var run = run_with_log("a", each(settled_log(), stalled_log(), diverging_log()))
+  var run = run_of(bracket(), each(settled_log(), stalled_log(), diverging_log()))
   match each(0..3) {
     0 => run.take_in(news(converging_log()))
     1 => run.take_in(news("Restarting\n" + converging_log().replace("pass ", "pass 1000")))
@@ -40,27 +40,27 @@ test "a retry is judged as if its first attempt had never been" {
 }
 
 test "a retry is noticed though its first attempt was killed in the middle of a line" {
-  var run = run_with_log("a", settled_log())
+  var run = run_of(bracket(), settled_log())
   run.take_in(news("pass 71 force=1e-7 moment=1e-5 stress=200 cp*** Restarting ***\n"))
   run.take_in(news("pass 72 force=0 moment=0 stress=200\n"))
   expect run.verdict.outlook == :too_early and run.history.passes.size == 1
 }
 
 test "a settled run that starts again is no longer settled" {
-  var run = run_with_log("a", settled_log())
+  var run = run_of(bracket(), settled_log())
   expect run.verdict.outlook == :settled
   run.take_in(each(news("restart\n"), News { ..news(""), is_rewritten: true }))
   expect run.verdict.outlook == :too_early and run.history.passes.is_empty()
 }
 
 test "a rewritten log starts afresh, even if its count goes on" {
-  var run = run_with_log("a", settled_log())
+  var run = run_of(bracket(), settled_log())
   run.take_in(News { ..news("pass 71 force=0 moment=0 stress=200\n"), is_rewritten: true })
   expect run.verdict.outlook == :too_early and run.history.passes.size == 1
 }
 
 test "a log that's partly read has no outlook yet" {
-  var run = run_with_log("a", "")
+  var run = run_of(bracket(), "")
   run.take_in(News { ..news(settled_log()), has_more: true })
   expect run.verdict.outlook == :reading
   run.take_in(news(""))
@@ -68,7 +68,7 @@ test "a log that's partly read has no outlook yet" {
 }
 
 test "a run has no estimate while its log is lost, and has one again when it's back" {
-  var run = run_with_log("a", converging_log())
+  var run = run_of(bracket(), converging_log())
   run.lose_log("access is denied")
   expect run.verdict.outlook == :no_log and run.verdict.passes_left is none
   run.take_in(news(""))
@@ -76,7 +76,7 @@ test "a run has no estimate while its log is lost, and has one again when it's b
 }
 
 fn acknowledged_run() -> Run {
-  var run = run_with_log("a", stalled_log())
+  var run = run_of(bracket(), stalled_log())
   expect run.needs_attention() and run.toggle_acknowledged() and not run.needs_attention()
   run
 }
@@ -101,19 +101,9 @@ test "a run that recovers and then fails needs attention again" {
   expect run.needs_attention()
 }
 
-// The error r has the limit 1e-6, and the answer s has to stay within 0.01.
-fn overnight_run(log: Str, is_log10: Bool = false) -> Run {
-  criteria = Criteria {
-    measures: [criteria.Measure { name: "r", limit: 1e-6 }],
-    answer: "s",
-    tolerance: :absolute(0.01),
-    steady_passes: 10,
-    is_log10,
-  }
-
-  var run = Run.new("a", "a.log", criteria)
-  run.take_in(news(log))
-  run
+// As `pump`, but r is its only error.
+fn fan() -> Criteria {
+  Criteria { ..pump(), measures: [criteria.Measure { name: "r", limit: 1e-6 }] }
 }
 
 // The log of a solver that gives the pass's number three columns.
@@ -138,25 +128,26 @@ fn standing(run: Run) -> (outlook.Outlook, Int, Int?, Int?) {
 fn saved_rows(run: Run) -> Text { shortlist.to_csv([run]).cut('\n').1 else "" }
 
 test "a run that turns bad after its pass number overflows is diverging" {
-  run = overnight_run(
-    narrow_log(1300, 1, n => 0.98.pow(min(n, 999.0)) * 1.1.pow(max(n - 999.0, 0.0)))
+  run = run_of(
+    fan(),
+    narrow_log(1300, 1, n => 0.98.pow(min(n, 999.0)) * 1.1.pow(max(n - 999.0, 0.0))),
   )
   expect standing(run) == (:diverging, 1, 1300, none) and saved_rows(run) == ""
 }
 
 test "a run can settle after its pass number overflows" {
-  run = overnight_run(slow_log(1500))
+  run = run_of(fan(), slow_log(1500))
   expect standing(run) == (:settled, 1, 1500, none) and saved_rows(run) == ""
 }
 
 test "starred passes are counted on in the solver's own steps, for the estimate and the list" {
-  run = overnight_run(slow_log(1100, step: each(1, 10)))
+  run = run_of(fan(), slow_log(1100, step: each(1, 10)))
   expect standing(run) == (:converging, 1, 1100, 275)
   expect saved_rows(run) == "a,a.log,converging,1100,275\n"
 }
 
 test "a starred line is a pass only if it has readings, and its stars may touch its word" {
-  var run = overnight_run(slow_log(1100))
+  var run = run_of(fan(), slow_log(1100))
   run.take_in(news("pass *** complete\n"))
   expect standing(run) == (:converging, 1, 1100, 275)
   run.take_in(news("Iteration*** r=NaN s=NaN\n"))
@@ -164,7 +155,7 @@ test "a starred line is a pass only if it has readings, and its stars may touch 
 }
 
 test "a retry's starred passes count from 1, and a printed number after them is another retry" {
-  var run = overnight_run(slow_log(1100) + "Restarting\n" + "pass *** r=1e-9 s=100\n".repeat(20))
+  var run = run_of(fan(), slow_log(1100) + "Restarting\n" + "pass *** r=1e-9 s=100\n".repeat(20))
   expect standing(run) == (:settled, 2, 20, none)
   run.take_in(news("pass 900 r=1e-9 s=100\n"))
   expect standing(run) == (:too_early, 3, 900, none)
@@ -172,7 +163,7 @@ test "a retry's starred passes count from 1, and a printed number after them is 
 
 test "a retry is noticed on a half-written starred pass" {
   retry = "pass *** r=1.5Restarting\n" + "pass *** r=1e-9 s=100\n".repeat(3)
-  expect standing(overnight_run(slow_log(1100) + retry)) == (:too_early, 2, 3, none)
+  expect standing(run_of(fan(), slow_log(1100) + retry)) == (:too_early, 2, 3, none)
 }
 
 type Step = Int where 1 <= it <= 1000
@@ -191,7 +182,7 @@ test "a run is judged the same however few of its passes' numbers fit" (
     narrow.add("pass {if at < fitting { number } else { "***" }}{readings}\n")
   }
 
-  (expected, run) = (run_with_log("a", wide), run_with_log("a", narrow))
+  (expected, run) = (run_of(bracket(), wide), run_of(bracket(), narrow))
   expect run.history.passes.map(pass => (pass.number, pass.errors, pass.answer))
     == expected.history.passes.map(pass => (pass.number, pass.errors, pass.answer))
   expect standing(run) == standing(expected)
@@ -205,14 +196,14 @@ fn powers(last: Size, line: fn(Int, Str) -> Text) -> Text {
 test "a run whose errors are logarithms converges as they fall, and settles at its limit" {
   line_count = each(50, 85)
   log = powers(line_count, (number, power) => "pass {number} r={power} s=0.25")
-  var run = overnight_run(log, is_log10: true)
+  var run = run_of(Criteria { ..fan(), is_log10: true }, log)
   expect standing(run) == (:converging, 1, line_count, 86 - line_count)
   run.take_in(news("pass 86 r=-6.00 s=0.25\n"))
   expect standing(run) == (:settled, 1, 86, none)
 }
 
 test "a table is followed until it settles, and other output changes nothing" {
-  var run = duct_with_log(duct_log(40))
+  var run = run_of(duct(), duct_log(40))
   for line in [
     "",
     "12345 hexahedral cells, zone 2, binary.",
@@ -222,7 +213,7 @@ test "a table is followed until it settles, and other output changes nothing" {
   ] {
     run.take_in(news("{line}\n"))
     expect standing(run) == (:converging, 1, 40, 92)
-    expect saved_rows(run) == "duct,duct.log,converging,40,92\n"
+    expect saved_rows(run) == "a,a.log,converging,40,92\n"
   }
 
   run.take_in(news(duct_log(140).trim_prefix(duct_log(40))))
@@ -235,24 +226,24 @@ test "a settled table is judged again by a row that doesn't fit, lacks a value o
     ("141 1e- 1e-9 182.31 0:00:12", :incomplete, true),
     ("141 NaN 1e-9 182.31 0:00:12", :diverging, false),
   )
-  run = duct_with_log(duct_log(140) + "{row}\n")
+  run = run_of(duct(), duct_log(140) + "{row}\n")
   expect standing(run) == (expected, 1, 141, none)
-  expect saved_rows(run) == if saved { "duct,duct.log,incomplete,141,\n" } else { "" }
+  expect saved_rows(run) == if saved { "a,a.log,incomplete,141,\n" } else { "" }
 }
 
 test "a settled table is converging after a row that leaves a value out" {
-  run = duct_with_log(duct_log(140) + "141 N/A 2.2e-14 182.31 0:00:12\n")
+  run = run_of(duct(), duct_log(140) + "141 N/A 2.2e-14 182.31 0:00:12\n")
   expect standing(run) == (:converging, 1, 141, 1)
-  expect saved_rows(run) == "duct,duct.log,converging,141,1\n"
+  expect saved_rows(run) == "a,a.log,converging,141,1\n"
 
   // Here the x-velocity climbs, which rules out an estimate.
-  climbing = duct_with_log(duct_log(140) + "141 N/A 1e-9 182.31 0:00:12\n")
+  climbing = run_of(duct(), duct_log(140) + "141 N/A 1e-9 182.31 0:00:12\n")
   expect standing(climbing) == (:converging, 1, 141, none)
 }
 
 test "a new heading may put the columns in another order" {
   rows = List.filled_by(20, at => "{at + 1} 1e-9 1e-9 0.5\n").join("")
-  var run = duct_with_log(duct_log(40) + "iter  Drag (N)  x-velocity  continuity\n")
+  var run = run_of(duct(), duct_log(40) + "iter  Drag (N)  x-velocity  continuity\n")
   expect standing(run) == (:converging, 1, 40, 92)
   run.take_in(news(rows))
   expect standing(run) == (:stalled, 2, 20, none) and run.history.passes[19].error(0) == 0.5
@@ -262,11 +253,11 @@ test "a new heading may put the columns in another order" {
 
 test "a heading isn't a retry, whatever its later columns are called" {
   heading = each("iter continuity Retry", "# iter, restarting, continuity")
-  expect standing(duct_with_log(duct_log(40) + "{heading}\n")) == (:converging, 1, 40, 92)
+  expect standing(run_of(duct(), duct_log(40) + "{heading}\n")) == (:converging, 1, 40, 92)
 }
 
 fn pump_rows(first: Int, last: Int, start: Str = "") -> Text {
-  samples.pass_lines(first, last, n => "{start}{n} {power(0.8, n)} {power(0.9, n)} 100")
+  pass_lines(first, last, n => "{start}{n} {power(0.8, n)} {power(0.9, n)} 100")
 }
 
 test "a line that opens with an announcement is a retry, even if it has a heading's names" {
@@ -282,7 +273,7 @@ test "a line that opens with an announcement is a retry, even if it has a headin
   // None of these names is at the start of any of those lines.
   ignored: List<Text> = each<List<Text>>([], ["retry", "Restarting count"])
   log = "iter r k s\n{pump_rows(1, 40)}{line}\n{pump_rows(50, 52)}"
-  run = pump_with_log(log, Criteria { ..pump_table(), ignored })
+  run = run_of(Criteria { ..pump_table(), ignored }, log)
   expect standing(run) == (:too_early, 2, 52, none) and run.history.passes.size == 3
 }
 
@@ -290,7 +281,7 @@ test "a heading may open with such a word, if it begins a listed name" {
   name = each("retry", "Retry count", "restarting(n)", "[retry]")
   heading = "{each("", "# ")}{name} iter r k s\n"
   log = heading + pump_rows(1, 20, start: "0 ") + heading + pump_rows(21, 40, start: "0 ")
-  var run = pump_with_log(log, Criteria { ..pump_table(), ignored: [name] })
+  var run = run_of(Criteria { ..pump_table(), ignored: [name] }, log)
   expect standing(run) == (:converging, 1, 40, 92)
 
   // Without a heading's names, it's an announcement as ever.
@@ -302,18 +293,18 @@ test "a heading may open with such a word, if it begins a listed name" {
 test "other output that has the form of a heading or a row is taken for one" {
   sentence =
     each("Now restarting since continuity rose on this iter", "iter continuity x-vRestarting")
-  expect standing(duct_with_log(duct_log(40) + "{sentence}\n")) == (:converging, 1, 40, 92)
-  expect standing(duct_with_log("iter time/iter continuity\n*** WARNING ***\n"))
+  expect standing(run_of(duct(), duct_log(40) + "{sentence}\n")) == (:converging, 1, 40, 92)
+  expect standing(run_of(duct(), "iter time/iter continuity\n*** WARNING ***\n"))
     == (:diverging, 1, 1, none)
 }
 
 test "a missing cell can be hidden by extra ones, and the cells after it are then misread" {
-  run = duct_with_log(duct_log(40) + "41 1.0E+03-2.0E+04 182.31 0:00:12 59\n")
+  run = run_of(duct(), duct_log(40) + "41 1.0E+03-2.0E+04 182.31 0:00:12 59\n")
   expect run.history.passes[40].errors == [:missing, :printed(182.31)]
 }
 
 test "a heading outlasts a retry, and a log that was lost for a while" {
-  var run = duct_with_log(duct_log(40) + "*** Restarting ***\n")
+  var run = run_of(duct(), duct_log(40) + "*** Restarting ***\n")
   run.lose_log("access is denied")
   run.take_in(news(duct_rows(50, 52)))
   expect standing(run) == (:too_early, 2, 52, none)
@@ -321,19 +312,19 @@ test "a heading outlasts a retry, and a log that was lost for a while" {
 
 test "starred rows are counted on" {
   starred = List.filled_by(10, at => duct_row(41 + at, "***")).join("")
-  expect standing(duct_with_log(duct_log(40) + starred)) == (:converging, 1, 50, 82)
+  expect standing(run_of(duct(), duct_log(40) + starred)) == (:converging, 1, 50, 82)
 }
 
 test "a table that's written afresh needs its heading again" {
-  var run = duct_with_log(duct_log(40))
+  var run = run_of(duct(), duct_log(40))
   run.take_in(News { ..news(duct_rows(1, 20)), is_rewritten: true })
   expect standing(run) == (:too_early, 2, none, none)
   run.take_in(news("{duct_heading}\n{duct_rows(21, 40)}"))
   expect standing(run) == (:converging, 2, 40, 92)
 }
 
-fn wing_run(log: Str) -> Run {
-  criteria = Criteria {
+fn wing() -> Criteria {
+  Criteria {
     measures: [criteria.Measure { name: "rms[Rho]", limit: 1e-6 }],
     answer: "CD",
     tolerance: :absolute(0.01),
@@ -342,16 +333,12 @@ fn wing_run(log: Str) -> Run {
     pass_column: "Inner_Iter",
     is_log10: true,
   }
-
-  var run = Run.new("wing", "wing.log", criteria)
-  run.take_in(news(log))
-  run
 }
 
 test "a table of logarithms between bars converges as they fall, and settles at its limit" {
   row_count = each(50, 85)
   rows = powers(row_count, (number, power) => "| 0| {number}| {power}| 0.25|")
-  var run = wing_run("| Time_Iter| Inner_Iter| rms[Rho]| CD|\n+-----+\n{rows}")
+  var run = run_of(wing(), "| Time_Iter| Inner_Iter| rms[Rho]| CD|\n+-----+\n{rows}")
   expect standing(run) == (:converging, 1, row_count, 86 - row_count)
   run.take_in(news("| 0| 86| -6.00| 0.25|\n"))
   expect standing(run) == (:settled, 1, 86, none)
@@ -366,11 +353,12 @@ test "a logarithm between commas may be -Inf, left out, garbled or too large" {
   )
   heading = each("", "\u{feff}") + `"Time_Iter", "Inner_Iter", "rms[Rho]", "CD"`
   rows = powers(85, (number, power) => "0, {number}, {power}, 0.25")
-  expect standing(wing_run("{heading}\n{rows}0, 86, {last}, 0.25\n")) == (expected, 1, 86, left)
+  expect standing(run_of(wing(), "{heading}\n{rows}0, 86, {last}, 0.25\n"))
+    == (expected, 1, 86, left)
 }
 
 test "a retry is noticed on a half-written row, and its rows need no new heading" {
-  run = duct_with_log(duct_log(40) + "    41  1.33Restarting\n" + duct_rows(50, 52))
+  run = run_of(duct(), duct_log(40) + "    41  1.33Restarting\n" + duct_rows(50, 52))
   expect standing(run) == (:too_early, 2, 52, none) and run.history.passes.size == 3
 }
 
@@ -421,9 +409,9 @@ test "the same passes are judged the same, as a table of any layout or as name=v
   outputs: Outputs,
   is_log10: Bool,
 ) {
-  criteria = Criteria { ..samples.bracket(), is_log10 }
-  var named = Run.new("a", "a.log", criteria)
-  var tabled = Run.new("a", "a.log", Criteria { ..criteria, pass_column: "step" })
+  criteria = Criteria { ..bracket(), is_log10 }
+  var named = run_of(criteria, "")
+  var tabled = run_of(Criteria { ..criteria, pass_column: "step" }, "")
   var layout = first, number = 0
   for output in [Output.heading(first)] + outputs {
     var lines = "", rows = ""
@@ -455,19 +443,19 @@ test "the same passes are judged the same, as a table of any layout or as name=v
 
 test "an error that's printed on every fifth pass is kept, and the estimate counts down between" {
   last = each(60..=65)
-  run = pump_with_log(every_fifth("k", 1, last))
+  run = run_of(pump(), every_fifth("k", 1, last))
   expect standing(run) == (:converging, 1, last, 132 - last)
-  expect saved_rows(run) == "pump,pump.log,converging,{last},{132 - last}\n"
+  expect saved_rows(run) == "a,a.log,converging,{last},{132 - last}\n"
 }
 
 test "an error is kept while its cell is empty or N/A" {
-  run = pump_with_log(samples.every_fifth_row(63, blank: each("", "N/A")), pump_table())
+  run = run_of(pump_table(), samples.every_fifth_row(63, blank: each("", "N/A")))
   expect standing(run) == (:converging, 1, 63, 69)
-  expect saved_rows(run) == "pump,pump.log,converging,63,69\n"
+  expect saved_rows(run) == "a,a.log,converging,63,69\n"
 }
 
 fn level_every_fifth(first: Int, last: Int) -> Text {
-  samples.pass_lines(first, last, n => {
+  pass_lines(first, last, n => {
     pump_line(n, left_out: "k") + if n % 5 == 0 { " k=0.01" } else { "" }
   })
 }
@@ -479,11 +467,11 @@ test "a trend takes eight printed values" {
     (39, :too_early),
     (40, :stalled),
   )
-  expect standing(pump_with_log(level_every_fifth(1, last))) == (expected, 1, last, none)
+  expect standing(run_of(pump(), level_every_fifth(1, last))) == (expected, 1, last, none)
 }
 
 test "a run stays stalled, and acknowledged, between the passes that print its error" {
-  var run = pump_with_log(level_every_fifth(1, 63))
+  var run = run_of(pump(), level_every_fifth(1, 63))
   expect standing(run) == (:stalled, 1, 63, none) and saved_rows(run) == ""
   expect run.toggle_acknowledged()
   for n in 64..=70 {
@@ -494,12 +482,9 @@ test "a run stays stalled, and acknowledged, between the passes that print its e
 
 // Passes up to `last_printed` have k, and the rest don't.
 fn without_k_after(last_printed: Int, last: Int) -> Run {
-  pump_with_log(
-    samples.pass_lines(
-      1,
-      last,
-      n => pump_line(n, left_out: if n > last_printed { "k" } else { "" }),
-    )
+  run_of(
+    pump(),
+    pass_lines(1, last, n => pump_line(n, left_out: if n > last_printed { "k" } else { "" })),
   )
 }
 
@@ -514,7 +499,7 @@ test "an estimate that has run out is 1" {
 }
 
 test "a garbled error leaves nothing to keep, until it's printed again" {
-  var run = pump_with_log(every_fifth("k", 1, 60) + "pass 61 r=1.2e-6 k=0,5 s=100\n")
+  var run = run_of(pump(), every_fifth("k", 1, 60) + "pass 61 r=1.2e-6 k=0,5 s=100\n")
   for n in 61..=64 {
     expect standing(run) == (:incomplete, 1, n, none)
     run.take_in(news(every_fifth("k", n + 1, n + 1)))
@@ -527,46 +512,46 @@ test "a garbled error leaves nothing to keep, until it's printed again" {
 test "nor does a row that doesn't fit, or one that has no column for the error, or two" {
   row = each("41 1e-4 100", "iter r s\n41 1e-4 100", "iter r k k s\n41 1e-4 N/A N/A 100")
   log = "iter r k s\n{pump_rows(1, 40)}{row}\niter r k s\n42 8e-5 N/A 100\n"
-  expect standing(pump_with_log(log, pump_table())) == (:incomplete, 1, 42, none)
+  expect standing(run_of(pump_table(), log)) == (:incomplete, 1, 42, none)
 }
 
 test "a run stays diverging while the error that blew up is left out" {
   log = every_fifth("k", 1, 59) + "pass 60 r=1.5e-6 k=NaN s=100\n" + every_fifth("k", 61, 63)
-  expect standing(pump_with_log(log)) == (:diverging, 1, 63, none)
+  expect standing(run_of(pump(), log)) == (:diverging, 1, 63, none)
 }
 
 test "no value is kept from an abandoned attempt" {
-  var run = pump_with_log(every_fifth("k", 1, 60))
+  var run = run_of(pump(), every_fifth("k", 1, 60))
   run.take_in(each(news("Restarting\n"), News { ..news(""), is_rewritten: true }))
   run.take_in(news(every_fifth("k", 61, 63)))
   expect standing(run) == (:incomplete, 2, 63, none)
 }
 
 test "a run isn't settled by an error that met its limit before the others did" {
-  log = samples.pass_lines(1, 63, n => {
+  log = pass_lines(1, 63, n => {
     pump_line(n, left_out: "k") + if n <= 20 { " k=1e-9" } else { "" }
   })
 
-  expect standing(pump_with_log(log)) == (:converging, 1, 63, 1)
+  expect standing(run_of(pump(), log)) == (:converging, 1, 63, 1)
 }
 
 test "an answer that's printed on every fifth pass is kept, and is steady from its tenth value" {
-  expect standing(pump_with_log(every_fifth("s", 1, 4))) == (:incomplete, 1, 4, none)
-  expect standing(pump_with_log(every_fifth("s", 1, 49))) == (:converging, 1, 49, none)
-  expect standing(pump_with_log(every_fifth("s", 1, 50))) == (:converging, 1, 50, 82)
-  expect standing(pump_with_log(every_fifth("s", 1, 63))) == (:converging, 1, 63, 69)
+  expect standing(run_of(pump(), every_fifth("s", 1, 4))) == (:incomplete, 1, 4, none)
+  expect standing(run_of(pump(), every_fifth("s", 1, 49))) == (:converging, 1, 49, none)
+  expect standing(run_of(pump(), every_fifth("s", 1, 50))) == (:converging, 1, 50, 82)
+  expect standing(run_of(pump(), every_fifth("s", 1, 63))) == (:converging, 1, 63, 69)
 }
 
 test "a run that prints every fifth pass in full is settled on those passes, and on no others" {
   names = each("ks", "k", "s")
-  expect standing(pump_with_log(every_fifth(names, 1, 140))) == (:settled, 1, 140, none)
+  expect standing(run_of(pump(), every_fifth(names, 1, 140))) == (:settled, 1, 140, none)
   last = each(141..=144)
-  expect standing(pump_with_log(every_fifth(names, 1, last))) == (:converging, 1, last, 1)
+  expect standing(run_of(pump(), every_fifth(names, 1, last))) == (:converging, 1, last, 1)
 }
 
 test "an answer is missing once more than 50 passes have left it out" {
-  var run = pump_with_log(every_fifth("", 1, 60))
-  run.take_in(news(samples.pass_lines(61, 110, n => pump_line(n, left_out: "s"))))
+  var run = run_of(pump(), every_fifth("", 1, 60))
+  run.take_in(news(pass_lines(61, 110, n => pump_line(n, left_out: "s"))))
   expect standing(run) == (:converging, 1, 110, 22)
   run.take_in(news(every_fifth("s", 111, 111)))
   expect standing(run) == (:incomplete, 1, 111, none)
@@ -576,13 +561,13 @@ test "an answer is missing once more than 50 passes have left it out" {
 
 test "a row may leave every reading out, but a line with no readings isn't a pass" {
   rows = samples.every_fifth_row(62, blank: "") + each("63, , ,\n", "63, N/A, N/A, N/A\n")
-  expect standing(pump_with_log(rows, pump_table())) == (:converging, 1, 63, 69)
-  expect standing(pump_with_log(every_fifth("k", 1, 62) + "pass 63\n")) == (:converging, 1, 62, 70)
+  expect standing(run_of(pump_table(), rows)) == (:converging, 1, 63, 69)
+  expect standing(run_of(pump(), every_fifth("k", 1, 62) + "pass 63\n")) == (:converging, 1, 62, 70)
 }
 
 // Calls `check` as each pass from `first` to `last` arrives.
 fn follow(first: Int, last: Int, line: fn(Int) -> Text, check: fn(Int, Run)) {
-  var run = pump_with_log(pass_lines(1, first - 1, line))
+  var run = run_of(pump(), pass_lines(1, first - 1, line))
   for pass in first..=last {
     run.take_in(news(line(pass) + "\n"))
     check(pass, run)
@@ -642,8 +627,9 @@ test "an answer with two decimals isn't hopeless while it calms down" {
 
 test "an answer with two decimals is stalled if it drifts" {
   last = each(500, 1000)
-  run = pump_with_log(
-    pass_lines(1, last, n => pump_pass(n, s: (100.0 + 0.003 * F64(n)).to_fixed(2)))
+  run = run_of(
+    pump(),
+    pass_lines(1, last, n => pump_pass(n, s: (100.0 + 0.003 * F64(n)).to_fixed(2))),
   )
   expect standing(run) == (:stalled, 1, last, none)
 }
@@ -673,7 +659,7 @@ test "an error that swings between 0 and a large value is oscillating on every p
 
 test "an acknowledgment outlasts the zeros of a swinging error" {
   period = each(2, 5)
-  var run = pump_with_log(pass_lines(1, 191, n => flickering_pass(n, period)))
+  var run = run_of(pump(), pass_lines(1, 191, n => flickering_pass(n, period)))
   expect run.toggle_acknowledged()
   for pass in 192..=195 {
     run.take_in(news(flickering_pass(pass, period) + "\n"))
@@ -737,7 +723,7 @@ test "an error that rose and then stays at 0 doesn't keep the estimate away" {
     1000,
     n => contacts_pass(n, if n <= 20 { 0.001 * 1.1.pow(F64(n)) } else { 0.0 }),
   )
-  expect standing(pump_with_log(log)) == (:converging, 1, 1000, 375)
+  expect standing(run_of(pump(), log)) == (:converging, 1, 1000, 375)
 }
 
 // The errors meet their limits from pass 132. The answer swings every 100 passes, by 50 at first.
@@ -765,9 +751,9 @@ test "an answer that overshoots and dies away isn't hopeless once its errors are
 }
 
 test "an overshoot is hopeless if it never dies away, or leaves a drift" {
-  endless = pump_with_log(pass_lines(1, 500, n => overshoot_pass(n, decay: 1.0)))
+  endless = run_of(pump(), pass_lines(1, 500, n => overshoot_pass(n, decay: 1.0)))
   expect standing(endless) == (:oscillating, 1, 500, none)
-  drifting = pump_with_log(pass_lines(1, 1000, n => overshoot_pass(n, decay: 0.98, drift: 0.01)))
+  drifting = run_of(pump(), pass_lines(1, 1000, n => overshoot_pass(n, decay: 0.98, drift: 0.01)))
   expect standing(drifting) == (:stalled, 1, 1000, none)
 }
 
@@ -790,7 +776,7 @@ test "a slower overshoot isn't hopeless once it has turned twice" {
 // pass 200.
 fn outlook_of_cycle(values: [Str], tolerance: criteria.Tolerance) -> outlook.Outlook {
   log = pass_lines(1, 200, n => pump_pass(n, s: values[(n - 201).floor_mod(values.size)]))
-  pump_with_log(log, Criteria { ..samples.pump(), tolerance }).verdict.outlook
+  run_of(Criteria { ..pump(), tolerance }, log).verdict.outlook
 }
 
 test "an answer that moves by exactly its tolerance is settled" {
@@ -827,7 +813,7 @@ test "an error that's printed on every fifth pass has met its limit at its eight
     if n % 5 == 0 { line } else { line.replace(" k=0", "") }
   })
 
-  expect standing(pump_with_log(log)) == (:converging, 1, last, left)
+  expect standing(run_of(pump(), log)) == (:converging, 1, last, left)
 }
 
 test "a logarithm that keeps going to -Inf and back is oscillating" {
@@ -835,14 +821,14 @@ test "a logarithm that keeps going to -Inf and back is oscillating" {
     pump_pass(n, r: (-0.01 * F64(n)).to_fixed(2), k: if n % 2 == 1 { "0.6" } else { "-Inf" })
   })
 
-  run = pump_with_log(log, Criteria { ..samples.pump(), is_log10: true })
+  run = run_of(Criteria { ..pump(), is_log10: true }, log)
   expect standing(run) == (:oscillating, 1, 100, none) and not is_saved(run)
 }
 
 test "a negative answer in a Fortran table may move by exactly its tolerance, and no more" {
   (odd, is_settled) = each(("-1.8233D+02", true), ("-1.823301D+02", false))
   rows = pass_lines(1, 200, n => "{n} 1e-9 1e-9 {if n % 2 == 1 { odd } else { "-1.8232D+02" }}")
-  run = pump_with_log("iter r k s\n{rows}", pump_table())
+  run = run_of(pump_table(), "iter r k s\n{rows}")
   expect (run.verdict.outlook == :settled) == is_settled
 }
 
@@ -853,5 +839,5 @@ test "an unlisted reading holds a run back only on the pass that has it" {
     pump_pass(n, r, k) + if n == 140 { " eps=5" } else { "" }
   })
 
-  expect standing(pump_with_log(log)) == (expected, 1, last, none)
+  expect standing(run_of(pump(), log)) == (expected, 1, last, none)
 }

@@ -59,8 +59,9 @@ pub fn settled_log() -> Text { log(70, n => (0.8.pow(n), 1e-5, 200.0)) }
 
 pub fn news(lines: Str) -> News { News { lines: copy lines.bytes, last_write: Moment.epoch() } }
 
-pub fn run_with_log(name: Str, lines: Str) -> Run {
-  var made = Run.new(name, "{name}.log", bracket())
+// Returns a run that has read these lines.
+pub fn run_of(take criteria: Criteria, lines: Str, name: Str = "a") -> Run {
+  var made = Run.new(name, "{name}.log", criteria)
   made.take_in(news(lines))
   made
 }
@@ -99,12 +100,6 @@ pub fn duct_log(last: Int) -> Text {
   text
 }
 
-pub fn duct_with_log(lines: Str) -> Run {
-  var made = Run.new("duct", "duct.log", duct())
-  made.take_in(news(lines))
-  made
-}
-
 // A calculation with the errors r and k, and the answer s.
 pub fn pump() -> Criteria {
   Criteria {
@@ -116,12 +111,6 @@ pub fn pump() -> Criteria {
 }
 
 pub fn pump_table() -> Criteria { Criteria { ..pump(), pass_column: "iter" } }
-
-pub fn pump_with_log(text: Str, take criteria: Criteria = pump()) -> Run {
-  var made = Run.new("pump", "pump.log", criteria)
-  made.take_in(news(text))
-  made
-}
 
 // Returns a line for each pass from `first` to `last`.
 pub fn pass_lines(first: Int, last: Int, line: fn(Int) -> Text) -> Text {

@@ -2,17 +2,19 @@
 import ./criteria
 import ./numbers
 import ./run { Run }
-import ./samples { converging_log, diverging_log, run_with_log, settled_log, stalled_log }
+import ./samples {
+  bracket, converging_log, diverging_log, duct, pump, run_of, settled_log, stalled_log,
+}
 
 const down = "\x1b[B"
 
 fn night() -> App {
   App {
     runs: [
-      run_with_log("duct", stalled_log()),
-      run_with_log("bracket", converging_log()),
-      run_with_log("nozzle", diverging_log()),
-      run_with_log("flange", settled_log()),
+      run_of(bracket(), stalled_log(), name: "duct"),
+      run_of(bracket(), converging_log(), name: "bracket"),
+      run_of(bracket(), diverging_log(), name: "nozzle"),
+      run_of(bracket(), settled_log(), name: "flange"),
     ],
   }
 }
@@ -88,7 +90,7 @@ fn screen_of(only: Run, keys: Str = "") -> Text {
 }
 
 test "the selected run's errors are plotted by decades, above a line for each" {
-  screen = screen_of(run_with_log("bracket", converging_log()))
+  screen = screen_of(run_of(bracket(), converging_log(), name: "bracket"))
   expect screen.contains("bracket: errors") and screen.contains("1e0┤") and screen.contains("1e-6┤")
   expect screen.contains("stress 200 moved 0, may 0.5 met")
   expect screen.contains("force 1.33e-4 limit 1.00e-6 improving")
@@ -96,7 +98,7 @@ test "the selected run's errors are plotted by decades, above a line for each" {
 }
 
 test "v plots the answer, and z the latest passes" {
-  drifting = run_with_log("beam", samples.log(300, n => (0.0, 0.0, n)))
+  drifting = run_of(bracket(), samples.log(300, n => (0.0, 0.0, n)), name: "beam")
   expect screen_of(drifting, "v").contains("300.5┤")
     and screen_of(drifting, "v").contains("pass 1 300")
   expect screen_of(drifting, "vz").contains("pass 201 300")
@@ -104,30 +106,31 @@ test "v plots the answer, and z the latest passes" {
 
 test "the measure that holds a run back is shown, even among more than fit" {
   measures = List.filled_by(9, index => criteria.Measure { name: "m{index}", limit: 1.0 })
-  var crowded = Run.new("duct", "duct.log", criteria.Criteria { ..samples.bracket(), measures })
-  crowded.take_in(samples.news("pass 1 m0=0 m1=0 m2=0 m3=0 m4=0 m5=0 m6=0 m7=0 m8=NaN stress=1\n"))
+  log = "pass 1 m0=0 m1=0 m2=0 m3=0 m4=0 m5=0 m6=0 m7=0 m8=NaN stress=1\n"
+  crowded = run_of(criteria.Criteria { ..bracket(), measures }, log)
   expect screen_of(crowded).contains("m8 NaN limit 1 blown up")
   expect screen_of(crowded).contains("and 6 more")
 }
 
 test "a swing is described" {
-  swinging = run_with_log("duct", samples.log(90, n => (2.0 + samples.wave(n, 12.0), 0.0, 5.0)))
+  swinging =
+    run_of(bracket(), samples.log(90, n => (2.0 + samples.wave(n, 12.0), 0.0, 5.0)), name: "duct")
   expect screen_of(swinging).contains("no progress, swings every 12 passes")
 }
 
 test "a stalled run shows no estimate, even for an error that's falling" {
-  screen = screen_of(run_with_log("duct", samples.log(40, n => (0.8.pow(n), 0.1, 5.0))))
+  screen = screen_of(run_of(bracket(), samples.log(40, n => (0.8.pow(n), 0.1, 5.0)), name: "duct"))
   expect screen.contains("stalled") and not screen.contains("~") and not screen.contains("22")
 }
 
 test "an abandoned attempt isn't plotted" {
-  retried = screen_of(run_with_log("duct", diverging_log() + converging_log()))
-  fresh = screen_of(run_with_log("duct", converging_log()))
+  retried = screen_of(run_of(bracket(), diverging_log() + converging_log(), name: "duct"))
+  fresh = screen_of(run_of(bracket(), converging_log(), name: "duct"))
   expect retried.replace("converging 2 40", "converging 1 40") == fresh
 }
 
 test "the screen says what a run is waiting for" {
-  var waiting = run_with_log("duct", "")
+  var waiting = run_of(bracket(), "", name: "duct")
   expect screen_of(waiting).contains("such as: pass 1 force=0.1 moment=0.1 stress=42")
   waiting.take_in(samples.news("pass 1 heat=1\n"))
   expect screen_of(waiting).contains("heat has no limit")
@@ -137,7 +140,7 @@ test "the screen says what a run is waiting for" {
 
 test "any readings can be shown" (readings: List<(F64, F64, F64)>) {
   log = samples.log(readings.size, n => readings[(n.to_int() else panic("it's whole")) - 1])
-  expect screen_of(run_with_log("odd", log), each("", "v")).contains("odd")
+  expect screen_of(run_of(bracket(), log, name: "odd"), each("", "v")).contains("odd")
 }
 
 test "a screen of any size can be drawn" (columns: u8, rows: u8, selected: u8) {
@@ -147,15 +150,14 @@ test "a screen of any size can be drawn" (columns: u8, rows: u8, selected: u8) {
 }
 
 test "an error that's printed as a logarithm is shown and plotted as a plain size" {
-  var run = Run.new("wing", "wing.log", criteria.Criteria { ..samples.bracket(), is_log10: true })
-  run.take_in(samples.news(samples.log(50, n => (-0.07 * n, -5.0, -2.0))))
-  screen = screen_of(run)
+  log = samples.log(50, n => (-0.07 * n, -5.0, -2.0))
+  screen = screen_of(run_of(criteria.Criteria { ..bracket(), is_log10: true }, log, name: "wing"))
   expect screen.contains("wing converging 1 50 ~36 force 3.2e-4") and screen.contains("1e-6┤")
   expect screen.contains("force 3.16e-4 limit 1.00e-6 improving") and screen.contains("stress -2 ")
 }
 
 test "the screen says which names a table's heading needs, until it has had one" {
-  var waiting = samples.duct_with_log(samples.duct_rows(1, 20))
+  var waiting = run_of(duct(), samples.duct_rows(1, 20), name: "duct")
   expect screen_of(waiting).contains("duct too early 1 - - -")
   expect screen_of(waiting).contains("Waiting for a heading in duct.log with iter and any of:")
   expect screen_of(waiting).contains("continuity, x-velocity, Drag (N)")
@@ -164,7 +166,7 @@ test "the screen says which names a table's heading needs, until it has had one"
 }
 
 test "the screen gives both counts of cells while the latest row doesn't fit" {
-  var run = samples.duct_with_log(samples.duct_log(140) + "141 1.0E+03-2.0E+04 1.8231e+02\n")
+  var run = run_of(duct(), samples.duct_log(140) + "141 1.0E+03-2.0E+04 1.8231e+02\n", name: "duct")
   run.take_in(samples.news(each("", "iter continuity\n")))
   expect screen_of(run).contains("duct incomplete 1 141 - -")
   expect screen_of(run).contains("row has 3 cells and the heading 5, so it has no readings.")
@@ -173,31 +175,26 @@ test "the screen gives both counts of cells while the latest row doesn't fit" {
 }
 
 test "a column that has no limit keeps a run from settling, and is named" {
-  duct = samples.duct()
-  var run =
-    Run.new("duct", "duct.log", criteria.Criteria { ..duct, measures: copy duct.measures[..1] })
-  run.take_in(samples.news(samples.duct_log(140)))
+  one_limit = criteria.Criteria { ..duct(), measures: copy duct().measures[..1] }
+  run = run_of(one_limit, samples.duct_log(140), name: "duct")
   expect screen_of(run).contains("duct incomplete 1 140")
   expect screen_of(run).contains("x-velocity has no limit")
 }
 
 test "the worst error may be a kept one" {
   run = each(
-    samples.pump_with_log(samples.every_fifth("k", 1, 63)),
-    samples.pump_with_log(
-      samples.every_fifth_row(63, blank: each("", "N/A")),
-      samples.pump_table(),
-    ),
+    run_of(pump(), samples.every_fifth("k", 1, 63), name: "pump"),
+    run_of(samples.pump_table(), samples.every_fifth_row(63, blank: each("", "N/A")), name: "pump"),
   )
   expect screen_of(run).contains("pump converging 1 63 ~69 k 1.8e-3")
 }
 
 test "the details say which pass a kept value is from" {
-  screen = screen_of(samples.pump_with_log(samples.every_fifth("s", 1, 63)))
+  screen = screen_of(run_of(pump(), samples.every_fifth("s", 1, 63), name: "pump"))
   expect screen.contains("s 100 from pass 60 moved 0, may 0.01 met")
   expect screen.contains("k 1.31e-3 limit 1.00e-6 improving")
 
-  var run = samples.pump_with_log(samples.every_fifth("k", 1, 63))
+  var run = run_of(pump(), samples.every_fifth("k", 1, 63), name: "pump")
   expect screen_of(run).contains("k 1.80e-3 from pass 60 limit 1.00e-6 improving")
   run.take_in(samples.news(samples.every_fifth("k", 64, 65)))
   expect not screen_of(run).contains("from pass")
@@ -205,7 +202,7 @@ test "the details say which pass a kept value is from" {
 
 test "a value that's no longer kept isn't shown" {
   later = samples.pass_lines(61, 111, n => samples.pump_line(n, left_out: "k"))
-  screen = screen_of(samples.pump_with_log(samples.every_fifth("", 1, 60) + later))
+  screen = screen_of(run_of(pump(), samples.every_fifth("", 1, 60) + later, name: "pump"))
   expect screen.contains("pump incomplete 1 111 - r 1.8e-11")
   expect screen.contains("k - limit 1.00e-6 missing from a pass")
 }
@@ -215,14 +212,16 @@ test "how far the answer moved is over its last printed values" {
     samples.pump_line(n, left_out: "s") + if n % 5 == 0 { " s={n}" } else { "" }
   })
 
-  expect screen_of(samples.pump_with_log(log)).contains("s 60 from pass 60 moved 45, may 0.01")
+  expect screen_of(run_of(pump(), log, name: "pump"))
+    .contains("s 60 from pass 60 moved 45, may 0.01")
 }
 
 test "a kept value isn't plotted" {
-  run = samples.pump_with_log(samples.every_fifth("s", 1, 163))
+  run = run_of(pump(), samples.every_fifth("s", 1, 163), name: "pump")
   expect screen_of(run, "v").contains("pass 5 160")
   expect screen_of(run, "vz").contains("pass 65 160")
-  expect screen_of(samples.pump_with_log(samples.every_fifth("rk", 1, 63))).contains("pass 5 60")
+  expect screen_of(run_of(pump(), samples.every_fifth("rk", 1, 63), name: "pump"))
+    .contains("pass 5 60")
 }
 
 test "the details say why a small error that climbs leaves its run with no estimate" {
@@ -231,7 +230,7 @@ test "the details say why a small error that climbs leaves its run with no estim
     samples.pump_pass(n, numbers.scientific(0.99.pow(F64(n)), 6), k)
   })
 
-  screen = screen_of(samples.pump_with_log(log))
+  screen = screen_of(run_of(pump(), log, name: "pump"))
   expect screen.contains("pump converging 1 60 - r")
   expect screen.contains("k 3.04e-10 limit 1.00e-6 met, but climbing")
 }
@@ -241,5 +240,5 @@ test "the worst error goes by its size, and NaN is worse than any" {
     ("r=0.2 k=-0.5", "pump too early 1 1 - k 5.0e-1"),
     ("r=1e300 k=NaN", "pump ! diverging 1 1 - k NaN"),
   )
-  expect screen_of(samples.pump_with_log("pass 1 {readings} s=100\n")).contains(row)
+  expect screen_of(run_of(pump(), "pass 1 {readings} s=100\n", name: "pump")).contains(row)
 }
