@@ -8,9 +8,10 @@ import server/scenarios {
   HostProcess, becomes_true, main_host, read_file, remove_file, run_command, set_disk_fault,
   start_command, write_file,
 }
-import ./numbers
 import ./run
-import ./samples { bracket, converging_log, diverging_log, run_of, settled_log, stalled_log }
+import ./samples {
+  bracket, converging_log, diverging_log, power, pump_line, run_of, settled_log, stalled_log,
+}
 
 fn write_watch_list(names: [Str]) {
   entries = names.map(
@@ -80,8 +81,7 @@ test "a double quote in a run's name is doubled in the saved list" with scenario
   scenarios.run(main, autostart: false, () => {
     write_file("night.json", pump_entry.replace(`"log"`, `"name": "pipe 2\" bore", "log"`))
     write_file("a.log", samples.pass_lines(1, 63, n => {
-      (r, k) = (numbers.scientific(0.8.pow(F64(n)), 6), numbers.scientific(0.9.pow(F64(n)), 6))
-      samples.pump_pass(n, r, k)
+      pump_line(n, r: power(0.8, n), k: power(0.9, n))
     }))
 
     program = start_command("night.json", has_terminal: true)
@@ -96,7 +96,7 @@ test "a log that's moved away and back goes on with its attempt, but isn't ackno
     with scenarios {
   scenarios.run(main, autostart: false, () => {
     write_file("night.json", pump_entry)
-    write_file("a.log", samples.pass_lines(1, 40, n => samples.pump_pass(n, r: "0.01")))
+    write_file("a.log", samples.pass_lines(1, 40, n => pump_line(n, r: "0.01")))
     program = start_command("night.json", has_terminal: true)
     expect_shown(program, "a.log ! stalled 1 40")
     program.type_text("a")

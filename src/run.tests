@@ -1,9 +1,8 @@
 import math
-import ./numbers
 import ./samples {
   bracket, converging_log, diverging_log, duct, duct_heading, duct_log, duct_row, duct_rows,
-  every_fifth, news, pass_lines, power, pump, pump_line, pump_pass, pump_table, run_of, settled_log,
-  stalled_log,
+  every_fifth, in_digits, news, pass_lines, power, pump, pump_line, pump_table, run_of, settled_log,
+  sparse_log, stalled_log,
 }
 import ./shortlist
 
@@ -108,13 +107,11 @@ fn fan() -> Criteria {
 
 // The log of a solver that gives the pass's number three columns.
 fn narrow_log(last: Size, step: Size, error: fn(F64) -> F64) -> Text {
-  var log = ""
-  for number in step..=last by step {
+  pass_lines(1, last / step, at => {
+    number = at * step
     counter = if number < 1000 { "{number}" } else { "***" }
-    log.add("pass {counter} r={numbers.scientific(error(F64(number)), 4)} s=100\n")
-  }
-
-  log
+    "pass {counter} r={in_digits(error(F64(number)), digits: 5)} s=100"
+  })
 }
 
 fn slow_log(last: Size, step: Size = 1) -> Text { narrow_log(last, step, n => 0.99.pow(n)) }
@@ -188,14 +185,12 @@ test "a run is judged the same however few of its passes' numbers fit" (
   expect standing(run) == standing(expected)
 }
 
-// Returns the lines for passes 1 to `last`, given each one's number and the logarithm of its error.
-fn powers(last: Size, line: fn(Int, Str) -> Text) -> Text {
-  List.filled_by(last, at => line(at + 1, (-0.07 * F64(at + 1)).to_fixed(2)) + "\n").join("")
-}
+// The logarithm of an error that meets its limit on pass 86.
+fn logarithm(pass: Int) -> Text { (-0.07 * F64(pass)).to_fixed(2) }
 
 test "a run whose errors are logarithms converges as they fall, and settles at its limit" {
   line_count = each(50, 85)
-  log = powers(line_count, (number, power) => "pass {number} r={power} s=0.25")
+  log = pass_lines(1, line_count, n => "pass {n} r={logarithm(n)} s=0.25")
   var run = run_of(Criteria { ..fan(), is_log10: true }, log)
   expect standing(run) == (:converging, 1, line_count, 86 - line_count)
   run.take_in(news("pass 86 r=-6.00 s=0.25\n"))
@@ -242,7 +237,7 @@ test "a settled table is converging after a row that leaves a value out" {
 }
 
 test "a new heading may put the columns in another order" {
-  rows = List.filled_by(20, at => "{at + 1} 1e-9 1e-9 0.5\n").join("")
+  rows = pass_lines(1, 20, n => "{n} 1e-9 1e-9 0.5")
   var run = run_of(duct(), duct_log(40) + "iter  Drag (N)  x-velocity  continuity\n")
   expect standing(run) == (:converging, 1, 40, 92)
   run.take_in(news(rows))
@@ -257,7 +252,11 @@ test "a heading isn't a retry, whatever its later columns are called" {
 }
 
 fn pump_rows(first: Int, last: Int, start: Str = "") -> Text {
-  pass_lines(first, last, n => "{start}{n} {power(0.8, n)} {power(0.9, n)} 100")
+  pass_lines(
+    first,
+    last,
+    n => "{start}{n} {power(0.8, n, digits: 4)} {power(0.9, n, digits: 4)} 100",
+  )
 }
 
 test "a line that opens with an announcement is a retry, even if it has a heading's names" {
@@ -311,7 +310,7 @@ test "a heading outlasts a retry, and a log that was lost for a while" {
 }
 
 test "starred rows are counted on" {
-  starred = List.filled_by(10, at => duct_row(41 + at, "***")).join("")
+  starred = pass_lines(41, 50, n => duct_row(n, "***"))
   expect standing(run_of(duct(), duct_log(40) + starred)) == (:converging, 1, 50, 82)
 }
 
@@ -337,7 +336,7 @@ fn wing() -> Criteria {
 
 test "a table of logarithms between bars converges as they fall, and settles at its limit" {
   row_count = each(50, 85)
-  rows = powers(row_count, (number, power) => "| 0| {number}| {power}| 0.25|")
+  rows = pass_lines(1, row_count, n => "| 0| {n}| {logarithm(n)}| 0.25|")
   var run = run_of(wing(), "| Time_Iter| Inner_Iter| rms[Rho]| CD|\n+-----+\n{rows}")
   expect standing(run) == (:converging, 1, row_count, 86 - row_count)
   run.take_in(news("| 0| 86| -6.00| 0.25|\n"))
@@ -352,7 +351,7 @@ test "a logarithm between commas may be -Inf, left out, garbled or too large" {
     ("400", :diverging, none),
   )
   heading = each("", "\u{feff}") + `"Time_Iter", "Inner_Iter", "rms[Rho]", "CD"`
-  rows = powers(85, (number, power) => "0, {number}, {power}, 0.25")
+  rows = pass_lines(1, 85, n => "0, {n}, {logarithm(n)}, 0.25")
   expect standing(run_of(wing(), "{heading}\n{rows}0, 86, {last}, 0.25\n"))
     == (expected, 1, 86, left)
 }
@@ -456,7 +455,12 @@ test "an error is kept while its cell is empty or N/A" {
 
 fn level_every_fifth(first: Int, last: Int) -> Text {
   pass_lines(first, last, n => {
-    pump_line(n, left_out: "k") + if n % 5 == 0 { " k=0.01" } else { "" }
+    pump_line(
+      n,
+      r: power(0.8, n, digits: 4),
+      k: "0.01",
+      left_out: if n % 5 == 0 { "" } else { "k" },
+    )
   })
 }
 
@@ -482,10 +486,7 @@ test "a run stays stalled, and acknowledged, between the passes that print its e
 
 // Passes up to `last_printed` have k, and the rest don't.
 fn without_k_after(last_printed: Int, last: Int) -> Run {
-  run_of(
-    pump(),
-    pass_lines(1, last, n => pump_line(n, left_out: if n > last_printed { "k" } else { "" })),
-  )
+  run_of(pump(), sparse_log("k", 1, last, n => n <= last_printed))
 }
 
 test "an error is missing once more than 50 passes have left it out" {
@@ -529,7 +530,7 @@ test "no value is kept from an abandoned attempt" {
 
 test "a run isn't settled by an error that met its limit before the others did" {
   log = pass_lines(1, 63, n => {
-    pump_line(n, left_out: "k") + if n <= 20 { " k=1e-9" } else { "" }
+    pump_line(n, r: power(0.8, n, digits: 4), left_out: if n <= 20 { "" } else { "k" })
   })
 
   expect standing(run_of(pump(), log)) == (:converging, 1, 63, 1)
@@ -551,7 +552,7 @@ test "a run that prints every fifth pass in full is settled on those passes, and
 
 test "an answer is missing once more than 50 passes have left it out" {
   var run = run_of(pump(), every_fifth("", 1, 60))
-  run.take_in(news(pass_lines(61, 110, n => pump_line(n, left_out: "s"))))
+  run.take_in(news(sparse_log("s", 61, 110, _ => false)))
   expect standing(run) == (:converging, 1, 110, 22)
   run.take_in(news(every_fifth("s", 111, 111)))
   expect standing(run) == (:incomplete, 1, 111, none)
@@ -576,15 +577,13 @@ fn follow(first: Int, last: Int, line: fn(Int) -> Text, check: fn(Int, Run)) {
 
 fn is_saved(run: Run) -> Bool { not saved_rows(run).is_empty() }
 
-fn three_digit_fall(pass: Int) -> Text { numbers.scientific(0.999.pow(F64(pass)), 2) }
-
 test "a slow fall that's printed with three digits is converging on every pass" {
   set_time_limit(120s)
   (first, last) = each((2000, 2300), (9001, 9300))
   follow(
     first,
     last,
-    n => pump_pass(n, r: three_digit_fall(n)),
+    n => pump_line(n, r: power(0.999, n, digits: 3)),
     (pass, run) => {
       expect run.verdict.outlook == :converging and is_saved(run)
       if run.verdict.passes_left is some(left) {
@@ -599,7 +598,7 @@ test "a rounded fall that stops loses its estimate in eight passes, and is stall
   follow(
     9007,
     9300,
-    n => pump_pass(n, r: three_digit_fall(min(n, 9000))),
+    n => pump_line(n, r: power(0.999, min(n, 9000), digits: 3)),
     (pass, run) => {
       expect run.verdict.passes_left is none
       if pass >= 9100 { expect run.verdict.outlook == :stalled }
@@ -611,7 +610,7 @@ test "a fall that's printed with six decimals is converging down to its last dig
   follow(
     1130,
     1330,
-    n => pump_pass(n, r: 0.99.pow(F64(n)).to_fixed(6)),
+    n => pump_line(n, r: 0.99.pow(F64(n)).to_fixed(6)),
     (_, run) => { expect run.verdict.outlook == :converging },
   )
 }
@@ -620,7 +619,7 @@ test "an answer with two decimals isn't hopeless while it calms down" {
   follow(
     100,
     900,
-    n => pump_pass(n, s: (100.0 + 50.0 * 0.99.pow(F64(n))).to_fixed(2)),
+    n => pump_line(n, s: (100.0 + 50.0 * 0.99.pow(F64(n))).to_fixed(2)),
     (_, run) => { expect not run.verdict.outlook.is_hopeless },
   )
 }
@@ -629,14 +628,14 @@ test "an answer with two decimals is stalled if it drifts" {
   last = each(500, 1000)
   run = run_of(
     pump(),
-    pass_lines(1, last, n => pump_pass(n, s: (100.0 + 0.003 * F64(n)).to_fixed(2))),
+    pass_lines(1, last, n => pump_line(n, s: (100.0 + 0.003 * F64(n)).to_fixed(2))),
   )
   expect standing(run) == (:stalled, 1, last, none)
 }
 
 // The error r falls throughout, and would be done on pass 1,375.
 fn contacts_pass(pass: Int, contacts: F64) -> Text {
-  pump_pass(pass, r: numbers.scientific(0.99.pow(F64(pass)), 6), k: numbers.scientific(contacts, 6))
+  pump_line(pass, r: power(0.99, pass), k: in_digits(contacts))
 }
 
 // The count is 4 on odd passes, or on every fifth.
@@ -674,7 +673,7 @@ test "a lone 0 doesn't disturb a falling error" {
     140,
     n => {
       k = if n == zero_at { 0.0 } else { 0.9.pow(F64(n)) }
-      pump_pass(n, r: numbers.scientific(0.8.pow(F64(n)), 6), k: numbers.scientific(k, 6))
+      pump_line(n, r: power(0.8, n), k: in_digits(k))
     },
     (pass, run) => {
       expect not run.verdict.outlook.is_hopeless
@@ -687,7 +686,7 @@ test "an error that has been 0 from the start is too early for its first seven o
   follow(
     100,
     107,
-    n => pump_pass(n, k: if n < 100 { "0" } else { "1e3" }),
+    n => pump_line(n, k: if n < 100 { "0" } else { "1e3" }),
     (pass, run) => {
       expect run.verdict.outlook == if pass <= 106 { :too_early } else { :stalled }
     },
@@ -698,7 +697,7 @@ test "an answer that has been exactly still is too early for seven passes after 
   follow(
     100,
     107,
-    n => pump_pass(n, s: if n < 100 { "100" } else { "100.02" }),
+    n => pump_line(n, s: if n < 100 { "100" } else { "100.02" }),
     (pass, run) => {
       expect run.verdict.outlook == if pass <= 106 { :too_early } else { :stalled }
     },
@@ -730,12 +729,7 @@ test "an error that rose and then stays at 0 doesn't keep the estimate away" {
 fn overshoot_pass(pass: Int, decay: F64, drift: F64 = 0.0) -> Text {
   n = F64(pass)
   s = 100.0 + 50.0 * decay.pow(n) * (math.tau * n / 100.0).cos() + drift * n
-  pump_pass(
-    pass,
-    r: numbers.scientific(0.8.pow(n), 6),
-    k: numbers.scientific(0.9.pow(n), 6),
-    s: numbers.scientific(s, 9),
-  )
+  pump_line(pass, r: power(0.8, pass), k: power(0.9, pass), s: in_digits(s, digits: 10))
 }
 
 test "an answer that overshoots and dies away isn't hopeless once its errors are met" {
@@ -761,9 +755,9 @@ test "a slower overshoot isn't hopeless once it has turned twice" {
   follow(
     216,
     720,
-    n => pump_pass(
+    n => pump_line(
       n,
-      s: numbers.scientific(100.0 + 50.0 * 0.99.pow(F64(n)) * (F64(n) / 30.0).cos(), 9),
+      s: in_digits(100.0 + 50.0 * 0.99.pow(F64(n)) * (F64(n) / 30.0).cos(), digits: 10),
     ),
     (pass, run) => {
       expect not run.verdict.outlook.is_hopeless
@@ -775,7 +769,7 @@ test "a slower overshoot isn't hopeless once it has turned twice" {
 // The outlook after 200 passes on which the answer takes these values in turn, the last on
 // pass 200.
 fn outlook_of_cycle(values: [Str], tolerance: criteria.Tolerance) -> outlook.Outlook {
-  log = pass_lines(1, 200, n => pump_pass(n, s: values[(n - 201).floor_mod(values.size)]))
+  log = pass_lines(1, 200, n => pump_line(n, s: values[(n - 201).floor_mod(values.size)]))
   run_of(Criteria { ..pump(), tolerance }, log).verdict.outlook
 }
 
@@ -801,7 +795,7 @@ test "a swing that sinks is converging, though its crests are printed with six d
   follow(
     1200,
     1320,
-    n => pump_pass(n, r: (0.99.pow(F64(n)) * F64(1 + 2 * (n % 2))).to_fixed(6)),
+    n => pump_line(n, r: (0.99.pow(F64(n)) * F64(1 + 2 * (n % 2))).to_fixed(6)),
     (_, run) => { expect run.verdict.outlook == :converging },
   )
 }
@@ -809,8 +803,8 @@ test "a swing that sinks is converging, though its crests are printed with six d
 test "an error that's printed on every fifth pass has met its limit at its eighth printed 0" {
   (last, left) = each<(Int, Int?)>((79, none), (80, 1295))
   log = pass_lines(1, last, n => {
-    line = contacts_pass(n, if n <= 40 and n % 5 == 0 { 0.001 * 1.1.pow(F64(n)) } else { 0.0 })
-    if n % 5 == 0 { line } else { line.replace(" k=0", "") }
+    k = if n <= 40 { 0.001 * 1.1.pow(F64(n)) } else { 0.0 }
+    pump_line(n, r: power(0.99, n), k: in_digits(k), left_out: if n % 5 == 0 { "" } else { "k" })
   })
 
   expect standing(run_of(pump(), log)) == (:converging, 1, last, left)
@@ -818,7 +812,7 @@ test "an error that's printed on every fifth pass has met its limit at its eight
 
 test "a logarithm that keeps going to -Inf and back is oscillating" {
   log = pass_lines(1, 100, n => {
-    pump_pass(n, r: (-0.01 * F64(n)).to_fixed(2), k: if n % 2 == 1 { "0.6" } else { "-Inf" })
+    pump_line(n, r: (-0.01 * F64(n)).to_fixed(2), k: if n % 2 == 1 { "0.6" } else { "-Inf" })
   })
 
   run = run_of(Criteria { ..pump(), is_log10: true }, log)
@@ -835,8 +829,7 @@ test "a negative answer in a Fortran table may move by exactly its tolerance, an
 test "an unlisted reading holds a run back only on the pass that has it" {
   (last, expected) = each<(Int, outlook.Outlook)>((140, :incomplete), (141, :settled))
   log = pass_lines(1, last, n => {
-    (r, k) = (numbers.scientific(0.8.pow(F64(n)), 6), numbers.scientific(0.9.pow(F64(n)), 6))
-    pump_pass(n, r, k) + if n == 140 { " eps=5" } else { "" }
+    pump_line(n, r: power(0.8, n), k: power(0.9, n)) + if n == 140 { " eps=5" } else { "" }
   })
 
   expect standing(run_of(pump(), log)) == (expected, 1, last, none)

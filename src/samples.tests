@@ -37,15 +37,25 @@ pub fn points(count: Size, value: fn(Int) -> F64) -> List<Point> {
 
 pub fn wave(pass: F64, period: F64) -> F64 { (pass / period * math.tau).sin() }
 
+// Returns a line for each pass from `first` to `last`.
+pub fn pass_lines(first: Int, last: Int, line: fn(Int) -> Text) -> Text {
+  List.filled_by(last - first + 1, at => line(first + at) + "\n").join("")
+}
+
+// Returns a value as a log prints it.
+pub fn in_digits(value: F64, digits: Int = 7) -> Text { numbers.scientific(value, digits - 1) }
+
+// Returns an error that falls at this rate, as it's printed on that pass.
+pub fn power(rate: F64, pass: Int, digits: Int = 7) -> Text {
+  in_digits(rate.pow(F64(pass)), digits)
+}
+
 // Returns the lines that a solver would print for `passes`.
 pub fn log(count: Size, readings: fn(F64) -> (F64, F64, F64)) -> Text {
-  var text = ""
-  for number in 1..=count {
-    (force, moment, stress) = readings(F64(number))
-    text.add("pass {number} force={force} moment={moment} stress={stress}\n")
-  }
-
-  text
+  pass_lines(1, count, n => {
+    (force, moment, stress) = readings(F64(n))
+    "pass {n} force={force} moment={moment} stress={stress}"
+  })
 }
 
 // It needs 22 more passes.
@@ -82,13 +92,11 @@ pub const duct_heading = "  iter  continuity  x-velocity    Drag (N)   time/iter
 
 // Returns the row that `duct` prints for this pass, with `counter` in the pass column.
 pub fn duct_row(number: Int, counter: Str) -> Text {
-  errors = [0.9, 0.8].map(rate => numbers.scientific(rate.pow(F64(number)), 4)).join("  ")
-  "{counter.pad_start(6)}  {errors}  1.8231e+02  0:00:12  59\n"
+  errors = [0.9, 0.8].map(rate => power(rate, number, digits: 5)).join("  ")
+  "{counter.pad_start(6)}  {errors}  1.8231e+02  0:00:12  59"
 }
 
-pub fn duct_rows(first: Int, last: Int) -> Text {
-  List.filled_by(last - first + 1, at => duct_row(first + at, "{first + at}")).join("")
-}
+pub fn duct_rows(first: Int, last: Int) -> Text { pass_lines(first, last, n => duct_row(n, "{n}")) }
 
 // The heading comes before every ten passes. The run settles on pass 132.
 pub fn duct_log(last: Int) -> Text {
@@ -112,34 +120,36 @@ pub fn pump() -> Criteria {
 
 pub fn pump_table() -> Criteria { Criteria { ..pump(), pass_column: "iter" } }
 
-// Returns a line for each pass from `first` to `last`.
-pub fn pass_lines(first: Int, last: Int, line: fn(Int) -> Text) -> Text {
-  List.filled_by(last - first + 1, at => line(first + at) + "\n").join("")
-}
-
-// Returns an error that falls at this rate, as it's printed on that pass.
-pub fn power(rate: F64, pass: Int) -> Text { numbers.scientific(rate.pow(F64(pass)), 3) }
-
-// Returns the line that `pump` prints for this pass, without the readings that are named.
-pub fn pump_line(pass: Int, left_out: Str = "") -> Text {
-  readings: List<Text> = ["r={power(0.8, pass)}", "k={power(0.9, pass)}", "s=100"]
+// Returns a line of `pump`, without the readings that `left_out` names. One that isn't given meets
+// its limit.
+pub fn pump_line(
+  pass: Int,
+  r: Str = "1e-9",
+  k: Str = "1e-9",
+  s: Str = "100",
+  left_out: Str = "",
+) -> Text {
+  readings: List<Text> = ["r={r}", "k={k}", "s={s}"]
   "pass {pass} {readings.filter(text => not left_out.has(text[0])).join(" ")}"
 }
 
-// Only every fifth pass prints the readings that are named.
+// Both errors fall, and have met their limits by pass 132. Only the passes that are due print the
+// readings that are named.
+pub fn sparse_log(names: Str, first: Int, last: Int, is_due: fn(Int) -> Bool) -> Text {
+  pass_lines(first, last, n => {
+    (r, k) = (power(0.8, n, digits: 4), power(0.9, n, digits: 4))
+    pump_line(n, r, k, left_out: if is_due(n) { "" } else { names })
+  })
+}
+
 pub fn every_fifth(names: Str, first: Int, last: Int) -> Text {
-  pass_lines(first, last, n => pump_line(n, left_out: if n % 5 == 0 { "" } else { names }))
+  sparse_log(names, first, last, n => n % 5 == 0)
 }
 
 // A table in which only every fifth row has k, and the others have `blank` in its place.
 pub fn every_fifth_row(last: Int, blank: Str) -> Text {
   "iter, r, k, s\n" + pass_lines(1, last, n => {
-    k: Text = if n % 5 == 0 { power(0.9, n) } else { blank }
-    "{n}, {power(0.8, n)}, {k}, 100"
+    k: Text = if n % 5 == 0 { power(0.9, n, digits: 4) } else { blank }
+    "{n}, {power(0.8, n, digits: 4)}, {k}, 100"
   })
-}
-
-// Returns a line of `pump`. A reading that isn't given meets its limit.
-pub fn pump_pass(pass: Int, r: Str = "1e-9", k: Str = "1e-9", s: Str = "100") -> Text {
-  "pass {pass} r={r} k={k} s={s}"
 }

@@ -1,9 +1,9 @@
 // A Session runs the view with no terminal.
 import ./criteria
-import ./numbers
 import ./run { Run }
 import ./samples {
-  bracket, converging_log, diverging_log, duct, pump, run_of, settled_log, stalled_log,
+  bracket, converging_log, diverging_log, duct, every_fifth, in_digits, power, pump, pump_line,
+  run_of, settled_log, stalled_log,
 }
 
 const down = "\x1b[B"
@@ -183,33 +183,33 @@ test "a column that has no limit keeps a run from settling, and is named" {
 
 test "the worst error may be a kept one" {
   run = each(
-    run_of(pump(), samples.every_fifth("k", 1, 63), name: "pump"),
+    run_of(pump(), every_fifth("k", 1, 63), name: "pump"),
     run_of(samples.pump_table(), samples.every_fifth_row(63, blank: each("", "N/A")), name: "pump"),
   )
   expect screen_of(run).contains("pump converging 1 63 ~69 k 1.8e-3")
 }
 
 test "the details say which pass a kept value is from" {
-  screen = screen_of(run_of(pump(), samples.every_fifth("s", 1, 63), name: "pump"))
+  screen = screen_of(run_of(pump(), every_fifth("s", 1, 63), name: "pump"))
   expect screen.contains("s 100 from pass 60 moved 0, may 0.01 met")
   expect screen.contains("k 1.31e-3 limit 1.00e-6 improving")
 
-  var run = run_of(pump(), samples.every_fifth("k", 1, 63), name: "pump")
+  var run = run_of(pump(), every_fifth("k", 1, 63), name: "pump")
   expect screen_of(run).contains("k 1.80e-3 from pass 60 limit 1.00e-6 improving")
-  run.take_in(samples.news(samples.every_fifth("k", 64, 65)))
+  run.take_in(samples.news(every_fifth("k", 64, 65)))
   expect not screen_of(run).contains("from pass")
 }
 
 test "a value that's no longer kept isn't shown" {
-  later = samples.pass_lines(61, 111, n => samples.pump_line(n, left_out: "k"))
-  screen = screen_of(run_of(pump(), samples.every_fifth("", 1, 60) + later, name: "pump"))
+  later = samples.sparse_log("k", 61, 111, _ => false)
+  screen = screen_of(run_of(pump(), every_fifth("", 1, 60) + later, name: "pump"))
   expect screen.contains("pump incomplete 1 111 - r 1.8e-11")
   expect screen.contains("k - limit 1.00e-6 missing from a pass")
 }
 
 test "how far the answer moved is over its last printed values" {
   log = samples.pass_lines(1, 63, n => {
-    samples.pump_line(n, left_out: "s") + if n % 5 == 0 { " s={n}" } else { "" }
+    pump_line(n, r: power(0.8, n, digits: 4), s: "{n}", left_out: if n % 5 == 0 { "" } else { "s" })
   })
 
   expect screen_of(run_of(pump(), log, name: "pump"))
@@ -217,17 +217,16 @@ test "how far the answer moved is over its last printed values" {
 }
 
 test "a kept value isn't plotted" {
-  run = run_of(pump(), samples.every_fifth("s", 1, 163), name: "pump")
+  run = run_of(pump(), every_fifth("s", 1, 163), name: "pump")
   expect screen_of(run, "v").contains("pass 5 160")
   expect screen_of(run, "vz").contains("pass 65 160")
-  expect screen_of(run_of(pump(), samples.every_fifth("rk", 1, 63), name: "pump"))
-    .contains("pass 5 60")
+  expect screen_of(run_of(pump(), every_fifth("rk", 1, 63), name: "pump")).contains("pass 5 60")
 }
 
 test "the details say why a small error that climbs leaves its run with no estimate" {
   log = samples.pass_lines(1, 60, n => {
-    k = numbers.scientific(1e-12 * 1.1.pow(F64(n)), 6)
-    samples.pump_pass(n, numbers.scientific(0.99.pow(F64(n)), 6), k)
+    k = in_digits(1e-12 * 1.1.pow(F64(n)))
+    pump_line(n, power(0.99, n), k)
   })
 
   screen = screen_of(run_of(pump(), log, name: "pump"))
