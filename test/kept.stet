@@ -24,11 +24,7 @@ fn main() {
   var program = monitor.start()
   program.wait_for("~499998")
   program.wait_for("from pass 1000000")
-  program.press("s")
-  program.wait_for("Saved 1 run")
-  if not io.read_text("continue.csv").ends_with("\nlong.log,long.log,converging,1000003,499998\n") {
-    panic("the saved list is wrong")
-  }
+  program.save_and_expect("long.log,long.log,converging,1000003,499998")
 
   _ = program.quit()
 }

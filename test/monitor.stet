@@ -1,5 +1,6 @@
 // Runs the built program, PROGRAM, on a terminal of its own, for the scripts in this folder.
 import exec
+import io
 import net
 import settings
 import tasks
@@ -35,6 +36,16 @@ pub fn Monitor.wait_for(edit self, text: Str) {
   while not @screen.frame(0).text().contains(text) {
     output = tasks.limit_waits(60s, () => terminal.next()) catch _ { none }
     _ = @screen.push(output else panic("it didn't show {text}, but {@screen.frame(0).text()}"))
+  }
+}
+
+// Saves the list, which should have just this row below its heading.
+pub fn Monitor.save_and_expect(edit self, row: Str) {
+  @press("s")
+  @wait_for("Saved 1 run")
+  saved = io.read_text("continue.csv")
+  if saved != "run,log,outlook,pass,passes_to_go\n{row}\n" {
+    panic("the saved list should have just {row}, but is {saved}")
   }
 }
 

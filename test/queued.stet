@@ -11,13 +11,9 @@ fn watch_quietly(log: Str) {
   )
   var program = monitor.start()
   program.wait_for("no log")
-  program.press("s")
-  program.wait_for("Saved 1 run")
+  program.save_and_expect("{log},{log},no log,,")
   messages = program.quit()
   if not messages.is_empty() { panic("for {log}, it said {messages}") }
-  if io.read_text("continue.csv").lines()[1..] != ["{log},{log},no log,,"] {
-    panic("the saved list is wrong for {log}")
-  }
 }
 
 // However much of the way to a log is missing, and whether or not there's an earlier list.

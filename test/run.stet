@@ -28,11 +28,7 @@ fn main() {
   program.wait_for("! diverging")
   program.press("\x1b[Ba")
   program.wait_for("✓ diverging")
-  program.press("s")
-  program.wait_for("Saved 1 run")
-  if not io.read_text("continue.csv").ends_with("\nlong.log,long.log,converging,1000000,500001\n") {
-    panic("the saved list is wrong")
-  }
+  program.save_and_expect("long.log,long.log,converging,1000000,500001")
 
   io.remove("late.log")
   file_details.make_symlink("continue.csv", "late.log")

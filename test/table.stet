@@ -25,11 +25,7 @@ fn main() {
   program.wait_for("~500001")
   io.append_lines("long.log", "1000001  -4.0E+00-7.0E+00\n")
   program.wait_for("row has 2 cells and the heading 4")
-  program.press("s")
-  program.wait_for("Saved 1 run")
-  if not io.read_text("continue.csv").ends_with("\nlong.log,long.log,incomplete,1000001,\n") {
-    panic("the saved list is wrong")
-  }
+  program.save_and_expect("long.log,long.log,incomplete,1000001,")
 
   _ = program.quit()
 }
