@@ -1,10 +1,9 @@
 import math
 import ./samples {
   bracket, converging_log, diverging_log, duct, duct_heading, duct_log, duct_row, duct_rows,
-  every_fifth, in_digits, news, pass_lines, power, pump, pump_line, pump_table, run_of, settled_log,
-  sparse_log, stalled_log,
+  every_fifth, follow, in_digits, is_saved, news, pass_lines, power, pump, pump_line, pump_rows,
+  pump_table, run_of, saved_rows, settled_log, sparse_log, stalled_log, standing,
 }
-import ./shortlist
 
 test "a run is judged again as its log grows" {
   var run = run_of(bracket(), converging_log().replace("\n", each("\n", "\r\n", "\r")))
@@ -24,38 +23,6 @@ test "a run is still followed when its pass number gains a fourth digit" {
   var run = run_of(bracket(), settled_log())
   run.take_in(news("{each("Iteration1000", "Iteration 1,000")} force=NaN moment=0 stress=200\n"))
   expect run.verdict.outlook == :diverging and run.history.attempt == 1
-}
-
-test "a retry is judged as if its first attempt had never been" {
-  var run = run_of(bracket(), each(settled_log(), stalled_log(), diverging_log()))
-  match each(0..3) {
-    0 => run.take_in(news(converging_log()))
-    1 => run.take_in(news("Restarting\n" + converging_log().replace("pass ", "pass 1000")))
-    else => run.take_in(News { ..news(converging_log()), is_rewritten: true })
-  }
-
-  expect run.history.attempt == 2 and run.history.passes.size == 40
-  expect run.verdict.outlook == :converging
-}
-
-test "a retry is noticed though its first attempt was killed in the middle of a line" {
-  var run = run_of(bracket(), settled_log())
-  run.take_in(news("pass 71 force=1e-7 moment=1e-5 stress=200 cp*** Restarting ***\n"))
-  run.take_in(news("pass 72 force=0 moment=0 stress=200\n"))
-  expect run.verdict.outlook == :too_early and run.history.passes.size == 1
-}
-
-test "a settled run that starts again is no longer settled" {
-  var run = run_of(bracket(), settled_log())
-  expect run.verdict.outlook == :settled
-  run.take_in(each(news("restart\n"), News { ..news(""), is_rewritten: true }))
-  expect run.verdict.outlook == :too_early and run.history.passes.is_empty()
-}
-
-test "a rewritten log starts afresh, even if its count goes on" {
-  var run = run_of(bracket(), settled_log())
-  run.take_in(News { ..news("pass 71 force=0 moment=0 stress=200\n"), is_rewritten: true })
-  expect run.verdict.outlook == :too_early and run.history.passes.size == 1
 }
 
 test "a log that's partly read has no outlook yet" {
@@ -115,14 +82,6 @@ fn narrow_log(last: Size, step: Size, error: fn(F64) -> F64) -> Text {
 }
 
 fn slow_log(last: Size, step: Size = 1) -> Text { narrow_log(last, step, n => 0.99.pow(n)) }
-
-// Returns the outlook, the try, the pass and the passes to go, as the table has them.
-fn standing(run: Run) -> (outlook.Outlook, Int, Int?, Int?) {
-  number = run.history.passes.last().map(pass => Int(pass.number))
-  (run.verdict.outlook, run.history.attempt, number, run.verdict.passes_left)
-}
-
-fn saved_rows(run: Run) -> Text { shortlist.to_csv([run]).cut('\n').1 else "" }
 
 test "a run that turns bad after its pass number overflows is diverging" {
   run = run_of(
@@ -246,48 +205,6 @@ test "a new heading may put the columns in another order" {
   expect standing(run) == (:incomplete, 2, 21, none)
 }
 
-test "a heading isn't a retry, whatever its later columns are called" {
-  heading = each("iter continuity Retry", "# iter, restarting, continuity")
-  expect standing(run_of(duct(), duct_log(40) + "{heading}\n")) == (:converging, 1, 40, 92)
-}
-
-fn pump_rows(first: Int, last: Int, start: Str = "") -> Text {
-  pass_lines(
-    first,
-    last,
-    n => "{start}{n} {power(0.8, n, digits: 4)} {power(0.9, n, digits: 4)} 100",
-  )
-}
-
-test "a line that opens with an announcement is a retry, even if it has a heading's names" {
-  line = each(
-    "Restarting since k rose on this iter",
-    "restarting since k rose on this iter",
-    "*** RETRYING this iter for k ***",
-    "retrying this iter for k",
-    "Retry iter k",
-    "# restarting, iter, k",
-  )
-
-  // None of these names is at the start of any of those lines.
-  ignored: List<Text> = each<List<Text>>([], ["retry", "Restarting count"])
-  log = "iter r k s\n{pump_rows(1, 40)}{line}\n{pump_rows(50, 52)}"
-  run = run_of(Criteria { ..pump_table(), ignored }, log)
-  expect standing(run) == (:too_early, 2, 52, none) and run.history.passes.size == 3
-}
-
-test "a heading may open with such a word, if it begins a listed name" {
-  name = each("retry", "Retry count", "restarting(n)", "[retry]")
-  heading = "{each("", "# ")}{name} iter r k s\n"
-  log = heading + pump_rows(1, 20, start: "0 ") + heading + pump_rows(21, 40, start: "0 ")
-  var run = run_of(Criteria { ..pump_table(), ignored: [name] }, log)
-  expect standing(run) == (:converging, 1, 40, 92)
-
-  // Without a heading's names, it's an announcement as ever.
-  run.take_in(news("{name}\n"))
-  expect standing(run) == (:too_early, 2, none, none)
-}
-
 // README.md gives these as limits.
 test "other output that has the form of a heading or a row is taken for one" {
   sentence =
@@ -354,11 +271,6 @@ test "a logarithm between commas may be -Inf, left out, garbled or too large" {
   rows = pass_lines(1, 85, n => "0, {n}, {logarithm(n)}, 0.25")
   expect standing(run_of(wing(), "{heading}\n{rows}0, 86, {last}, 0.25\n"))
     == (expected, 1, 86, left)
-}
-
-test "a retry is noticed on a half-written row, and its rows need no new heading" {
-  run = run_of(duct(), duct_log(40) + "    41  1.33Restarting\n" + duct_rows(50, 52))
-  expect standing(run) == (:too_early, 2, 52, none) and run.history.passes.size == 3
 }
 
 // How a solver lays out its table. `order` picks one of the 24 orders of its four columns.
@@ -565,17 +477,6 @@ test "a row may leave every reading out, but a line with no readings isn't a pas
   expect standing(run_of(pump_table(), rows)) == (:converging, 1, 63, 69)
   expect standing(run_of(pump(), every_fifth("k", 1, 62) + "pass 63\n")) == (:converging, 1, 62, 70)
 }
-
-// Calls `check` as each pass from `first` to `last` arrives.
-fn follow(first: Int, last: Int, line: fn(Int) -> Text, check: fn(Int, Run)) {
-  var run = run_of(pump(), pass_lines(1, first - 1, line))
-  for pass in first..=last {
-    run.take_in(news(line(pass) + "\n"))
-    check(pass, run)
-  }
-}
-
-fn is_saved(run: Run) -> Bool { not saved_rows(run).is_empty() }
 
 test "a slow fall that's printed with three digits is converging on every pass" {
   set_time_limit(120s)

@@ -1,11 +1,13 @@
-// Made-up runs for the tests of several modules.
+// Made-up runs for the tests of several modules, and ways to look at them.
 import math
 import ./criteria { Criteria, Measure }
 import ./follower { News }
 import ./numbers
+import ./outlook { Outlook }
 import ./pass { Pass }
 import ./run { Run }
 import ./series { Point }
+import ./shortlist
 
 // A stress calculation with two error measures.
 pub fn bracket() -> Criteria {
@@ -146,10 +148,38 @@ pub fn every_fifth(names: Str, first: Int, last: Int) -> Text {
   sparse_log(names, first, last, n => n % 5 == 0)
 }
 
+// Returns rows for the heading "iter r k s". `start` comes before each one's number.
+pub fn pump_rows(first: Int, last: Int, start: Str = "") -> Text {
+  pass_lines(
+    first,
+    last,
+    n => "{start}{n} {power(0.8, n, digits: 4)} {power(0.9, n, digits: 4)} 100",
+  )
+}
+
 // A table in which only every fifth row has k, and the others have `blank` in its place.
 pub fn every_fifth_row(last: Int, blank: Str) -> Text {
   "iter, r, k, s\n" + pass_lines(1, last, n => {
     k: Text = if n % 5 == 0 { power(0.9, n, digits: 4) } else { blank }
     "{n}, {power(0.8, n, digits: 4)}, {k}, 100"
   })
+}
+
+// Returns the outlook, the try, the pass and the passes to go, as the table has them.
+pub fn standing(run: Run) -> (Outlook, Int, Int?, Int?) {
+  number = run.history.passes.last().map(pass => Int(pass.number))
+  (run.verdict.outlook, run.history.attempt, number, run.verdict.passes_left)
+}
+
+pub fn saved_rows(run: Run) -> Text { shortlist.to_csv([run]).cut('\n').1 else "" }
+
+pub fn is_saved(run: Run) -> Bool { not saved_rows(run).is_empty() }
+
+// Calls `check` as each pass from `first` to `last` arrives.
+pub fn follow(first: Int, last: Int, line: fn(Int) -> Text, check: fn(Int, Run)) {
+  var run = run_of(pump(), pass_lines(1, first - 1, line))
+  for pass in first..=last {
+    run.take_in(news(line(pass) + "\n"))
+    check(pass, run)
+  }
 }
