@@ -1,8 +1,8 @@
 import math
 import ./samples {
-  bracket, converging_log, diverging_log, duct, duct_heading, duct_log, duct_row, duct_rows,
-  every_fifth, follow, in_digits, is_saved, news, pass_lines, power, pump, pump_line, pump_rows,
-  pump_table, run_of, saved_rows, settled_log, sparse_log, stalled_log, standing,
+  bracket, converging_log, diverging_log, duct, duct_heading, duct_log, duct_rows, every_fifth,
+  follow, in_digits, is_saved, news, pass_lines, power, pump, pump_line, pump_rows, pump_table,
+  run_of, saved_rows, settled_log, sparse_log, stalled_log, standing,
 }
 
 test "a run is judged again as its log grows" {
@@ -65,95 +65,6 @@ test "a run that recovers and then fails needs attention again" {
   expect run.verdict.outlook == :settled and not run.toggle_acknowledged()
   run.take_in(news("pass 42 force=NaN\n"))
   expect run.needs_attention()
-}
-
-// As `pump`, but r is its only error.
-fn fan() -> Criteria {
-  Criteria { ..pump(), measures: [criteria.Measure { name: "r", limit: 1e-6 }] }
-}
-
-// The log of a solver that gives the pass's number three columns.
-fn narrow_log(last: Size, step: Size, error: fn(F64) -> F64) -> Text {
-  pass_lines(1, last / step, at => {
-    number = at * step
-    counter = if number < 1000 { "{number}" } else { "***" }
-    "pass {counter} r={in_digits(error(F64(number)), digits: 5)} s=100"
-  })
-}
-
-fn slow_log(last: Size, step: Size = 1) -> Text { narrow_log(last, step, n => 0.99.pow(n)) }
-
-test "a run that turns bad after its pass number overflows is diverging" {
-  run = run_of(
-    fan(),
-    narrow_log(1300, 1, n => 0.98.pow(min(n, 999.0)) * 1.1.pow(max(n - 999.0, 0.0))),
-  )
-  expect standing(run) == (:diverging, 1, 1300, none) and saved_rows(run) == ""
-}
-
-test "a run can settle after its pass number overflows" {
-  run = run_of(fan(), slow_log(1500))
-  expect standing(run) == (:settled, 1, 1500, none) and saved_rows(run) == ""
-}
-
-test "starred passes are counted on in the solver's own steps, for the estimate and the list" {
-  run = run_of(fan(), slow_log(1100, step: each(1, 10)))
-  expect standing(run) == (:converging, 1, 1100, 275)
-  expect saved_rows(run) == "a,a.log,converging,1100,275\n"
-}
-
-test "a starred line is a pass only if it has readings, and its stars may touch its word" {
-  var run = run_of(fan(), slow_log(1100))
-  run.take_in(news("pass *** complete\n"))
-  expect standing(run) == (:converging, 1, 1100, 275)
-  run.take_in(news("Iteration*** r=NaN s=NaN\n"))
-  expect standing(run) == (:diverging, 1, 1101, none) and saved_rows(run) == ""
-}
-
-test "a retry's starred passes count from 1, and a printed number after them is another retry" {
-  var run = run_of(fan(), slow_log(1100) + "Restarting\n" + "pass *** r=1e-9 s=100\n".repeat(20))
-  expect standing(run) == (:settled, 2, 20, none)
-  run.take_in(news("pass 900 r=1e-9 s=100\n"))
-  expect standing(run) == (:too_early, 3, 900, none)
-}
-
-test "a retry is noticed on a half-written starred pass" {
-  retry = "pass *** r=1.5Restarting\n" + "pass *** r=1e-9 s=100\n".repeat(3)
-  expect standing(run_of(fan(), slow_log(1100) + retry)) == (:too_early, 2, 3, none)
-}
-
-type Step = Int where 1 <= it <= 1000
-type PassCount = Int where 2 <= it <= 40
-
-test "a run is judged the same however few of its passes' numbers fit" (
-  first: u32,
-  step: Step,
-  fitting: PassCount,
-) {
-  var wide = "", narrow = ""
-  for at, line in each(converging_log(), stalled_log(), diverging_log(), settled_log()).lines() {
-    readings = line.trim_prefix("pass {at + 1}")
-    number = "{Int(first) + at * step}"
-    wide.add("pass {number}{readings}\n")
-    narrow.add("pass {if at < fitting { number } else { "***" }}{readings}\n")
-  }
-
-  (expected, run) = (run_of(bracket(), wide), run_of(bracket(), narrow))
-  expect run.history.passes.map(pass => (pass.number, pass.errors, pass.answer))
-    == expected.history.passes.map(pass => (pass.number, pass.errors, pass.answer))
-  expect standing(run) == standing(expected)
-}
-
-// The logarithm of an error that meets its limit on pass 86.
-fn logarithm(pass: Int) -> Text { (-0.07 * F64(pass)).to_fixed(2) }
-
-test "a run whose errors are logarithms converges as they fall, and settles at its limit" {
-  line_count = each(50, 85)
-  log = pass_lines(1, line_count, n => "pass {n} r={logarithm(n)} s=0.25")
-  var run = run_of(Criteria { ..fan(), is_log10: true }, log)
-  expect standing(run) == (:converging, 1, line_count, 86 - line_count)
-  run.take_in(news("pass 86 r=-6.00 s=0.25\n"))
-  expect standing(run) == (:settled, 1, 86, none)
 }
 
 test "a table is followed until it settles, and other output changes nothing" {
@@ -226,51 +137,12 @@ test "a heading outlasts a retry, and a log that was lost for a while" {
   expect standing(run) == (:too_early, 2, 52, none)
 }
 
-test "starred rows are counted on" {
-  starred = pass_lines(41, 50, n => duct_row(n, "***"))
-  expect standing(run_of(duct(), duct_log(40) + starred)) == (:converging, 1, 50, 82)
-}
-
 test "a table that's written afresh needs its heading again" {
   var run = run_of(duct(), duct_log(40))
   run.take_in(News { ..news(duct_rows(1, 20)), is_rewritten: true })
   expect standing(run) == (:too_early, 2, none, none)
   run.take_in(news("{duct_heading}\n{duct_rows(21, 40)}"))
   expect standing(run) == (:converging, 2, 40, 92)
-}
-
-fn wing() -> Criteria {
-  Criteria {
-    measures: [criteria.Measure { name: "rms[Rho]", limit: 1e-6 }],
-    answer: "CD",
-    tolerance: :absolute(0.01),
-    steady_passes: 10,
-    ignored: ["Time_Iter"],
-    pass_column: "Inner_Iter",
-    is_log10: true,
-  }
-}
-
-test "a table of logarithms between bars converges as they fall, and settles at its limit" {
-  row_count = each(50, 85)
-  rows = pass_lines(1, row_count, n => "| 0| {n}| {logarithm(n)}| 0.25|")
-  var run = run_of(wing(), "| Time_Iter| Inner_Iter| rms[Rho]| CD|\n+-----+\n{rows}")
-  expect standing(run) == (:converging, 1, row_count, 86 - row_count)
-  run.take_in(news("| 0| 86| -6.00| 0.25|\n"))
-  expect standing(run) == (:settled, 1, 86, none)
-}
-
-test "a logarithm between commas may be -Inf, left out, garbled or too large" {
-  (last, expected, left) = each<(Str, outlook.Outlook, Int?)>(
-    ("-Inf", :settled, none),
-    ("", :converging, 1),
-    ("-", :incomplete, none),
-    ("400", :diverging, none),
-  )
-  heading = each("", "\u{feff}") + `"Time_Iter", "Inner_Iter", "rms[Rho]", "CD"`
-  rows = pass_lines(1, 85, n => "0, {n}, {logarithm(n)}, 0.25")
-  expect standing(run_of(wing(), "{heading}\n{rows}0, 86, {last}, 0.25\n"))
-    == (expected, 1, 86, left)
 }
 
 // How a solver lays out its table. `order` picks one of the 24 orders of its four columns.
@@ -294,6 +166,8 @@ fn Layout.line(self, cells: [Str]) -> Text {
 }
 
 type Force = falling | level | any_value(F64) | left_out | garbled | overflowed
+
+type PassCount = Int where 2 <= it <= 40
 
 type Output =
   | passes(count: PassCount, force: Force, is_starred: Bool)

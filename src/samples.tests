@@ -120,6 +120,11 @@ pub fn pump() -> Criteria {
   }
 }
 
+// As `pump`, but r is its only error.
+pub fn fan() -> Criteria {
+  Criteria { ..pump(), measures: [Measure { name: "r", limit: 1e-6 }] }
+}
+
 pub fn pump_table() -> Criteria { Criteria { ..pump(), pass_column: "iter" } }
 
 // Returns a line of `pump`, without the readings that `left_out` names. One that isn't given meets
