@@ -1,8 +1,7 @@
 import random
 import ./answer_gauge
 import ./error_gauge
-import ./pass { Pass }
-import ./samples { bracket, wave }
+import ./samples { Course, bracket, has_period, size_at, wave }
 
 // The force's limit is 1e-6.
 fn force(count: Size, decades: fn(F64) -> F64) -> Gauge {
@@ -12,10 +11,6 @@ fn force(count: Size, decades: fn(F64) -> F64) -> Gauge {
 // The stress may move by 0.5 in three passes.
 fn stress(count: Size, value: fn(F64) -> F64) -> Gauge {
   answer_gauge.of(samples.passes(count, n => (0.0, 0.0, value(n))), bracket())
-}
-
-fn has_period(gauge: Gauge, period: F64) -> Bool {
-  gauge.period is some(found) and found.is_near(period, 0.05 * period)
 }
 
 test "an error above its limit goes by its trend" {
@@ -145,60 +140,6 @@ test "a noisy swing that sinks is still falling" {
 test "the tail of a fall to a noisy floor seldom gives an estimate" {
   floored = noisy_forces(each(90, 110), n => (2e-3 + 0.88.pow(n)).log10())
   expect floored.count(progress => progress is :falling(some(_))) <= 5
-}
-
-type Course = falls | stays | rises | swings | swings_and_falls
-
-table size_at(course: Course, n: F64) -> F64 {
-  :falls            | _ => 900.0 * 0.99.pow(n)
-  :stays            | _ => 900.0
-  :rises            | _ => 1.01.pow(n)
-  :swings           | _ => 900.0 * (2.0 + wave(n, 60.0))
-  :swings_and_falls | _ => 900.0 * (2.0 + wave(n, 60.0)) * 0.998.pow(n)
-}
-
-type Stride = Int where 1 <= it <= 10
-type Gap = Int where 0 <= it <= 50
-
-test "passes that leave a reading out change nothing in its gauge, except to count it down" (
-  course: Course,
-  stride: Stride,
-  skipped: List<u8>,
-  gap: Gap,
-) {
-  last_printed = each(7, 40) * stride
-  var passes =
-    samples.passes(last_printed + gap, n => (size_at(course, n), 0.0, size_at(course, n)))
-  var printed = List<Pass>()
-  for edit pass in passes {
-    is_due = pass.number % stride == 0 and not skipped.any(number => number == pass.number)
-    if pass.number == last_printed or (pass.number < last_printed and is_due) {
-      printed.push(pass)
-    } else {
-      pass.errors[0] = :left_out
-      pass.answer = :left_out
-    }
-  }
-
-  (found, plain) = each(
-    (error_gauge.of(passes, 0, 1e-6), error_gauge.of(printed, 0, 1e-6)),
-    (answer_gauge.of(passes, bracket()), answer_gauge.of(printed, bracket())),
-  )
-  expect found.period == plain.period
-  if plain.progress is :falling(some(left)) {
-    expect found.progress == :falling(if left > gap { left - gap } else { 1 })
-  } else {
-    expect found.progress == plain.progress
-  }
-}
-
-test "a swing that's printed on every fifth pass has its period in passes" {
-  var passes = samples.passes(403, n => (size_at(:swings, n), 0.0, size_at(:swings, n)))
-  for edit pass in passes {
-    if pass.number % 5 != 0 { (pass.errors[0], pass.answer) = (:left_out, :left_out) }
-  }
-
-  expect has_period(each(error_gauge.of(passes, 0, 1e-6), answer_gauge.of(passes, bracket())), 60.0)
 }
 
 test "an error that's switched on late, and sinks between zeros, is falling" {

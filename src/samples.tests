@@ -2,6 +2,7 @@
 import math
 import ./criteria { Criteria, Measure }
 import ./follower { News }
+import ./gauge { Gauge }
 import ./numbers
 import ./outlook { Outlook }
 import ./pass { Pass }
@@ -38,6 +39,16 @@ pub fn points(count: Size, value: fn(Int) -> F64) -> List<Point> {
 }
 
 pub fn wave(pass: F64, period: F64) -> F64 { (pass / period * math.tau).sin() }
+
+pub type Course = falls | stays | rises | swings | swings_and_falls
+
+pub table size_at(course: Course, n: F64) -> F64 {
+  :falls            | _ => 900.0 * 0.99.pow(n)
+  :stays            | _ => 900.0
+  :rises            | _ => 1.01.pow(n)
+  :swings           | _ => 900.0 * (2.0 + wave(n, 60.0))
+  :swings_and_falls | _ => 900.0 * (2.0 + wave(n, 60.0)) * 0.998.pow(n)
+}
 
 // Returns a line for each pass from `first` to `last`.
 pub fn pass_lines(first: Int, last: Int, line: fn(Int) -> Text) -> Text {
@@ -187,4 +198,8 @@ pub fn follow(first: Int, last: Int, line: fn(Int) -> Text, check: fn(Int, Run))
     run.take_in(news(line(pass) + "\n"))
     check(pass, run)
   }
+}
+
+pub fn has_period(gauge: Gauge, period: F64) -> Bool {
+  gauge.period is some(found) and found.is_near(period, 0.05 * period)
 }
