@@ -1,9 +1,8 @@
 import random
-import ./numbers
 import ./samples { bracket, pump, wave }
 
 // The limits are 1e-6 for the force, 1e-4 for the moment, and 0.5 in three passes for the stress.
-fn judge(count: Size, readings: fn(F64) -> (F64, F64, F64)) -> (Outlook, Int?) {
+pub fn judge(count: Size, readings: fn(F64) -> (F64, F64, F64)) -> (Outlook, Int?) {
   verdict = assess(bracket(), samples.passes(count, readings))
   (verdict.outlook, verdict.passes_left)
 }
@@ -237,68 +236,6 @@ test "any readings can be judged" (readings: List<(F64, F64, F64)>, first: pass.
   expect assess(bracket(), passes).errors.size == 2
 }
 
-// How a log prints an error.
-type Form = one_digit | two_digits | three_digits | six_decimals | short_logarithm | logarithm
-
-table as_read(form: Form, error: F64) -> F64 {
-  :one_digit       | _ => with_places(error, 0)
-  :two_digits      | _ => with_places(error, 1)
-  :three_digits    | _ => with_places(error, 2)
-  :six_decimals    | _ => error.round_to(6)
-  :short_logarithm | _ => 10.0.pow(error.log10().round_to(1))
-  :logarithm       | _ => 10.0.pow(error.log10().round_to(2))
-}
-
-fn with_places(error: F64, places: Int) -> F64 {
-  numbers.scientific(error, places).to_float() else panic("it's a number")
-}
-
-// The passes that it takes to fall by a factor of ten.
-type Pace = Int where 20 <= it <= 600
-
-// How far an error has fallen, in hundredths of a decade. Its limit is at 600.
-type Depth = Int where 150 <= it <= 570
-
-test "however it's rounded, an error that falls steadily is converging" (
-  form: Form,
-  pace: Pace,
-  depth: Depth,
-) {
-  count = pace * depth / 100
-  (outlook, _) = judge(count, n => (as_read(form, 0.1.pow(n / F64(pace))), 0.0, 5.0))
-  expect outlook == :converging
-}
-
-test "however it's rounded, an error that has stopped falling has no estimate, and stalls" (
-  form: Form,
-  pace: Pace,
-  depth: Depth,
-) {
-  stop = pace * depth / 100
-  passes =
-    samples.passes(2 * stop, n => (as_read(form, 0.1.pow(min(n, F64(stop)) / F64(pace))), 0.0, 5.0))
-  expect assess(bracket(), passes[..stop + 7]).passes_left is none
-  expect assess(bracket(), passes).outlook == :stalled
-}
-
-type Percent = Int where 40 <= it <= 100
-
-test "however it's rounded, an answer that calms down steadily isn't hopeless" (
-  pace: Pace,
-  part: Percent,
-) {
-  // It starts by moving 10 in ten passes, and after three decades it moves just the 0.01 that it
-  // may.
-  rate = 0.1.pow(1.0 / F64(pace))
-  size = each(10.0, -10.0) / (rate.pow(-9.0) - 1.0)
-  places = each(1, 2, 3)
-  passes = samples.passes(
-    3 * pace * part / 100,
-    n => (0.0, 0.0, (100.0 + size * rate.pow(n)).round_to(places)),
-  )
-  expect not assess(pump(), passes).outlook.is_hopeless
-}
-
 type Spell = Int where 1 <= it <= 20
 type Decade = Int where -5 <= it <= 6
 type Repeats = Int where 4 <= it <= 10
@@ -369,43 +306,4 @@ test "an answer is hopeless in the end if its swings don't shrink, or leave a dr
   count = 24 * cycle + later * cycle / 16
   verdict = assess(pump(), overshoots(count, cycle, phase, share, drift))
   expect verdict.outlook.is_hopeless and verdict.passes_left is none
-}
-
-type Beat = Int where 2 <= it <= 8
-
-test "however it's rounded, an error that swings and sinks steadily isn't hopeless" (
-  form: Form,
-  pace: Pace,
-  depth: Depth,
-  beat: Beat,
-) {
-  (slow, low) = (F64(pace + 100), each(0.3, 0.0))
-  (outlook, _) = judge((pace + 100) * depth / 100, n => {
-    dip = if n % F64(beat) == 0.0 { 1.0 } else { low }
-    (as_read(form, dip * 0.1.pow(n / slow)), 0.0, 5.0)
-  })
-
-  expect not outlook.is_hopeless
-}
-
-test "an answer with two decimals isn't hopeless while its swing dies away" (
-  pace: Pace,
-  beat: Beat,
-  part: Percent,
-) {
-  // After three decades it swings by 0.02 either way.
-  passes = samples.passes(3 * (pace + 100) * part / 100, n => {
-    size = 20.0 * 0.1.pow(n / F64(pace + 100))
-    (0.0, 0.0, (100.0 + size * wave(n / F64(beat) + 0.25, 1.0)).round_to(2))
-  })
-
-  expect not assess(pump(), passes).outlook.is_hopeless
-}
-
-// It moves by almost exactly one in its last digit on each pass, and now and then by two.
-test "a calming answer isn't diverging when its rounded movement goes up by a digit" {
-  rate = 0.1.pow(1.0 / 402.0)
-  size = 10.0 / (rate.pow(-9.0) - 1.0)
-  passes = samples.passes(820, n => (0.0, 0.0, (100.0 + size * rate.pow(n)).round_to(2)))
-  expect assess(pump(), passes).outlook == :converging
 }

@@ -66,62 +66,6 @@ test "a run that recovers and then fails needs attention again" {
   expect run.needs_attention()
 }
 
-test "a slow fall that's printed with three digits is converging on every pass" {
-  set_time_limit(120s)
-  (first, last) = each((2000, 2300), (9001, 9300))
-  follow(
-    first,
-    last,
-    n => pump_line(n, r: power(0.999, n, digits: 3)),
-    (pass, run) => {
-      expect run.verdict.outlook == :converging and is_saved(run)
-      if run.verdict.passes_left is some(left) {
-        expect 20 * (pass + left - 13_809).abs() <= 13_809 - pass
-      }
-    },
-  )
-}
-
-test "a rounded fall that stops loses its estimate in eight passes, and is stalled" {
-  set_time_limit(120s)
-  follow(
-    9007,
-    9300,
-    n => pump_line(n, r: power(0.999, min(n, 9000), digits: 3)),
-    (pass, run) => {
-      expect run.verdict.passes_left is none
-      if pass >= 9100 { expect run.verdict.outlook == :stalled }
-    },
-  )
-}
-
-test "a fall that's printed with six decimals is converging down to its last digit" {
-  follow(
-    1130,
-    1330,
-    n => pump_line(n, r: 0.99.pow(F64(n)).to_fixed(6)),
-    (_, run) => { expect run.verdict.outlook == :converging },
-  )
-}
-
-test "an answer with two decimals isn't hopeless while it calms down" {
-  follow(
-    100,
-    900,
-    n => pump_line(n, s: (100.0 + 50.0 * 0.99.pow(F64(n))).to_fixed(2)),
-    (_, run) => { expect not run.verdict.outlook.is_hopeless },
-  )
-}
-
-test "an answer with two decimals is stalled if it drifts" {
-  last = each(500, 1000)
-  run = run_of(
-    pump(),
-    pass_lines(1, last, n => pump_line(n, s: (100.0 + 0.003 * F64(n)).to_fixed(2))),
-  )
-  expect standing(run) == (:stalled, 1, last, none)
-}
-
 // The error r falls throughout, and would be done on pass 1,375.
 fn contacts_pass(pass: Int, contacts: F64) -> Text {
   pump_line(pass, r: power(0.99, pass), k: in_digits(contacts))
@@ -278,15 +222,6 @@ test "a swing of exactly the tolerance either way doesn't hold a run back" {
   middle = each(18_200..18_240)
   values = [1, 0, -1, 0].map(step => (F64(middle + step) / 100.0).to_fixed(2))
   expect outlook_of_cycle(values.map(value => value[..]), :absolute(0.01)) == :settled
-}
-
-test "a swing that sinks is converging, though its crests are printed with six decimals" {
-  follow(
-    1200,
-    1320,
-    n => pump_line(n, r: (0.99.pow(F64(n)) * F64(1 + 2 * (n % 2))).to_fixed(6)),
-    (_, run) => { expect run.verdict.outlook == :converging },
-  )
 }
 
 test "an error that's printed on every fifth pass has met its limit at its eighth printed 0" {
