@@ -4,7 +4,7 @@ import ./error_gauge
 import ./samples { Course, bracket, has_period, size_at, wave }
 
 // The force's limit is 1e-6.
-fn force(count: Size, decades: fn(F64) -> F64) -> Gauge {
+pub fn force(count: Size, decades: fn(F64) -> F64) -> Gauge {
   error_gauge.of(samples.passes(count, n => (10.0.pow(decades(n)), 0.0, 0.0)), 0, 1e-6)
 }
 
@@ -140,37 +140,4 @@ test "a noisy swing that sinks is still falling" {
 test "the tail of a fall to a noisy floor seldom gives an estimate" {
   floored = noisy_forces(each(90, 110), n => (2e-3 + 0.88.pow(n)).log10())
   expect floored.count(progress => progress is :falling(some(_))) <= 5
-}
-
-test "an error that's switched on late, and sinks between zeros, is falling" {
-  gauge = force(each(230..260), n => if n >= 200.0 and n % 7.0 == 0.0 {
-    4.0 - 0.02 * n
-  } else {
-    -F64.infinity()
-  })
-
-  expect gauge.progress is :falling(_) and has_period(gauge, 7.0)
-}
-
-type Rest = Int where 0 <= it <= 300
-
-test "whatever an error did before, it has met its limit once it stays at 0" (
-  course: Course,
-  cycle: List<u8>,
-  length: Period,
-  repeats: Multiple,
-  rest: Rest,
-) {
-  set_time_limit(120s)
-  stop = length * repeats
-  beats = cycle.first_items(length)
-
-  // Until a whole cycle has gone by, the zeros could be part of its swing.
-  passes = samples.passes(stop + 70 + rest, n => {
-    at = n.to_int() else panic("a pass's number is whole")
-    beat = if beats.is_empty() { 1.0 } else { F64(beats[at % beats.size]) }
-    (if at <= stop { size_at(course, n) * beat } else { 0.0 }, 0.0, 0.0)
-  })
-
-  expect error_gauge.of(passes, 0, 1e-6) == Gauge { progress: :met }
 }

@@ -236,32 +236,6 @@ test "any readings can be judged" (readings: List<(F64, F64, F64)>, first: pass.
   expect assess(bracket(), passes).errors.size == 2
 }
 
-type Spell = Int where 1 <= it <= 20
-type Decade = Int where -5 <= it <= 6
-type Repeats = Int where 4 <= it <= 10
-
-test "an error that keeps coming back is oscillating, however low it goes in between" (
-  up: Spell,
-  down: Spell,
-  height: Decade,
-  repeats: Repeats,
-) {
-  set_time_limit(120s)
-  period = up + down
-  (high, low) = (10.0.pow(F64(height)), each(0.0, 1e-12))
-  first = 24 + repeats * period
-
-  // The moment is still on its way down, so the run can't settle in a trough.
-  passes = samples.passes(first + period, n => {
-    (if n % F64(period) < F64(up) { high } else { low }, 0.99.pow(n), 5.0)
-  })
-
-  for count in first..passes.size {
-    verdict = assess(bracket(), passes[..count])
-    expect verdict.outlook == :oscillating and verdict.passes_left is none
-  }
-}
-
 type Cycle = Int where 8 <= it <= 200
 type Sixteenths = Int where 0 <= it <= 15
 

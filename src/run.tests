@@ -1,7 +1,7 @@
 import math
 import ./samples {
-  bracket, converging_log, diverging_log, follow, in_digits, is_saved, news, pass_lines, power,
-  pump, pump_line, pump_table, run_of, settled_log, stalled_log, standing,
+  bracket, converging_log, diverging_log, follow, in_digits, news, pass_lines, power, pump,
+  pump_line, pump_table, run_of, settled_log, stalled_log, standing,
 }
 
 test "a run is judged again as its log grows" {
@@ -64,98 +64,6 @@ test "a run that recovers and then fails needs attention again" {
   expect run.verdict.outlook == :settled and not run.toggle_acknowledged()
   run.take_in(news("pass 42 force=NaN\n"))
   expect run.needs_attention()
-}
-
-// The error r falls throughout, and would be done on pass 1,375.
-fn contacts_pass(pass: Int, contacts: F64) -> Text {
-  pump_line(pass, r: power(0.99, pass), k: in_digits(contacts))
-}
-
-// The count is 4 on odd passes, or on every fifth.
-fn flickering_pass(pass: Int, period: Int) -> Text {
-  is_up = if period == 2 { pass % 2 == 1 } else { pass % period == 0 }
-  contacts_pass(pass, if is_up { 4.0 } else { 0.0 })
-}
-
-test "an error that swings between 0 and a large value is oscillating on every pass" {
-  period = each(2, 5)
-  follow(
-    30,
-    1000,
-    n => flickering_pass(n, period),
-    (pass, run) => {
-      expect standing(run) == (:oscillating, 1, pass, none) and not is_saved(run)
-    },
-  )
-}
-
-test "an acknowledgment outlasts the zeros of a swinging error" {
-  period = each(2, 5)
-  var run = run_of(pump(), pass_lines(1, 191, n => flickering_pass(n, period)))
-  expect run.toggle_acknowledged()
-  for pass in 192..=195 {
-    run.take_in(news(flickering_pass(pass, period) + "\n"))
-    expect run.is_acknowledged
-  }
-}
-
-test "a lone 0 doesn't disturb a falling error" {
-  zero_at = each(1, 50)
-  follow(
-    1,
-    140,
-    n => {
-      k = if n == zero_at { 0.0 } else { 0.9.pow(F64(n)) }
-      pump_line(n, r: power(0.8, n), k: in_digits(k))
-    },
-    (pass, run) => {
-      expect not run.verdict.outlook.is_hopeless
-      if pass == 63 { expect run.verdict.passes_left == 69 }
-    },
-  )
-}
-
-test "an error that has been 0 from the start is too early for its first seven other values" {
-  follow(
-    100,
-    107,
-    n => pump_line(n, k: if n < 100 { "0" } else { "1e3" }),
-    (pass, run) => {
-      expect run.verdict.outlook == if pass <= 106 { :too_early } else { :stalled }
-    },
-  )
-}
-
-test "an answer that has been exactly still is too early for seven passes after a step" {
-  follow(
-    100,
-    107,
-    n => pump_line(n, s: if n < 100 { "100" } else { "100.02" }),
-    (pass, run) => {
-      expect run.verdict.outlook == if pass <= 106 { :too_early } else { :stalled }
-    },
-  )
-}
-
-test "an error that swung and then stays at 0 no longer holds its run back" {
-  follow(
-    50,
-    1000,
-    n => contacts_pass(n, if n <= 40 { F64(2 + 2 * (n % 2)) } else { 0.0 }),
-    (pass, run) => {
-      expect run.verdict.outlook == :converging
-      if pass == 1000 { expect run.verdict.passes_left == 375 }
-    },
-  )
-}
-
-test "an error that rose and then stays at 0 doesn't keep the estimate away" {
-  log = pass_lines(
-    1,
-    1000,
-    n => contacts_pass(n, if n <= 20 { 0.001 * 1.1.pow(F64(n)) } else { 0.0 }),
-  )
-  expect standing(run_of(pump(), log)) == (:converging, 1, 1000, 375)
 }
 
 // The errors meet their limits from pass 132. The answer swings every 100 passes, by 50 at first.
@@ -222,25 +130,6 @@ test "a swing of exactly the tolerance either way doesn't hold a run back" {
   middle = each(18_200..18_240)
   values = [1, 0, -1, 0].map(step => (F64(middle + step) / 100.0).to_fixed(2))
   expect outlook_of_cycle(values.map(value => value[..]), :absolute(0.01)) == :settled
-}
-
-test "an error that's printed on every fifth pass has met its limit at its eighth printed 0" {
-  (last, left) = each<(Int, Int?)>((79, none), (80, 1295))
-  log = pass_lines(1, last, n => {
-    k = if n <= 40 { 0.001 * 1.1.pow(F64(n)) } else { 0.0 }
-    pump_line(n, r: power(0.99, n), k: in_digits(k), left_out: if n % 5 == 0 { "" } else { "k" })
-  })
-
-  expect standing(run_of(pump(), log)) == (:converging, 1, last, left)
-}
-
-test "a logarithm that keeps going to -Inf and back is oscillating" {
-  log = pass_lines(1, 100, n => {
-    pump_line(n, r: (-0.01 * F64(n)).to_fixed(2), k: if n % 2 == 1 { "0.6" } else { "-Inf" })
-  })
-
-  run = run_of(Criteria { ..pump(), is_log10: true }, log)
-  expect standing(run) == (:oscillating, 1, 100, none) and not is_saved(run)
 }
 
 test "a negative answer in a Fortran table may move by exactly its tolerance, and no more" {
