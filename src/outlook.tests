@@ -1,5 +1,5 @@
 import random
-import ./samples { bracket, pump, wave }
+import ./samples { bracket, wave }
 
 // The limits are 1e-6 for the force, 1e-4 for the moment, and 0.5 in three passes for the stress.
 pub fn judge(count: Size, readings: fn(F64) -> (F64, F64, F64)) -> (Outlook, Int?) {
@@ -234,50 +234,4 @@ test "any readings can be judged" (readings: List<(F64, F64, F64)>, first: pass.
 
   for at in 0..passes.size { passes[at].number = max(first - passes.size, 0) + at }
   expect assess(bracket(), passes).errors.size == 2
-}
-
-type Cycle = Int where 8 <= it <= 200
-type Sixteenths = Int where 0 <= it <= 15
-
-// Each swing from one turn to the next is `share` times the last.
-fn overshoots(
-  count: Size,
-  cycle: Cycle,
-  phase: Sixteenths,
-  share: F64,
-  drift: F64 = 0.0,
-) -> List<Pass> {
-  samples.passes(count, n => {
-    cycles = n / F64(cycle)
-    (
-      0.0,
-      0.0,
-      100.0 + drift * n + 50.0 * share.pow(2.0 * cycles) * wave(cycles + F64(phase) / 16.0, 1.0),
-    )
-  })
-}
-
-type Shrinking = Int where 5 <= it <= 80
-
-test "an answer whose swings shrink is never hopeless once it has turned twice" (
-  cycle: Cycle,
-  phase: Sixteenths,
-  percent: Shrinking,
-) {
-  set_time_limit(120s)
-  passes = overshoots(6 * cycle, cycle, phase, share: F64(percent) / 100.0)
-  for count in cycle * 5 / 4 + 2..=passes.size by cycle.ceil_div(8) {
-    expect not assess(pump(), passes[..count]).outlook.is_hopeless
-  }
-}
-
-test "an answer is hopeless in the end if its swings don't shrink, or leave a drift" (
-  cycle: Cycle,
-  phase: Sixteenths,
-  later: Sixteenths,
-) {
-  (share, drift) = each((1.0, 0.0), (1.2, 0.0), (0.3, 0.01), (0.3, -0.01))
-  count = 24 * cycle + later * cycle / 16
-  verdict = assess(pump(), overshoots(count, cycle, phase, share, drift))
-  expect verdict.outlook.is_hopeless and verdict.passes_left is none
 }

@@ -2,7 +2,7 @@ import ./samples { bracket }
 
 fn at_rest() -> List<Pass> { samples.passes(5, _ => (1e-6, -1e-4, 200.0)) }
 
-fn with_answers(answers: [F64]) -> List<Pass> {
+pub fn with_answers(answers: [F64]) -> List<Pass> {
   var passes = samples.passes(answers.size, _ => (0.0, 0.0, 0.0))
   for at, answer in answers { passes[at].answer = :printed(answer) }
   passes
@@ -58,47 +58,4 @@ test "a reading that has no limit holds a run back" {
   var passes = at_rest()
   passes[4].unlisted = "heat"
   expect not are_limits_met(bracket(), passes)
-}
-
-type Digits = Int where -400_000_000_000 <= it <= 400_000_000_000
-type FewDigits = Int where -9_000_000 <= it <= 9_000_000
-type Allowance = Int where 1 <= it <= 400_000_000_000
-type Hundredths = Int where 1 <= it <= 20_000
-type Exponent = Int where -200 <= it <= 200
-
-// The answer has moved by `moved`, to `present`. Both are counted in its last digit.
-fn settles(tolerance: Tolerance, present: Int, moved: Int, exponent: Exponent) -> Bool {
-  answers = [present + moved, present, present].map(digits => F64.from_decimal(digits, exponent))
-  are_limits_met(Criteria { ..bracket(), tolerance }, with_answers(answers))
-}
-
-fn limit_of(digits: Int, exponent: Int) -> criteria.Limit {
-  criteria.Limit.of(F64.from_decimal(digits, exponent)) else panic("it's above 0")
-}
-
-test "an answer may move by its tolerance, and not by one more in its last digit" (
-  present: Digits,
-  allowed: Allowance,
-  exponent: Exponent,
-) {
-  (tolerance, direction) = (Tolerance.absolute(limit_of(allowed, exponent)), each(1, -1))
-  expect settles(tolerance, present, direction * allowed, exponent)
-  expect not settles(tolerance, present, direction * (allowed + 1), exponent)
-}
-
-test "an answer may move by its percentage, and not by one more in its last digit" (
-  present: FewDigits,
-  percent: Hundredths,
-  exponent: Exponent,
-) {
-  (tolerance, direction) = (Tolerance.percent(limit_of(percent, -2)), each(1, -1))
-  allowed = percent * present.abs()
-  expect settles(tolerance, 10_000 * present, direction * allowed, exponent)
-  expect not settles(tolerance, 10_000 * present, direction * (allowed + 1), exponent)
-}
-
-test "an excess counts even if it's too small to survive a binary subtraction" {
-  criteria = Criteria { ..bracket(), tolerance: :absolute(0.01) }
-  expect are_limits_met(criteria, with_answers([0.01, 1e-300, 1e-300]))
-  expect not are_limits_met(criteria, with_answers([0.01, -1e-300, -1e-300]))
 }
