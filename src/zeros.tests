@@ -1,7 +1,7 @@
 // Errors that reach exactly 0, and an answer that doesn't move at all.
 import ./criteria { Criteria }
-import ./error_gauge
-import ./gauge { Gauge, force }
+import ./error_gauge { force }
+import ./gauge { Gauge }
 import ./outlook { assess }
 import ./samples {
   Course, bracket, follow, has_period, in_digits, is_saved, news, pass_lines, power, pump,
