@@ -1,15 +1,78 @@
 # Solver Convergence Watch
 
-A full-screen monitor for long stress and flow calculations. It follows their logs, plots their
-errors by powers of ten, tells steady progress from stalling, swings and runaway, and estimates the
-passes that each run still needs.
+This is a full-screen terminal program for designers who leave stress and flow calculations running
+overnight. It follows the solvers' logs, plots their errors by powers of ten, and tells steady progress
+from stalling, swings and runaway. It estimates the passes that each run still needs, and saves a list
+of the runs that are worth continuing.
 
-    stet build                 # writes tmp/main
-    mkdir -p tmp/demo && cd tmp/demo
-    python3 ../../demo/solvers.py &
-    sleep 1; ../main night.json
+The rules for settling a run, forgetting an abandoned attempt and choosing the list are
+[proved](#whats-proved). Reading a line and judging a curve are [only tested](#whats-only-tested), and
+have limits, so look at a run's plot before you stop it.
 
-That watches seven made-up solvers, which stop after five minutes.
+## An example
+
+Run these commands from the project's top. They build the program, write a watch list and two logs,
+and start watching them.
+
+```sh
+stet build
+mkdir -p tmp/example && cd tmp/example
+cat > night.json <<'END'
+[
+  {"name": "bracket", "log": "bracket.log", "limits": {"force": 1e-6},
+   "answer": "stress", "within": 0.05},
+  {"name": "gasket", "log": "gasket.log", "limits": {"force": 1e-6},
+   "answer": "stress", "within": 0.05}
+]
+END
+seq 40 | awk '{ printf "pass %d force=%.3e stress=182.31\n", $1, 0.8 ^ $1 }' > bracket.log
+seq 40 | awk '{ printf "pass %d force=0.01 stress=41.07\n", $1 }' > gasket.log
+../main night.json
+```
+
+The screen shows that the bracket needs about 22 more passes, and that the gasket has stalled:
+
+    1 converging  1 stalled                                                as listed
+    Run                               Outlook     Try Pass To go  Worst error Quiet
+    bracket                           converging    1   40   ~22 force 1.3e-4    0s
+    gasket                          ! stalled       1   40     - force 1.0e-2    0s
+    ╭ bracket: errors ─────────────────────────────────────────────────────────────╮
+    │ 1e0┤⠒⠒⠦⠤⠤⢤⣀⣀                                                                 │
+    │    │       ⠈⠉⠙⠒⠦⠤⣄⣀⣀⣀                                                        │
+    │1e-1┤                ⠈⠉⠙⠒⠲⠤⢤⣀⡀                                                │
+    │    │                        ⠉⠉⠉⠉⠓⠲⠤⢤⣀⣀                                       │
+    │1e-2┤                                 ⠈⠉⠉⠉⠓⠒⠦⠤⣄⣀⡀                             │
+    │    │                                           ⠉⠙⠒⠒⠒⠲⠤⣄⣀⡀                    │
+    │1e-3┤                                                    ⠉⠉⠓⠒⠦⠤⠤⢤⣀⣀           │
+    │    │                                                             ⠈⠉⠓⠒⠦⠤⠤⠤⣄⣀  │
+    │1e-4┤                                                                      ⠈⠉⠙│
+    │    │                                                                         │
+    │1e-5┤                                                                         │
+    │    │                                                                         │
+    │1e-6┤⡀ ⡀ ⡀ ⡀ ⡀ ⡀ ⡀ ⡀ ⡀ ⡀ ⡀ ⡀ ⡀ ⡀ ⡀ ⡀ ⡀ ⡀ ⡀ ⡀ ⡀ ⡀ ⡀ ⡀ ⡀ ⡀ ⡀ ⡀ ⡀ ⡀ ⡀ ⡀ ⡀ ⡀ ⡀ ⡀ ⡀│
+    │     pass 1                                                                 40│
+    │stress   182.31  moved 0, may 0.05  met                                       │
+    │force   1.33e-4  limit 1.00e-6      improving                                 │
+    ╰──────────────────────────────────────────────────────────────────────────────╯
+    ! Hopeless, and not acknowledged: gasket
+    o order  a acknowledge  s save list  v errors/answer  z zoom  q quit
+
+"Try" counts a run's attempts, "To go" is the estimate in passes, and "Quiet" is the time since the log
+was last written. The worst error is the one that's the most times its limit. A hopeless run is marked
+`!` until you acknowledge it, and then `✓`.
+
+Press s to save the list, and q to quit. The file continue.csv then holds:
+
+    run,log,outlook,pass,passes_to_go
+    bracket,bracket.log,converging,40,22
+
+Its columns are the run's name, its log, its outlook, the number of its latest pass and its estimate.
+Either of the last two is empty if there's none. The rows are in the watch list's order.
+
+To see logs that grow, run `python3 ../../demo/solvers.py & sleep 1; ../main night.json` in the same
+folder. That replaces the example with seven made-up solvers, which stop within five minutes.
+
+## The keys
 
 | Key | Action |
 |-|-|
@@ -21,9 +84,9 @@ That watches seven made-up solvers, which stop after five minutes.
 | z | Plot the last 100 passes or all of them |
 | q | Quit |
 
-"To go" is the estimate in passes, and "Quiet" is the time since the log was last written.
-
 ## The watch list
+
+The watch list is a JSON file with an entry for each run.
 
 ```json
 [
@@ -33,11 +96,14 @@ That watches seven made-up solvers, which stop after five minutes.
 ]
 ```
 
-`limits` has each error measure. The `answer` has stopped moving when its last `steady_passes` values
-(10 by default) are all `within` that amount of the latest, or `within_percent` of it. That goes by the
-numbers as they're printed, so 182.33 is within 0.01 of 182.32. `ignore` names readings that aren't
-errors. A relative `log` is found from the folder that you start the monitor in. `pass_column` is for a
-log that's a [table](#tables), and `log10` for one of [logarithms](#logarithms).
+A run is shown by its `name`, or else by its `log`. A relative `log` is found from the folder that you
+start the monitor in. `limits` gives the largest size that each error measure may have, and `ignore`
+names readings that aren't errors. `pass_column` is for a log that's a [table](#tables), and `log10` is
+for one of [logarithms](#logarithms).
+
+The `answer` has stopped moving when its last `steady_passes` values (10 by default) are all `within`
+that amount of the latest, or `within_percent` of it. That goes by the numbers as they're printed, so
+182.33 is within 0.01 of 182.32.
 
 A log and its folder needn't exist yet. If the folder doesn't, and the log has the same name as the
 saved list or one of its folders, you may find `Limits: denied a read of …` on the terminal after
@@ -45,6 +111,66 @@ quitting. That's harmless, and comes from checking that the list wouldn't replac
 
 Raise `steady_passes` for a slow answer, which can look still at its turns until it has swung three
 times.
+
+## Outlooks
+
+| Outlook | Meaning | Saved by s |
+|-|-|-|
+| settled | Every error and the answer meet their limits together | no |
+| converging | The errors that are too large are falling, or the answer is calming down | yes |
+| too early | There are too few printed values for a trend, which takes eight | yes |
+| incomplete | A reading is missing or isn't in the watch list, or the latest row doesn't fit | yes |
+| no log | The log doesn't exist yet, or can't be read | yes |
+| oscillating | Hopeless: an error or the answer repeats a swing without getting anywhere | no |
+| stalled | Hopeless: an error has leveled off above its limit, or the answer keeps drifting | no |
+| diverging | Hopeless: an error is rising, the answer is running away, or a reading is NaN or infinite | no |
+
+A run is settled whenever its limits are met together, even in the trough of an error's swing, since a
+solver may stop there. A list that's saved just then leaves the run out.
+
+A run is worth continuing when it's neither settled nor hopeless. That includes one that can't be
+judged yet, since stopping a good run costs a night. Acknowledging a run doesn't change the list.
+
+### Rounded values
+
+A slow fall repeats each value until its last printed digit changes, and that isn't a stall. An error
+that's going down such steps is converging until it has rested on one value for more than four times as
+long as it did on the last few. The crests of a swing are treated alike, and the trend of an answer
+allows for a few steps of its last digit. A run still has no estimate while an error above its limit
+hasn't come down in its last eight printed values, so a coarse log's estimate comes and goes.
+
+A real stall shows later for this, and so does a rounded answer that stops calming down. A good run can
+still look hopeless on the first few steps of a very coarse log, such as one with a single digit, or
+once its answer has moved by just a digit or two for a long time, and that's more than its tolerance.
+
+### Zeros
+
+An error that keeps going to 0 and back is a swing like any other, and goes by its crests. Otherwise, one
+whose last eight printed values are 0 has met its limit, whatever it did before. Fewer zeros than that
+are left out of its trend, and all are left out of the plot.
+
+A swing has to keep a rhythm, and lone spikes more than about 40 passes apart may not be seen as one. A
+run with such an error can have an estimate on the passes where that's within its limit.
+
+Two things may surprise you:
+- An error that's 0 on passes 1 to 99 and then 1e3 is too early on passes 100 to 106. It isn't rising at
+  once, since an equation may have just been switched on.
+- An answer that's exactly still for 99 passes and then steps by twice its tolerance is too early on
+  those passes too.
+
+### An answer that overshoots
+
+A swing here runs from one turn of the answer to the next, and a turn counts once the answer has come
+back by more than its tolerance. From its second turn, an answer doesn't make its run hopeless while
+each swing in the later half of the attempt is at least a tenth smaller than the one before. That
+includes the swing under way, which may take up to twice as long as the last. The run needn't have an
+estimate meanwhile.
+
+A young swing can't always be told from a drift, so this rule has its limits:
+- Before its second turn, an answer that will die away can be called stalled or diverging. So can one
+  whose swings shrink by less than a tenth, until they've repeated a few times.
+- An answer that will go on to drift, or to swing for ever, is converging for as long as its swings fit
+  the rule.
 
 ## The logs
 
@@ -179,66 +305,6 @@ each error is ten to the power printed. `-Inf` is then 0, while NaN, stars and a
 hold have blown up. Limits, plots and shown errors are plain sizes, such as 1e-6. The answer is read as
 printed.
 
-## Outlooks
-
-| Outlook | Meaning | Saved by s |
-|-|-|-|
-| settled | Every error and the answer meet their limits together | no |
-| converging | The errors that are too large are falling, or the answer is calming down | yes |
-| too early | There are too few printed values for a trend, which takes eight | yes |
-| incomplete | A reading is missing or isn't in the watch list, or the latest row doesn't fit | yes |
-| no log | The log doesn't exist yet, or can't be read | yes |
-| oscillating | Hopeless: an error or the answer repeats a swing without getting anywhere | no |
-| stalled | Hopeless: an error has leveled off above its limit, or the answer keeps drifting | no |
-| diverging | Hopeless: an error is rising, the answer is running away, or a reading is NaN or infinite | no |
-
-A run is settled whenever its limits are met together, even in the trough of an error's swing, since a
-solver may stop there. A list that's saved just then leaves the run out.
-
-A run is worth continuing when it's neither settled nor hopeless. That includes one that can't be
-judged yet, since stopping a good run costs a night. Acknowledging a run doesn't change the list.
-
-### Rounded values
-
-A slow fall repeats each value until its last printed digit changes, and that isn't a stall. An error
-that's going down such steps is converging until it has rested on one value for more than four times as
-long as it did on the last few. The crests of a swing are treated alike, and the trend of an answer
-allows for a few steps of its last digit. A run still has no estimate while an error above its limit
-hasn't come down in its last eight printed values, so a coarse log's estimate comes and goes.
-
-A real stall shows later for this, and so does a rounded answer that stops calming down. A good run can
-still look hopeless on the first few steps of a very coarse log, such as one with a single digit, or
-once its answer has moved by just a digit or two for a long time, and that's more than its tolerance.
-
-### Zeros
-
-An error that keeps going to 0 and back is a swing like any other, and goes by its crests. Otherwise, one
-whose last eight printed values are 0 has met its limit, whatever it did before. Fewer zeros than that
-are left out of its trend, and all are left out of the plot.
-
-A swing has to keep a rhythm, and lone spikes more than about 40 passes apart may not be seen as one. A
-run with such an error can have an estimate on the passes where that's within its limit.
-
-Two things may surprise you:
-- An error that's 0 on passes 1 to 99 and then 1e3 is too early on passes 100 to 106. It isn't rising at
-  once, since an equation may have just been switched on.
-- An answer that's exactly still for 99 passes and then steps by twice its tolerance is too early on
-  those passes too.
-
-### An answer that overshoots
-
-A swing here runs from one turn of the answer to the next, and a turn counts once the answer has come
-back by more than its tolerance. From its second turn, an answer doesn't make its run hopeless while
-each swing in the later half of the attempt is at least a tenth smaller than the one before. That
-includes the swing under way, which may take up to twice as long as the last. The run needn't have an
-estimate meanwhile.
-
-A young swing can't always be told from a drift, so this rule has its limits:
-- Before its second turn, an answer that will die away can be called stalled or diverging. So can one
-  whose swings shrink by less than a tenth, until they've repeated a few times.
-- An answer that will go on to drift, or to swing for ever, is converging for as long as its swings fit
-  the rule.
-
 ## How long an estimate can outlast the progress
 
 A trend takes time to see through noise, and a quicker one would call more slow, noisy runs stalled.
@@ -316,7 +382,9 @@ guarantees: no limit is proved for the answer, or for an error that dips now and
   the first save goes ahead if a log is a link to a list that doesn't exist yet, or the list is a link
   to a log that doesn't.
 
-Those rules rest on work that's only tested:
+## What's only tested
+
+The proved rules rest on work that's only tested:
 - **Telling what a line says:** whether it's a pass, a heading, a retry or other output, where its cells
   are, what its numbers and logarithms are, and which names it lacks or has unlisted.
 - **Judging a curve:** whether it's falling, flat, rising or swinging, which hopeless outlook that
