@@ -7,7 +7,7 @@ of the runs that are worth continuing.
 
 The rules for settling a run, forgetting an abandoned attempt and choosing the list are
 [proved](#whats-proved). Reading a line and judging a curve are [only tested](#whats-only-tested), and
-have limits, so look at a run's plot before you stop it.
+have [limits](#limits), so look at a run's plot before you stop it.
 
 ## An example
 
@@ -97,20 +97,13 @@ The watch list is a JSON file with an entry for each run.
 ```
 
 A run is shown by its `name`, or else by its `log`. A relative `log` is found from the folder that you
-start the monitor in. `limits` gives the largest size that each error measure may have, and `ignore`
-names readings that aren't errors. `pass_column` is for a log that's a [table](#tables), and `log10` is
-for one of [logarithms](#logarithms).
+start the monitor in, and neither it nor its folder need exist yet. `limits` gives the largest size that
+each error measure may have, and `ignore` names readings that aren't errors. `pass_column` is for a log
+that's a [table](#tables), and `log10` is for one of [logarithms](#logarithms).
 
 The `answer` has stopped moving when its last `steady_passes` values (10 by default) are all `within`
 that amount of the latest, or `within_percent` of it. That goes by the numbers as they're printed, so
 182.33 is within 0.01 of 182.32.
-
-A log and its folder needn't exist yet. If the folder doesn't, and the log has the same name as the
-saved list or one of its folders, you may find `Limits: denied a read of …` on the terminal after
-quitting. That's harmless, and comes from checking that the list wouldn't replace the log.
-
-Raise `steady_passes` for a slow answer, which can look still at its turns until it has swung three
-times.
 
 ## Outlooks
 
@@ -125,9 +118,6 @@ times.
 | stalled | Hopeless: an error has leveled off above its limit, or the answer keeps drifting | no |
 | diverging | Hopeless: an error is rising, the answer is running away, or a reading is NaN or infinite | no |
 
-A run is settled whenever its limits are met together, even in the trough of an error's swing, since a
-solver may stop there. A list that's saved just then leaves the run out.
-
 A run is worth continuing when it's neither settled nor hopeless. That includes one that can't be
 judged yet, since stopping a good run costs a night. Acknowledging a run doesn't change the list.
 
@@ -139,24 +129,11 @@ long as it did on the last few. The crests of a swing are treated alike, and the
 allows for a few steps of its last digit. A run still has no estimate while an error above its limit
 hasn't come down in its last eight printed values, so a coarse log's estimate comes and goes.
 
-A real stall shows later for this, and so does a rounded answer that stops calming down. A good run can
-still look hopeless on the first few steps of a very coarse log, such as one with a single digit, or
-once its answer has moved by just a digit or two for a long time, and that's more than its tolerance.
-
 ### Zeros
 
 An error that keeps going to 0 and back is a swing like any other, and goes by its crests. Otherwise, one
 whose last eight printed values are 0 has met its limit, whatever it did before. Fewer zeros than that
 are left out of its trend, and all are left out of the plot.
-
-A swing has to keep a rhythm, and lone spikes more than about 40 passes apart may not be seen as one. A
-run with such an error can have an estimate on the passes where that's within its limit.
-
-Two things may surprise you:
-- An error that's 0 on passes 1 to 99 and then 1e3 is too early on passes 100 to 106. It isn't rising at
-  once, since an equation may have just been switched on.
-- An answer that's exactly still for 99 passes and then steps by twice its tolerance is too early on
-  those passes too.
 
 ### An answer that overshoots
 
@@ -165,12 +142,6 @@ back by more than its tolerance. From its second turn, an answer doesn't make it
 each swing in the later half of the attempt is at least a tenth smaller than the one before. That
 includes the swing under way, which may take up to twice as long as the last. The run needn't have an
 estimate meanwhile.
-
-A young swing can't always be told from a drift, so this rule has its limits:
-- Before its second turn, an answer that will die away can be called stalled or diverging. So can one
-  whose swings shrink by less than a tenth, until they've repeated a few times.
-- An answer that will go on to drift, or to swing for ever, is converging for as long as its swings fit
-  the rule.
 
 ## The logs
 
@@ -181,28 +152,13 @@ A young swing can't always be told from a drift, so this rule has its limits:
 A pass is one line that has `pass`, `iter` or `iteration`, its number, and `name=value` readings. Each
 value is one number, and not a vector. A retry begins at a line that starts with `retry`, `retrying` or
 `restarting` or is just `restart`, at a pass number that doesn't go up or follows stars, or when the
-log is written afresh. Other lines are passed over, so a solver that prints neither this form nor a
-table needs a filter in its job script. So does one that prints `force=0, 5 N`, which is read as 0,
-since it looks like `stress=182, 40 s so far`.
+log is written afresh. Other lines are passed over.
 
 A Fortran solver prints stars for a number that doesn't fit, as in `pass ***` or `Iteration***`. That's
 the attempt's next pass, and **its number is the monitor's own count:** the last pass's plus the step
 between the last two, or plus 1 if there's only one. As the first of an attempt, it's pass 1. The
 table, the plot, the estimate and the saved list all use that count, which may differ from the
-solver's. A printed number after a starred pass always begins a retry. A retry from stars to stars
-can't be seen unless it's announced or the log is written afresh, so the abandoned passes stay in its
-trend.
-
-`Iteration*** 12` is pass 12, since it looks like `**Iteration** 12`. So a solver whose stars touch the
-word and are followed by a whole number, or a time such as `12:30`, needs a filter.
-
-Have a job script print a line break before it announces a retry, since a solver that's killed may
-leave half a line. An announcement that lands on half a pass is noticed, but not one that lands on
-other output, nor a small-lettered `retry` or `restart` that stands apart, nor a new pass. Those
-retries show only if the pass number goes back, or a printed one follows stars.
-
-**A pass with a remark such as `(restarting GMRES)` counts as a retry.** A solver that prints one often
-is never judged, so filter the remark out.
+solver's. A printed number after a starred pass always begins a retry.
 
 ### Readings that aren't on every pass
 
@@ -224,17 +180,6 @@ lacks the column.
 The outlook, the worst error and the details go by the kept value, and the details say which pass it's
 from. Trends, swings, plots and `steady_passes` skip the passes that left it out, so a trend takes
 eight printed values. An estimate counts from the latest pass, and is at least 1.
-
-This has three limits:
-- **A kept value never settles a run,** since it can't show that the limits are met together. A run is
-  settled only on a pass that prints every error and the answer. Between such passes a finished run is
-  usually converging with 1 to go, and is saved. It stays so if the solver stops there, so have the
-  solver print them all on its last pass.
-- **`k=N/A` or `k=` is missing,** and not left out, since its name is on the line. So it leaves nothing
-  to keep, unlike an empty or N/A cell in a table.
-- **`pass 63` with no readings is other output,** since it looks like `Iteration 63 begins`. A
-  `name=value` line needs a reading that isn't ignored to be a pass. A row such as `63, , ,` is a pass,
-  and keeps every value.
 
 ### Tables
 
@@ -277,22 +222,6 @@ unlisted column keeps the run from settling. A row that doesn't fit, as when swe
 together or a cell between blanks is empty, is a pass with no readings. While it's the latest, the run
 is incomplete, and its details give both counts of cells.
 
-These need a filter:
-- **A second table in one log.** If its heading lacks the listed names, its rows are taken for the first
-  table's, and may look like passes or retries. So may other output, such as `*** WARNING ***` where
-  the second column is ignored. If its heading has those names, it replaces the first.
-- **A sentence that has a heading's names and no number.** Unless its first word announces a retry,
-  it's taken for a heading, as is an announcement that lands on most of a heading. Such a retry shows
-  only if the pass number goes back, or a printed one follows stars.
-- **A row of only stars.** It's other output, though `999 **** ****` is read. A run that goes from
-  finite values straight to such rows keeps its last outlook.
-- **An error in a column with no name.** Such a column, as from a comma at the end of a heading, is
-  passed over, and doesn't keep the run from settling.
-- **A missing cell hidden by extra ones.** If two numbers run together in the first table above, the
-  `59` makes up the count, and the cells after them are read as the wrong columns.
-- **Passes spread over several lines.** Only the line that has the pass's number is read as that pass.
-- **A column whose name has any of `= , ; : |`,** since it can't be listed or ignored.
-
 ### Logarithms
 
     pass 50 r=-3.50 s=0.25
@@ -304,35 +233,6 @@ Some solvers print -3.5 for an error of ten to the -3.5. With `"log10": true`, i
 each error is ten to the power printed. `-Inf` is then 0, while NaN, stars and a power too large to
 hold have blown up. Limits, plots and shown errors are plain sizes, such as 1e-6. The answer is read as
 printed.
-
-## How long an estimate can outlast the progress
-
-A trend takes time to see through noise, and a quicker one would call more slow, noisy runs stalled.
-When a steady fall ends, the run is still called converging for a while, and keeps its estimate for up
-to this many passes:
-
-| The error fell | Its noise, in decades | Then it stays level | Or rises by 1% a pass |
-|-|-|-:|-:|
-| 5% a pass for 100 passes | 0.05 | 25 | 20 |
-| 0.5% a pass for 1,000 passes | none | 7 | 7 |
-| the same | 0.01 | 45 | 15 |
-| the same | 0.05 | 180 | 55 |
-| the same | 0.1 | 190 | 80 |
-| the same | 0.05, and a swing of 0.3 every 18 passes | 200 | 70 |
-| the same | 0.05, and a swing of 0.3 every 200 passes | 300 | 155 |
-| 0.05% a pass for 10,000 passes | 0.05 | 1,800 | 80 |
-
-So expect a noisy stall to show after about a fifth as long as the error fell, or later under a slow
-swing. An answer that stops calming down lags in the same way. Noise can also bring an estimate back
-for a moment later on, on up to about 2 passes in 100 under a slow swing and far fewer otherwise.
-
-For a reading that isn't on every pass, count only the passes that print it.
-
-An error that eases onto a floor lags even without noise. One that falls 1% a pass toward 1e-4 is
-within a fifth of that by pass 1,055, and keeps a growing estimate until about pass 1,420.
-
-Only the row without noise is proved. The others are tested on 20 made-up curves each, and aren't
-guarantees: no limit is proved for the answer, or for an error that dips now and then.
 
 ## What's proved
 
@@ -391,7 +291,7 @@ The proved rules rest on work that's only tested:
   gives, and the size of an estimate and its counting down. An error that stays within its limit isn't
   judged flat or rising. All this is tested on made-up curves, and not on real solvers' logs, so a run
   that's called hopeless may not be, and one with an estimate may not finish. A run can be misjudged for
-  a while if it's very noisy, if its values are [very coarse](#rounded-values), or if its answer comes
+  a while if it's very noisy, if its values are very coarse, or if its answer comes
   to be printed more or less often. Look at its plot before you stop it.
 - **The rest of the program:** the watch list, the keys, the screen, and the loop that hands each log's
   lines to its run once a second.
@@ -400,5 +300,137 @@ The proofs don't rule out a crash.
 
 The runtime also denies any write except to continue.csv and the file given by `--out`.
 
-With six error measures, 50,000 passes load in 0.2 s and take 18 MB. A million take 2.5 s and 260 MB,
-and a key then takes 0.3 s while that run is plotted. A table takes no more.
+## Limits
+
+### Limits in judging an error
+
+- **A run can be settled in the trough of an error's swing.** It's settled whenever its limits are met
+  together, since a solver may stop there. A list that's saved just then leaves the run out.
+- **A very slow fall is hopeless at first.** An error of 0.999^n is stalled on passes 8 to 231 of each
+  attempt.
+- **A real stall shows later in a rounded log.** A good run can also look hopeless on the first few
+  steps of a very coarse log, such as one with a single digit.
+- **A swing has to keep a rhythm,** and lone spikes more than about 40 passes apart may not be seen as
+  one. A run with such an error can have an estimate on the passes where that's within its limit.
+- **An error that leaves 0 isn't rising at once,** since an equation may have just been switched on. One
+  that's 0 on passes 1 to 99 and then 1e3 is too early on passes 100 to 106.
+
+### Limits in judging the answer
+
+- **A slow answer can look still at its turns,** until it has swung three times. Raise `steady_passes`
+  for it.
+- **A large `steady_passes` delays judging the answer.** At 1,000, an answer of 1.01^n is still too
+  early at pass 1,800.
+- **With `within_percent`, an answer that tends to 0 can keep the same estimate for ever,** since its
+  tolerance shrinks as fast as its movement. Use `within` for it.
+- **An answer that drifts for ever can have an estimate** while a dying swing hides the drift.
+- **A young swing can't always be told from a drift.** Before its second turn, an answer that will die
+  away can be called stalled or diverging. So can one whose swings shrink by less than a tenth, until
+  they've repeated a few times. An answer that will go on to drift, or to swing for ever, is converging
+  for as long as its swings fit [the rule for overshoots](#an-answer-that-overshoots).
+- **A rounded answer that stops calming down is noticed later.** A good run can also look
+  hopeless once its answer has moved by just a digit or two for a long time, and that's more than its
+  tolerance.
+- **An answer that comes to be printed more or less often is misjudged for a while.** A calming one can
+  be hopeless when it's printed less often, and a drifting one can get an estimate when it's printed
+  more often.
+- **An answer that has been exactly still has no trend.** One that's still for 99 passes and then steps
+  by twice its tolerance is too early on passes 100 to 106.
+
+### How long an estimate can outlast the progress
+
+A trend takes time to see through noise, and a quicker one would call more slow, noisy runs stalled.
+When a steady fall ends, the run is still called converging for a while, and keeps its estimate for up
+to this many passes:
+
+| The error fell | Its noise, in decades | Then it stays level | Or rises by 1% a pass |
+|-|-|-:|-:|
+| 5% a pass for 100 passes | 0.05 | 25 | 20 |
+| 0.5% a pass for 1,000 passes | none | 7 | 7 |
+| the same | 0.01 | 45 | 15 |
+| the same | 0.05 | 180 | 55 |
+| the same | 0.1 | 190 | 80 |
+| the same | 0.05, and a swing of 0.3 every 18 passes | 200 | 70 |
+| the same | 0.05, and a swing of 0.3 every 200 passes | 300 | 155 |
+| 0.05% a pass for 10,000 passes | 0.05 | 1,800 | 80 |
+
+So expect a noisy stall to show after about a fifth as long as the error fell, or later under a slow
+swing. An answer that stops calming down lags in the same way. Noise can also bring an estimate back
+for a moment later on, on up to about 2 passes in 100 under a slow swing and far fewer otherwise.
+
+For a reading that isn't on every pass, count only the passes that print it.
+
+An error that eases onto a floor lags even without noise. One that falls 1% a pass toward 1e-4 is
+within a fifth of that by pass 1,055, and keeps a growing estimate until about pass 1,420.
+
+Only the row without noise is proved. The others are tested on 20 made-up curves each, and aren't
+guarantees: no limit is proved for the answer, or for an error that dips now and then.
+
+### Limits in spotting a retry
+
+Some other output is taken for a retry, which throws the trend away. A solver that prints it often is
+never judged, so filter these out in its job script:
+- **A pass with a remark such as `(restarting GMRES)`** counts as a retry, and so does such a row.
+- **A pass's number that's printed again with a reading,** as in a summary, begins a retry.
+- **The line `p: restarting GMRES`** begins one too, since the `p` looks like a pass that was cut off.
+- **An ignored `precond=norestart` hides its pass** if it ends the line, which is then taken for a retry.
+
+Some real retries are missed, and the abandoned passes then stay in the trend:
+- **A retry from stars to stars** can't be seen unless it's announced or the log is written afresh.
+- **A retry may land on half a line,** which a solver that's killed can leave. An announcement that
+  lands on half a pass is noticed, but not one that lands on other output, nor a small-lettered `retry`
+  or `restart` that stands apart, nor a new pass. Those retries show only if the pass number goes back,
+  or a printed one follows stars. So have a job script print a line break before it announces a retry.
+
+### Limits in reading a line
+
+A solver that prints neither `name=value` lines nor a table needs a filter in its job script. So does one
+that prints any of these:
+- **`force=0, 5 N` is read as 0,** since it looks like `stress=182, 40 s so far`.
+- **`Iteration*** 12` is pass 12,** since it looks like `**Iteration** 12`. That goes for any stars that
+  touch the word and are followed by a whole number, or by a time such as `12:30`.
+- **`k: NaN` counts as left out,** since it has no equals sign. The run goes by the k that's kept.
+
+### Limits of kept values
+
+- **A kept value never settles a run,** since it can't show that the limits are met together. A run is
+  settled only on a pass that prints every error and the answer. Between such passes a finished run is
+  usually converging with 1 to go, and is saved. It stays so if the solver stops there, so have the
+  solver print them all on its last pass.
+- **`k=N/A` or `k=` is missing,** and not left out, since its name is on the line. So it leaves nothing
+  to keep, unlike an empty or N/A cell in a table.
+- **`pass 63` with no readings is other output,** since it looks like `Iteration 63 begins`. A
+  `name=value` line needs a reading that isn't ignored to be a pass. A row such as `63, , ,` is a pass,
+  and keeps every value.
+
+### Limits in reading a table
+
+Each of these needs a filter in the job script:
+- **A second table in one log.** If its heading lacks the listed names, its rows are taken for the first
+  table's, and may look like passes or retries. So may other output, such as `*** WARNING ***` where
+  the second column is ignored. If its heading has those names, it replaces the first.
+- **A sentence that has a heading's names and no number.** Unless its first word announces a retry,
+  it's taken for a heading, as is an announcement that lands on most of a heading. Such a retry shows
+  only if the pass number goes back, or a printed one follows stars.
+- **A row of only stars.** It's other output, though `999 **** ****` is read. A run that goes from
+  finite values straight to such rows keeps its last outlook.
+- **An error in a column with no name.** Such a column, as from a comma at the end of a heading, is
+  passed over, and doesn't keep the run from settling.
+- **A missing cell hidden by extra ones.** If two numbers run together in the first table above, the
+  `59` makes up the count, and the cells after them are read as the wrong columns.
+- **Passes spread over several lines.** Only the line that has the pass's number is read as that pass.
+- **A column whose name has any of `= , ; : |`,** since it can't be listed or ignored.
+- **Rows of `NaNQ`.** They're passed over as other output, so the estimate stays.
+- **A comma in a quoted cell.** Between commas, it parts that cell in two and shifts the columns.
+- **An empty last cell, with bars only between cells.** The row's last bar is dropped, so it doesn't fit.
+
+### Limits of the program
+
+- **A very long run slows the screen.** With six error measures, 50,000 passes load in 0.2 s and take
+  18 MB. A million take 2.5 s and 260 MB, and a key then takes 0.3 s while that run is plotted. A table
+  takes no more.
+- **A large log loads far more slowly while a very long run is plotted.** Press z to plot just the last
+  100 passes meanwhile.
+- **A log's missing folder can leave a message.** If the log has the same name as the saved list or one
+  of its folders, you may find `Limits: denied a read of …` on the terminal after quitting. That's
+  harmless, and comes from checking that the list wouldn't replace the log.
