@@ -11,8 +11,7 @@
 4. A line that the solver is still writing, and so has no line break, is never read as a pass.
 5. Only a hopeless run can be acknowledged, and that never hides trouble in its retry.
 6. The saved list has every run that's worth continuing, and no other.
-7. The monitor never changes a log. If the saved list would replace one, even through a link, the
-   monitor refuses to start or to save.
+7. The monitor never changes a log.
 8. Whether a pass's number fits its columns never decides whether that pass is read, unless that leaves
    a line of only stars and blanks.
 9. In a table, a reading comes only from the column that has its name in the latest heading, and a row
@@ -80,6 +79,7 @@
 - A run whose solver has stopped keeps its last outlook. Only "Quiet" shows that it has stopped.
 - An acknowledgment lapses when the run is retried or stops being hopeless, when its log can't be read
   or gains more than 1 MB between two looks, and when the monitor quits. Acknowledged runs sort last.
-- The saved list replaces the earlier one whole.
+- The saved list replaces the earlier one whole. If it would replace a log, even through a link, the
+  monitor refuses to start or to save.
 - The watch list is read once, at the start. A mistake in it exits with 2, having no terminal with 1,
   and Ctrl-C with 130.

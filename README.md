@@ -112,6 +112,7 @@ that amount of the latest, or `within_percent` of it. That goes by the numbers a
 | settled | Every error and the answer meet their limits together | no |
 | converging | The errors that are too large are falling, or the answer is calming down | yes |
 | too early | There are too few printed values for a trend, which takes eight | yes |
+| reading log | The log hasn't been read to its end, so the run isn't judged yet | nothing is saved yet |
 | incomplete | A reading is missing or isn't in the watch list, or the latest row doesn't fit | yes |
 | no log | The log doesn't exist yet, or can't be read | yes |
 | oscillating | Hopeless: an error or the answer repeats a swing without getting anywhere | no |
@@ -291,8 +292,8 @@ The proved rules rest on work that's only tested:
   gives, and the size of an estimate and its counting down. An error that stays within its limit isn't
   judged flat or rising. All this is tested on made-up curves, and not on real solvers' logs, so a run
   that's called hopeless may not be, and one with an estimate may not finish. A run can be misjudged for
-  a while if it's very noisy, if its values are very coarse, or if its answer comes
-  to be printed more or less often. Look at its plot before you stop it.
+  a while if it's very noisy, if its values are very coarse, or if its answer comes to be printed more or
+  less often. Look at its plot before you stop it.
 - **The rest of the program:** the watch list, the keys, the screen, and the loop that hands each log's
   lines to its run once a second.
 
